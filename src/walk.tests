@@ -1,0 +1,106 @@
+import arrays
+import ./plain
+
+expect genome.chromosome_lengths.sum(length => length.ceil_div(word_length)) == genome_words
+
+fn family_of(all: [pedigree.Parents]) -> Pedigree {
+  var family = Pedigree()
+  for parents in all { _ = family.add(parents) }
+  family
+}
+
+fn first_trials(count: Size) -> List<Trial> { List.filled_by(count, trial => Trial(trial)) }
+
+fn expect_plain_totals(family: Pedigree, pairs: [Pair], seed: Int, trials: [Trial]) {
+  totals = Simulator(family, pairs, seed).run(trials)
+  for index, trial in trials {
+    expect totals.map(list => Int(list[index])) == plain.totals(family, pairs, seed, trial)
+  }
+}
+
+// Three generations below the couple 0 and 1. 0 has a child with someone else too, which is 4.
+// The cousins 5 and 6 are the parents of 8, and 9 is a child of 7.
+fn large_family() -> Pedigree {
+  family_of([
+    [none, none],
+    [none, none],
+    [0, 1],
+    [0, 1],
+    [0, none],
+    [2, none],
+    [none, 3],
+    [4, none],
+    [5, 6],
+    [none, 7],
+  ])
+}
+
+test "every lane gives the plain version's totals, in a full batch and a partial one" {
+  var pairs = List<Pair>()
+  for a in [0, 2, 8] {
+    for b in [3, 8, 9] { pairs.push((a, b)) }
+  }
+
+  expect_plain_totals(large_family(), pairs, 1, first_trials(lanes + 3))
+}
+
+// Any earlier people can be someone's parents, so these trees are full of loops.
+test "any tree gives the plain version's totals" (
+  choices: [(u8?, u8?); 7],
+  compared: [(u8, u8); 3],
+  seed: Int,
+  trial: Trial,
+) {
+  var family = family_of([[none, none]])
+  for (first, second) in choices {
+    size = family.size()
+    _ = family.add([first.map(n => Int(n) % size), second.map(n => Int(n) % size)])
+  }
+
+  pairs: List<Pair> = compared.map(((a, b)) => (7 - Int(a) % 8, 7 - Int(b) % 8))
+  expect_plain_totals(family, pairs, seed, [trial])
+}
+
+test "a child has one parent's strand or the other at each position, and never both" (seed: Int) {
+  family = family_of([[none, none], [none, none], [0, 1], [2, none]])
+  simulator = Simulator(family, [(0, 3), (1, 3)], seed)
+  keys = arrays.map([0, 1, 2, 3, 4, 5, 6, 7, 8, 9, 10, 11, 12, 13, 14, 15], n => mix(u32(n)))
+  var tracks = List.filled(simulator.plan.track_count, [[u32(0); lanes]; max_words])
+  var totals = List.filled(2, [u32(0); lanes])
+  walk_chromosome<9>(simulator, keys, 0, 284, edit tracks, edit totals)
+
+  // The grandchild's strand has a track for each of the grandparents' four strands.
+  picks = simulator.plan.meioses[2].picks
+  expect picks.size == 4
+  for k in 0..lanes {
+    for at in 0..284 {
+      expect picks.count(pick => (tracks[pick.child][at / 32][k] >> (at % 32)) & 1 == 1) == 1
+    }
+  }
+}
+
+// The plain version shares the way that crossovers are drawn, so check that against genetics. Each
+// meiosis halves the expected share, and dropping short stretches takes a little more off.
+test "averages and spreads are the textbook ones" {
+  (pair, share, lowest_spread, highest_spread) = each(
+    ((0, 2), 1.0, 0.0, 0.0),       // parent
+    ((2, 3), 0.75, 110.0, 170.0),  // sibling
+    ((0, 5), 0.5, 180.0, 260.0),   // grandparent
+    ((2, 4), 0.5, 150.0, 210.0),   // half sibling
+    ((3, 5), 0.5, 130.0, 190.0),   // aunt
+    ((5, 6), 0.25, 120.0, 180.0),  // first cousin
+    ((5, 7), 0.125, 90.0, 140.0),  // half first cousin
+    ((1, 9), 0.0, 0.0, 0.0),       // no relation
+  )
+
+  totals = Simulator(large_family(), [pair], 7).run(first_trials(1600))[0].map(cm => F64(cm))
+  mean = totals.sum() / 1600.0
+  spread = (totals.sum(cm => (cm - mean).powi(2)) / 1600.0).sqrt()
+  expect 0.95 * share * 3538.0 <= mean <= 1.005 * share * 3538.0
+  expect lowest_spread <= spread <= highest_spread
+}
+
+test "there's one crossover in 100 cM" {
+  in_word = List.filled_by(1 << 15, draw => u32(draw)).count(draw => after_crossover(draw) != 0)
+  expect (2.0 * F64(in_word) / 32_768.0 / 32.0 - 0.01).abs() < 0.000_001
+}
