@@ -1,0 +1,83 @@
+const sample = """
+  # The Hales
+  woman Ada Hale, born 1900, died 1980
+  man   Bert,born 1890-1899
+  person Cory, child of Ada Hale and Bert, shares 212.5 cM  # from the match list
+  woman Dot, child of Ada Hale, living
+
+  match Robin, born 1985
+  place child of Cory
+  place great-great-grandchild of Ada Hale and Bert
+  place as Dot
+  """
+
+fn years(earliest: Year, latest: Year) -> Span { Span { earliest, latest } }
+
+test "reads every kind of line" {
+  text = each(sample, "\u{feff}" + sample.replace("\n", "\r\n"))
+  expect puzzle_from(text) == Puzzle {
+    people: [
+      Person { name: "Ada Hale", sex: Sex.woman, born: years(1900, 1900), died: 1980 },
+      Person { name: "Bert", sex: Sex.man, born: years(1890, 1899) },
+      Person { name: "Cory", parents: [0, 1], shares: 212.5 },
+      Person { name: "Dot", sex: Sex.woman, parents: [0, none], is_living: true },
+    ],
+    newcomer: Person { name: "Robin", born: years(1985, 1985) },
+    placements: [
+      Placement { description: "child of Cory", position: :below([2, none], 0) },
+      Placement {
+        description: "great-great-grandchild of Ada Hale and Bert",
+        position: :below([0, 1], 3),
+      },
+      Placement { description: "as Dot", position: :same_as(3) },
+    ],
+  }
+}
+
+test "a mistake is reported with its line" {
+  (line, message) = each(
+    ("aunt Eve", "a line has to begin with woman, man, person, match or place"),
+    ("woman , born 1900", "a name is missing"),
+    ("woman Eve and Fay", "a name can't have the word 'and' in it"),
+    ("woman E\u{1b}ve", "there's a control character"),
+    ("woman Dot", "Dot is listed twice"),
+    ("woman Eve, born 19x0", "'19x0' isn't a year"),
+    ("woman Eve, died 10000", "'10000' isn't a year"),
+    ("woman Eve, born 1950-1940", "the years '1950-1940' are in the wrong order"),
+    ("woman Eve, born 1950, born 1951", "'born' is given twice"),
+    ("woman Eve, died 1950, living", "Eve is living, but died"),
+    ("woman Eve, living abroad", "can't understand 'living abroad'"),
+    ("woman Eve, shares -1", "'-1' isn't an amount from 0 to 4000 cM"),
+    ("woman Eve, shares 4001", "'4001' isn't an amount from 0 to 4000 cM"),
+    ("woman Eve, shares nan", "'nan' isn't an amount from 0 to 4000 cM"),
+    ("woman Eve, shares 1,750", "'750' isn't a detail that this line can have"),
+    ("woman Eve, child of Eve", "nobody named 'Eve' is listed above this line"),
+    ("woman Eve, child of Cory and Cory", "Cory can't be both parents"),
+    ("woman Eve, child of Dot and Ada Hale", "a child's DNA comes from one woman and one man"),
+    ("match Sam", "there can only be one match"),
+    ("place as Cory", "Cory has tested, and so isn't the match"),
+    (
+      "place great-child of Dot",
+      "expected 'child of', 'grandchild of', 'great-grandchild of' or 'as' after 'place'",
+    ),
+  )
+
+  expect puzzle_from("{sample}\n{line}") fails Mistake { line: some(11), message: said }
+    and said == message
+}
+
+test "a puzzle needs a match, a placement and an amount" {
+  expect puzzle_from("") fails Mistake { line: none, message: "there's no 'match' line" }
+  expect puzzle_from("match R") fails Mistake { line: none, message: "there's no 'place' line" }
+  expect puzzle_from("match R\nman A\nplace child of A") fails Mistake {
+    line: none,
+    message: "nobody has a 'shares' amount",
+  }
+}
+
+test "damaged text is read or refused, and never panics" (position: u16, byte: u8?) {
+  var bytes = copy sample.bytes
+  at = Int(position) % bytes.size
+  if byte is some(new) { bytes[at] = new } else { bytes.truncate(at) }
+  _ = puzzle_from(bytes.utf8_lossy()) catch _ {}
+}
