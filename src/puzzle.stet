@@ -28,3 +28,32 @@ pub data Placement { description: Text, position: Position }
 
 // Parents come before their children in `people`.
 pub data Puzzle { people: List<Person>, newcomer: Person, placements: List<Placement> }
+
+// Adds the match to the tree, below any unknown people that the position needs, and returns who the
+// match is.
+pub fn graft(edit people: List<Person>, newcomer: Person, position: Position) -> PersonId {
+  match position {
+    :same_as(id) => id
+    :below(ancestors, between) => {
+      var parents = ancestors
+      for generations in reverse 0..between {
+        people.push(Person { name: "{newcomer.name}'s {ancestor_word(generations)}", parents })
+        parents = [people.size - 1, none]
+      }
+
+      people.push(Person { ..newcomer, parents })
+      people.size - 1
+    }
+  }
+}
+
+fn ancestor_word(between: Size) -> Text {
+  if between == 0 { "parent" } else { "great-".repeat(between - 1) + "grandparent" }
+}
+
+test "a great-grandchild is grafted below two unknown people" {
+  var people: List<Person> = [Person { name: "Ada" }]
+  expect graft(edit people, Person { name: "Robin" }, :below([0, none], 2)) == 3
+  expect people[1..].map(person => (person.name, person.parents))
+    == [("Robin's grandparent", [0, none]), ("Robin's parent", [1, none]), ("Robin", [2, none])]
+}

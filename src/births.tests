@@ -1,0 +1,95 @@
+import ./parse
+
+// The lines are separated by semicolons, and the last is the placement.
+fn conflict_in(lines: Str) -> Text? {
+  given = parse.puzzle_from("person Tester, shares 0\n" + lines.replace("; ", "\n"))
+  expect tree_conflict(given.people) is none
+  placement_conflict(given, given.placements[0].position)
+}
+
+test "each limit allows its last year, and not the next" {
+  (parents, placement, allowed, refused) = each(
+    ("woman A, born 1900", "child of A", 1912, 1911),
+    ("man A, born 1900", "child of A", 1912, 1911),
+    ("woman A, born 1900", "child of A", 1960, 1961),
+    ("man A, born 1900", "child of A", 1990, 1991),
+    ("person A, born 1900", "child of A", 1990, 1991),
+    ("person A, born 1900; man B", "child of B and A", 1960, 1961),
+    ("woman A, died 1930", "child of A", 1930, 1931),
+    ("man A, died 1930", "child of A", 1931, 1932),
+    ("woman A, born 1900-1905", "child of A", 1912, 1911),
+    ("woman A, born 1900-1905", "child of A", 1965, 1966),
+    ("woman A, born 1900", "great-grandchild of A", 1936, 1935),
+    ("woman A, born 1800", "grandchild of A", 1950, 1951),
+    ("woman A, born 1900; man B, child of A", "child of B", 1924, 1923),
+    ("woman A; man B, born 1900, child of A", "child of A", 1948, 1949),
+    ("woman A; man B, born 1900, child of A", "child of A", 1852, 1851),
+    ("woman A, born 1900-1905", "as A", 1905, 1906),
+    ("woman A; man B, born 1950, child of A", "as A", 1938, 1939),
+  )
+
+  expect conflict_in("{parents}; match M, born {allowed}; place {placement}") is none
+  expect conflict_in("{parents}; match M, born {refused}; place {placement}") is not none
+}
+
+test "the reason names the facts that clash" {
+  (lines, reason) = each(
+    (
+      "woman A, born 1980; match M, born 1985; place child of A",
+      "a child of A would be born in 1992 or later, but M was born in 1985",
+    ),
+    (
+      "woman A, born 1900; match M, born 1980-1989; place child of A",
+      "a parent of M would be born in 1920 or later, but A was born in 1900",
+    ),
+    (
+      "man A, died 1980; match M, born 1985; place child of A",
+      "M was born in 1985, but A died in 1980",
+    ),
+    (
+      "man A, born 1970; match M, born 1985; place grandchild of A",
+      "a child of M's parent would be born in 1994 or later, but M was born in 1985",
+    ),
+    (
+      "man A, born 1970; match M, born 1985; place as A",
+      "M was born in 1985, but A was born in 1970",
+    ),
+    (
+      "man A, born 9999; match M; place child of A",
+      "a child of A would be born in 10011 or later, but years end at 9999",
+    ),
+  )
+
+  expect conflict_in(lines) == reason
+}
+
+test "a loop of generations can be impossible with no years at all" {
+  line = "woman A; woman B, child of A; woman C, child of B; woman D, child of C; "
+    + "woman E, child of D; man F, child of E; match M"
+  expect conflict_in("{line}; place child of A and F") is not none
+  expect conflict_in("{line}; place child of B and F") is none
+}
+
+// The match's father is in the tree with no birth year, so the model tries every year for him.
+test "a placement is refused just when no year works for the person in between" (
+  grandmother_born: u8,
+  grandmother_lived: u8,
+  father_died: u8,
+  match_born: u8,
+) {
+  (born, died) = (1800 + Int(grandmother_born), 1800 + Int(grandmother_born) + grandmother_lived)
+  (last, child) = (1850 + Int(father_died), 1850 + Int(match_born))
+  given = parse.puzzle_from(
+    "woman G, born {born}, died {died}, shares 0\nman F, died {last}, child of G\n"
+      + "match M, born {child}\nplace child of F"
+  )
+
+  works = List.filled_by(600, n => 1700 + n).any(father => {
+    12 <= father - born <= 60
+      and father <= min(died, last)
+      and 12 <= child - father <= 90
+      and child <= last + 1
+  })
+
+  expect (placement_conflict(given, given.placements[0].position) is none) == works
+}
