@@ -1,0 +1,25 @@
+fn estimate_of(count: u32, log: fn(u32) -> F64) -> Estimate {
+  var weights = Weights()
+  for trial in 0..count { weights.add(u32(trial), log(u32(trial))) }
+  weights.estimate()
+}
+
+test "equal weights give an exact answer, however small they are" {
+  log = each(0.0, -3.0, -50_000.0)
+  expect estimate_of(100, _ => log) == Estimate { log, margin: 0.0 }
+}
+
+test "the estimate is the average weight" (tenths: [u8; 64]) {
+  logs = tenths.map(n => -F64(n) / 10.0)
+  average = logs.sum(log => log.exp()) / 64.0
+  expect (estimate_of(64, trial => logs[trial]).log - average.ln()).abs() < 1e-9
+}
+
+test "one lucky trial gives a wide margin" {
+  estimate = estimate_of(3200, trial => if trial == 7 { 0.0 } else { -20.0 })
+  expect estimate.margin > 8.0
+}
+
+test "the tolerance widens after four relatives" {
+  expect log_weight(8.0, 1) == -4.0 and log_weight(8.0, 4) == -4.0 and log_weight(8.0, 16) == -1.0
+}
