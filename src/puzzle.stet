@@ -1,5 +1,5 @@
 // What the volunteer knows: a tree, the amounts shared with the match, and the placements to try.
-import ./pedigree { Parents, PersonId }
+import ./pedigree { Parents, Pedigree, PersonId }
 
 pub type Year = Int where 1 <= it <= 9999
 
@@ -45,6 +45,25 @@ pub fn graft(edit people: List<Person>, newcomer: Person, position: Position) ->
       people.size - 1
     }
   }
+}
+
+// Returns one pedigree with a separate match at each of the positions, and who those matches are.
+pub fn Puzzle.with_matches(self, positions: [Position]) -> (Pedigree, List<PersonId>) {
+  var people = copy @people, matches = List<PersonId>(), family = Pedigree()
+  for position in positions { matches.push(graft(edit people, @newcomer, position)) }
+  for person in people { _ = family.add(person.parents) }
+  (family, matches)
+}
+
+pub data Tester { id: PersonId, shares: F64 }
+
+pub fn Puzzle.testers(self) -> List<Tester> {
+  var found = List<Tester>()
+  for id, person in @people {
+    if person.shares is some(shares) { found.push(Tester { id, shares }) }
+  }
+
+  found
 }
 
 fn ancestor_word(between: Size) -> Text {
