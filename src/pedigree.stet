@@ -17,7 +17,8 @@ pub fn Pedigree.new() -> Pedigree { Pedigree {} }
 pub fn Pedigree.size(self) -> Size { @parents.size }
 
 pub fn Pedigree.add(edit self, parents: Parents) -> PersonId {
-  require parents.all(parent => parent is none or (parent is some(id) and id < @parents.size))
+  require if parents[0] is some(first) { first < @parents.size }
+  require if parents[1] is some(second) { second < @parents.size }
 
   @parents.push(parents)
   @parents.size - 1
