@@ -35,8 +35,8 @@ fn Group.add(edit self, log: F64) {
 
 pub type Weights { groups: [Group; group_count] = [Group {}; group_count] }
 
-// The logarithm of a likelihood, and how far the true value may be on either side.
-pub data Estimate { log: F64, margin: F64 }
+// The logarithm of a likelihood, and the range that the true value may be in.
+pub data Estimate { low: F64, log: F64, high: F64 }
 
 pub fn Weights.new() -> Weights { Weights {} }
 
@@ -54,8 +54,17 @@ pub fn Weights.estimate(self) -> Estimate {
 
   // If one lucky trial outweighs the rest, the estimate is no surer than a single group's.
   groups_that_count = means.sum().powi(2) / means.sum(mean => mean * mean)
-  Estimate {
-    log: peak + (means.sum() / F64(group_count)).ln(),
-    margin: standard_errors * (variance / groups_that_count).sqrt(),
-  }
+  margin = standard_errors * (variance / groups_that_count).sqrt()
+  log = peak + (means.sum() / F64(group_count)).ln()
+  trials = F64(@groups.sum(group => group.count))
+  Estimate { low: log - margin, log, high: min(log + margin, ceiling(log, trials)) }
+}
+
+// The groups of a hopeless placement scatter so widely that its margin could reach the leader's,
+// and tie the whole ranking. But no trial weighs more than 1, so a total weight is at least as
+// steady as a count of rare events. This is the highest likelihood that such a count would allow.
+fn ceiling(log: F64, trials: F64) -> F64 {
+  half = standard_errors / 2.0
+  total = log.exp() * trials
+  ((half + (total + half * half).sqrt()).powi(2) / trials).ln()
 }

@@ -6,7 +6,7 @@ fn estimate_of(count: u32, log: fn(u32) -> F64) -> Estimate {
 
 test "equal weights give an exact answer, however small they are" {
   log = each(0.0, -3.0, -50_000.0)
-  expect estimate_of(100, _ => log) == Estimate { log, margin: 0.0 }
+  expect estimate_of(100, _ => log) == Estimate { low: log, log, high: log }
 }
 
 test "the estimate is the average weight" (tenths: [u8; 64]) {
@@ -17,7 +17,12 @@ test "the estimate is the average weight" (tenths: [u8; 64]) {
 
 test "one lucky trial gives a wide margin" {
   estimate = estimate_of(3200, trial => if trial == 7 { 0.0 } else { -20.0 })
-  expect estimate.margin > 8.0
+  expect estimate.log - estimate.low > 8.0
+}
+
+test "trials that all miss can't hide more than a few hits" {
+  estimate = estimate_of(3200, trial => -30.0 - 5.0 * F64(trial % 32))
+  expect (estimate.high.exp() * 3200.0 - 9.0).abs() < 0.001
 }
 
 test "the tolerance widens after four relatives" {

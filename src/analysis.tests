@@ -1,0 +1,72 @@
+import ./parse
+import ./plain
+
+const family = """
+  woman Ada, born 1900
+  man Bert, born 1900
+  woman Cora, born 1925, child of Ada and Bert
+  man Dan, born 1928, child of Ada and Bert
+  woman Eve, born 1950, child of Cora, shares 880
+  match Robin, born 1960
+
+  """
+
+// Returns each placement and its rank, in the order that they're shown.
+fn ranking(text: Str, seed: Int = 1, trials: TrialCount = 16_000) -> List<(Int, Int)> {
+  analyze(parse.puzzle_from(text), seed, trials).standings.map(each => (each.placement, each.rank))
+}
+
+test "880 cM is a first cousin, and then a half first cousin, and never a half sibling" {
+  places = "place child of Cora\nplace grandchild of Ada\nplace child of Dan"
+  expect ranking(family + places) == [(2, 1), (1, 2), (0, 3)]
+}
+
+// No trial of the half sibling comes near 880 cM, so its groups scatter widely.
+test "a hopeless placement doesn't tie with the leader, even after few trials" {
+  places = "place child of Cora\nplace grandchild of Ada\nplace child of Dan"
+  expect ranking(family + places, 1, 1000) == [(2, 1), (0, 2), (1, 2)]
+}
+
+test "the best fit is still rejected if its years are impossible" {
+  given = parse.puzzle_from(family + "place grandchild of Eve\nplace child of Cora")
+  analysis = analyze(given, 1, 100)
+  expect analysis.rejections.map(each => each.placement) == [0]
+  expect analysis.standings.map(each => (each.placement, each.rank, each.chance)) == [(1, 1, 1.0)]
+}
+
+test "every placement may be rejected" { expect ranking(family + "place child of Eve") == [] }
+
+// Both are Eve's first cousin, so any order between them would be noise.
+test "placements with the same relationships are tied, whether they fit well or badly" {
+  amount = each("880", "300", "0", "3500")
+  trials: TrialCount = each(32, 500)
+  text = family.replace("880", amount) + "place child of Dan\nplace grandchild of Ada and Bert"
+  expect ranking(text, each(0..10), trials) == [(0, 1), (1, 1)]
+}
+
+test "more trials separate placements that differ only a little" {
+  text = "woman A\nwoman B, child of A\nwoman C, child of B, shares 1750\nmatch M\n"
+    + "place grandchild of C\nplace child of B"
+  expect ranking(text, 1, 32) == [(0, 1), (1, 1)]
+  expect ranking(text, 1, 8000) == [(1, 1), (0, 2)]
+}
+
+test "a match who was simulated at one placement is found there" {
+  set_time_limit(120s)
+  tree = "woman A\nman B\nman C, child of A and B\nman D, child of A and B\nman E, child of A\n"
+    + "man F, child of C, shares F_\nman G, child of D, shares G_\nman H, child of E, shares H_\n"
+    + "match M\nplace child of C\nplace child of D\nplace child of E\nplace grandchild of A and B"
+  blank = parse.puzzle_from(tree.replace("F_", "0").replace("G_", "0").replace("H_", "0"))
+  truth = each(0..4)
+  (people, matches) = blank.with_matches([blank.placements[truth].position])
+  cm = plain.totals(people, [(matches[0], 5), (matches[0], 6), (matches[0], 7)], 99, each(0, 1, 2))
+
+  text = tree.replace("F_", "{cm[0]}").replace("G_", "{cm[1]}").replace("H_", "{cm[2]}")
+  [first, second, ..] = analyze(parse.puzzle_from(text), 1, 16_000).standings else panic("too few")
+  expect first.placement == truth and first.chance > 0.99
+
+  // After a freak inheritance, so few trials come close that a tie is the honest answer.
+  is_freak =
+    [0, 1, 2].any(at => not first.fit.ranges[at].low <= cm[at] <= first.fit.ranges[at].high)
+  expect second.rank == 2 or is_freak
+}
