@@ -1,0 +1,68 @@
+// These tests run the real main on a simulated machine.
+import server/scenarios { CommandResult, run_command }
+
+const hales: [u8] = embed "../examples/hales.txt"
+
+// test/run.sh expects the same report from the built program, which uses vector instructions.
+const hales_report: [u8] = embed "../test/hales.out"
+
+fn with_tool(scene: fn()) {
+  scenarios.run(main, autostart: false, files: [("hales.txt", hales.utf8_lossy())], scene)
+}
+
+// The lines are separated by semicolons.
+fn run_on(lines: Str) -> CommandResult {
+  run_command("- --trials 500", input: lines.replace("; ", "\n"))
+}
+
+test "prints the example's report" with scenarios {
+  with_tool(() => {
+    expect run_command("hales.txt --trials 4001")
+      == CommandResult { stdout: hales_report.utf8_lossy() }
+    expect run_command("hales.txt --trials 4001 --seed 2").stdout.lines()[1..]
+      != hales_report.utf8_lossy().lines()[1..]
+  })
+}
+
+test "shows a tie, and says when nothing fits" with scenarios {
+  with_tool(() => {
+    output = run_on("man A, shares 90; match M; place child of A; place child of A").stdout
+    expect output.contains("1 tied     50%  A  child of A\n1 tied     50%  B  child of A\n")
+    expect output.contains("The trials can't separate placements that are tied.\n")
+    expect output.contains("No placement explains every amount")
+  })
+}
+
+test "says when every placement is rejected" with scenarios {
+  with_tool(() => {
+    expect run_on("man A, born 2000, shares 90; match M, born 1990; place child of A")
+      == CommandResult {
+        stdout: "Where M fits (500 trials, seed 1)\n\nRejected by birth years\nA  child of A\n"
+          + "   a child of A would be born in 2012 or later, but M was born in 1990\n\n"
+          + "No placement is left to rank.\n",
+      }
+  })
+}
+
+test "a mistake in the file exits with 1" with scenarios {
+  with_tool(() => {
+    expect run_on("man A; man A")
+      == CommandResult { exit_code: 1, stderr: "cousin: line 2: A is listed twice\n" }
+    expect run_on("man A, born 2000, died 1990, shares 0; match M; place child of A")
+      == CommandResult {
+        exit_code: 1,
+        stderr: "cousin: the tree's own years are impossible: A was born in 2000, but A died in 1990\n",
+      }
+  })
+
+  expect answer([0xff], 1, 32) fails Mistake { line: none, message: "the file isn't UTF-8 text" }
+}
+
+test "a missing file or a bad option exits with 2" with scenarios {
+  with_tool(() => {
+    expect run_command("x")
+      == CommandResult { exit_code: 2, stderr: "cousin: \"x\": no such file or folder\n" }
+    expect run_command("hales.txt --trials 31").exit_code == 2
+    expect run_command("hales.txt --trials 4294967297").exit_code == 2
+  })
+}

@@ -1,0 +1,123 @@
+// Turns an analysis into the text that the command prints.
+import unicode
+import ./analysis { Analysis, Standing }
+import ./fit { Range }
+import ./likelihood
+import ./puzzle { Puzzle }
+
+const placements_per_table = 4
+
+// Names placements A to Z, and then AA, AB and so on.
+fn label(placement: Size) -> Text {
+  letter = "{Char(u8(65 + placement % 26))}"
+  if placement < 26 { letter } else { label(placement / 26 - 1) + letter }
+}
+
+// A simulation can't show that anything is certain or impossible, so this never says 0% or 100%.
+fn percent(chance: F64) -> Text {
+  if chance < 0.01 { return "<1%" }
+  if chance > 0.99 { return ">99%" }
+  "{(100.0 * chance).to_fixed(0)}%"
+}
+
+// This allows for the differences between companies, which don't all report 3538 cM for a parent.
+fn is_well_outside(range: Range, shares: F64) -> Bool {
+  likelihood.miss(F64(range.low), shares) > 1.0 or likelihood.miss(F64(range.high), shares) < -1.0
+}
+
+fn explains_all(given: Puzzle, standing: Standing) -> Bool {
+  for index, tester in given.testers() {
+    if is_well_outside(standing.fit.ranges[index], tester.shares) { return false }
+  }
+
+  true
+}
+
+fn rejections_text(given: Puzzle, found: Analysis) -> Text {
+  var text = "Rejected by birth years\n"
+  for rejection in found.rejections {
+    text += "{label(rejection.placement)}  {given.placements[rejection.placement].description}\n"
+    text += "   {rejection.reason}\n"
+  }
+
+  text
+}
+
+fn is_tied(found: Analysis, standing: Standing) -> Bool {
+  found.standings.count(other => other.rank == standing.rank) > 1
+}
+
+fn ranking_text(given: Puzzle, found: Analysis) -> Text {
+  var rows: List<List<Text>> = [["Rank", "Chance", "", "Placement"]]
+  for standing in found.standings {
+    rows.push([
+      if is_tied(found, standing) { "{standing.rank} tied" } else { "{standing.rank}" },
+      percent(standing.chance),
+      label(standing.placement),
+      given.placements[standing.placement].description,
+    ])
+  }
+
+  var text = unicode.format_table(rows, [:left, :right])
+  if found.standings.any(standing => is_tied(found, standing)) {
+    text += "The trials can't separate placements that are tied.\n"
+  }
+
+  if not found.standings.any(standing => explains_all(given, standing)) {
+    text += "No placement explains every amount, so the right one may not be listed.\n"
+  }
+
+  text
+}
+
+fn range_text(range: Range, shares: F64) -> Text {
+  mark = if is_well_outside(range, shares) { " *" } else { "" }
+  if range.low == range.high { return "{range.median}{mark}" }
+  "{range.median} ({range.low}-{range.high}){mark}"
+}
+
+fn ranges_table(given: Puzzle, standings: [Standing]) -> Text {
+  heading: List<Text> = ["Relative", "Shares"]
+  var rows: List<List<Text>> = [heading + standings.map(standing => label(standing.placement))]
+  for index, tester in given.testers() {
+    known: List<Text> = [given.people[tester.id].name, "{tester.shares}"]
+    rows.push(known + standings.map(each => range_text(each.fit.ranges[index], tester.shares)))
+  }
+
+  unicode.format_table(rows, [:left, :right])
+}
+
+fn ranges_text(given: Puzzle, found: Analysis) -> Text {
+  tables = found.standings.chunks(placements_per_table).map(part => ranges_table(given, part))
+  var text = "Expected cM: the median, and the range of 99% of the trials\n" + tables.join("\n")
+  if not found.standings.all(standing => explains_all(given, standing)) {
+    text += "* The shared amount is well outside this range.\n"
+  }
+
+  text
+}
+
+pub fn text_of(given: Puzzle, found: Analysis, seed: Int, trials: Int) -> Text {
+  var sections: List<Text> = [
+    "Where {given.newcomer.name} fits ({trials.with_commas()} trials, seed {seed})\n",
+  ]
+
+  if not found.rejections.is_empty() { sections.push(rejections_text(given, found)) }
+  if found.standings.is_empty() {
+    sections.push("No placement is left to rank.\n")
+  } else {
+    sections.push(ranking_text(given, found))
+    sections.push(ranges_text(given, found))
+  }
+
+  sections.join("\n")
+}
+
+expect [0, 25, 26, 701, 702].map(at => label(at)) == ["A", "Z", "AA", "ZZ", "AAA"]
+expect [0.0, 0.01, 0.456, 0.99, 1.0].map(x => percent(x)) == ["<1%", "1%", "46%", "99%", ">99%"]
+
+test "an amount is marked only if it's well outside its range" {
+  parent = Range { low: 3538, median: 3538, high: 3538 }
+  expect [3400.0, 3450.0, 3600.0, 3700.0].map(cm => range_text(parent, cm))
+    == ["3538 *", "3538", "3538", "3538 *"]
+}

@@ -1,0 +1,22 @@
+Where Robin fits (4,001 trials, seed 1)
+
+Rejected by birth years
+E  child of Ed
+   Robin was born in 1982, but Ed died in 1951
+F  child of Kim
+   a child of Kim would be born in 1986 or later, but Robin was born in 1982
+
+Rank    Chance     Placement
+1          74%  A  child of Gus
+2 tied     <1%  B  child of Hal
+2 tied     <1%  C  grandchild of Cora
+2 tied     25%  D  great-grandchild of Ada Hale and Bert Hale
+The trials can't separate placements that are tied.
+
+Expected cM: the median, and the range of 99% of the trials
+Relative  Shares  A              B                 C               D
+Fay          455  413 (167-741)  412 (172-750)     856 (458-1322)  416 (175-736)
+Ivy          390  420 (158-726)  411 (168-734)     415 (167-757)   415 (170-742)
+Jon          240  198 (40-449)   199 (41-435)      419 (159-782)   201 (36-440)
+Max          205  203 (37-480)   855 (458-1321) *  93 (0-273)      93 (7-278)
+* The shared amount is well outside this range.

@@ -1,0 +1,15 @@
+#!/bin/sh
+# The tests run vector code a lane at a time. This checks that the built program, with real vector
+# instructions, prints the same report as they expect, on all cores and on one.
+set -eu
+here=$(dirname "$0")
+
+"$PROGRAM" "$here/../examples/hales.txt" --trials 4001 > out
+diff "$here/hales.out" out
+
+"$PROGRAM" - < "$here/../examples/hales.txt" > all_cores
+if command -v taskset > /dev/null; then
+  core=$(taskset -cp $$ | sed 's/.*: //; s/[-,].*//')
+  taskset -c "$core" "$PROGRAM" - < "$here/../examples/hales.txt" > one_core
+  diff all_cores one_core
+fi
