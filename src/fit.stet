@@ -14,14 +14,40 @@ pub data Range { low: Int, median: Int, high: Int }
 
 pub data Fit {
   estimate: Estimate,
-  ranges: List<Range>,  // one for each tester
+  ranges: List<Range>,   // one for each tester
+  closest: List<Trial>,  // the trials that came closest to the reported amounts, best first
 }
+
+// This many trials measure a test's worth to about 1%.
+const max_closest = 4000
 
 // Memory holds the totals of one round at a time.
 const job_size = 256
 const round_size = 32 * job_size
 
+// The trials with the smallest distances so far. The list grows to twice its size between sorts.
+type Closest { size: Size, kept: List<(F64, Trial)> = [], cutoff: F64 = F64.infinity() }
+
+fn Closest.trim(edit self) {
+  @kept.sort_by(((distance, _)) => distance)
+  @kept.truncate(@size)
+  if @kept.last() is some((distance, _)) { @cutoff = distance }
+}
+
+fn Closest.add(edit self, trial: Trial, distance: F64) {
+  if distance >= @cutoff { return }
+  @kept.push((distance, trial))
+  if @kept.size == 2 * @size { @trim() }
+}
+
+fn Closest.trials(take self) -> List<Trial> {
+  var closest = self
+  closest.trim()
+  closest.kept.map(((_, trial)) => trial)
+}
+
 type Tally {
+  closest: Closest,
   weights: Weights = Weights(),
   counts: List<List<Int>>,  // for each tester, how many trials shared each number of cM
 }
@@ -40,6 +66,7 @@ fn Tally.add(edit self, testers: [Tester], first: Size, totals: [List<u16>]) {
 
   for at, distance in distances {
     @weights.add(Trial(first + at), likelihood.log_weight(distance, testers.size))
+    @closest.add(Trial(first + at), distance)
   }
 }
 
@@ -71,7 +98,12 @@ pub fn measure(given: Puzzle, positions: [Position], seed: Int, trials: TrialCou
   pairs: List<Pair> = matches.flat_map(id => testers.map(tester => (id, tester.id)))
   simulator = Simulator(family, pairs, seed)
 
-  var tallies = List.filled(positions.size, Tally { counts: List.filled(testers.size, []) })
+  empty = Tally {
+    closest: Closest { size: min(trials / 8, max_closest) },
+    counts: List.filled(testers.size, []),
+  }
+
+  var tallies = List.filled(positions.size, empty)
   for start in 0..trials by round_size {
     numbers = List.filled_by(min(round_size, trials - start), at => Trial(start + at))
     jobs = parallel.filled_by(numbers.size.ceil_div(job_size), job => {
@@ -90,5 +122,6 @@ pub fn measure(given: Puzzle, positions: [Position], seed: Int, trials: TrialCou
   tallies.map(tally => Fit {
     estimate: tally.weights.estimate(),
     ranges: tally.counts.map(counts => range_of(counts)),
+    closest: tally.closest.trials(),
   })
 }

@@ -37,6 +37,11 @@ test "the fits follow from the plain version's totals" {
     })
 
     expect (found.estimate.log - (weights.sum() / 288.0).ln()).abs() < 1e-9
+    expect found.closest
+      == List
+        .filled_by(288, trial => Trial(trial))
+        .sorted_by(trial => -weights[trial])
+        .first_items(36)
   }
 }
 
