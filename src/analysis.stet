@@ -2,6 +2,7 @@
 import ./births
 import ./fit { Fit, TrialCount }
 import ./likelihood { Estimate }
+import ./next_test { Advice, Leader }
 import ./puzzle { Puzzle }
 import ./ranks { Score }
 
@@ -15,9 +16,13 @@ pub data Standing {
   fit: Fit,
 }
 
+// The leaders are the first of the standings.
+pub data NextTest { leader_count: Size, advice: Advice }
+
 pub data Analysis {
   rejections: List<Rejection>,
-  standings: List<Standing>,  // by rank, and within a tie in the puzzle's order
+  standings: List<Standing>,    // by rank, and within a tie in the puzzle's order
+  next_test: NextTest? = none,  // if there are at least two standings
 }
 
 // Scores are in millionths, and are rounded outward so that rounding never breaks a tie.
@@ -47,6 +52,20 @@ fn standings_of(placements: [Size], fits: [Fit]) -> List<Standing> {
   standings
 }
 
+// The leaders are the first two, any others with a tenth of the best chance, and all that tie with
+// those.
+fn count_leaders(standings: [Standing]) -> Size {
+  require standings.size >= 2
+
+  best = standings.map(each => each.chance).max() else panic("there are standings")
+  var last_rank = standings[1].rank
+  for each in standings {
+    if each.chance >= best / 10.0 { last_rank = max(last_rank, each.rank) }
+  }
+
+  standings.count(each => each.rank <= last_rank)
+}
+
 pub fn analyze(given: Puzzle, seed: Int, trials: TrialCount) -> Analysis {
   var rejections = List<Rejection>(), possible = List<Size>()
   for index, placement in given.placements {
@@ -58,6 +77,15 @@ pub fn analyze(given: Puzzle, seed: Int, trials: TrialCount) -> Analysis {
 
   if possible.is_empty() { return Analysis { rejections, standings: [] } }
 
-  fits = fit.measure(given, possible.map(at => given.placements[at].position), seed, trials)
-  Analysis { rejections, standings: standings_of(possible, fits) }
+  (family, matches) = given.with_matches(possible.map(at => given.placements[at].position))
+  standings = standings_of(possible, fit.measure(family, matches, given.testers(), seed, trials))
+  if standings.size < 2 { return Analysis { rejections, standings } }
+
+  leaders = standings[..count_leaders(standings)].map(standing => {
+    at = possible.find(standing.placement) else panic("only possible placements are ranked")
+    Leader { newcomer: matches[at], trials: standing.fit.closest }
+  })
+
+  advice = next_test.advise(given.people, family, leaders, seed)
+  Analysis { rejections, standings, next_test: NextTest { leader_count: leaders.size, advice } }
 }

@@ -70,3 +70,64 @@ test "a match who was simulated at one placement is found there" {
     [0, 1, 2].any(at => not first.fit.ranges[at].low <= cm[at] <= first.fit.ranges[at].high)
   expect second.rank == 2 or is_freak
 }
+
+// Robin is Eve's first cousin, as a child of Dan or of Sid.
+const two_uncles = """
+  woman Ada
+  man Bert
+  woman Cora, child of Ada and Bert
+  man Dan, child of Ada and Bert
+  man Sid, child of Ada and Bert
+  woman Eve, child of Cora, shares 880, living
+  match Robin
+  place child of Dan
+  place child of Sid
+
+  """
+
+fn advice_for(text: Str, seed: Int = 1) -> Text {
+  given = parse.puzzle_from(text)
+  next = analyze(given, seed, 4000).next_test else return "none"
+  match next.advice {
+    :ask(id, _) => given.people[id].name
+    else => "{next.advice}"
+  }
+}
+
+test "the nearest living relative on a leader's line is the one to test" {
+  others = "man Cousin, child of Cora, living\nman Son, child of Dan{each("", ", living")}\n"
+    + "man Grandson, child of Son, living"
+  expect advice_for(two_uncles + others)
+    == if others.contains("Dan, living") { "Son" } else { "Grandson" }
+}
+
+test "nobody is suggested who is related to the leaders in the same way" {
+  others = "man Cousin, child of Cora, living\nman Kid, child of Eve, living\nman Stranger, living"
+  expect advice_for(two_uncles + others, each(0..5)) == "nobody_would_help"
+}
+
+test "someone who has tested, or isn't known to be living, is never suggested" {
+  expect advice_for(two_uncles) == "nobody_to_ask"
+}
+
+// Taken alone, Kid would share twice as much with Eve's cousin as with her half cousin.
+test "a tested person's child adds nothing" {
+  text = family.replace("880", "620")
+    + "man Kid, child of Eve, living\nplace child of Dan\nplace grandchild of Ada"
+  expect advice_for(text) == "nobody_would_help"
+}
+
+test "one placement needs no test" { expect advice_for(family + "place child of Dan") == "none" }
+
+test "the leaders are the first two, those with a tenth of the best chance, and their ties" {
+  (drawn, expected) = each<(List<(Int, F64)>, Int)>(
+    ([(1, 0.98), (2, 0.01), (3, 0.01)], 2),
+    ([(1, 0.98), (2, 0.01), (2, 0.01)], 3),
+    ([(1, 0.6), (2, 0.28), (3, 0.07), (4, 0.05)], 3),
+    ([(1, 0.5), (1, 0.5), (3, 0.0)], 2),
+  )
+
+  blank = Fit { estimate: Estimate { low: 0.0, log: 0.0, high: 0.0 }, ranges: [], closest: [] }
+  standings = drawn.map(((rank, chance)) => Standing { placement: 0, rank, chance, fit: blank })
+  expect count_leaders(standings) == expected
+}

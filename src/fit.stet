@@ -1,8 +1,8 @@
 // Runs the trials on all cores, and sums up how well each placement fits.
 import parallel
 import ./likelihood { Estimate, Weights }
-import ./pedigree { Pair }
-import ./puzzle { Position, Puzzle, Tester }
+import ./pedigree { Pair, Pedigree, PersonId }
+import ./puzzle { Tester }
 import ./walk { Simulator, Trial }
 
 // Each of the likelihood's groups needs a trial, and a trial's number has 32 bits.
@@ -28,22 +28,17 @@ const round_size = 32 * job_size
 // The trials with the smallest distances so far. The list grows to twice its size between sorts.
 type Closest { size: Size, kept: List<(F64, Trial)> = [], cutoff: F64 = F64.infinity() }
 
-fn Closest.trim(edit self) {
-  @kept.sort_by(((distance, _)) => distance)
-  @kept.truncate(@size)
-  if @kept.last() is some((distance, _)) { @cutoff = distance }
+fn Closest.best(self) -> List<(F64, Trial)> {
+  copy @kept.sorted_by(((distance, _)) => distance).first_items(@size)
 }
 
 fn Closest.add(edit self, trial: Trial, distance: F64) {
   if distance >= @cutoff { return }
   @kept.push((distance, trial))
-  if @kept.size == 2 * @size { @trim() }
-}
-
-fn Closest.trials(take self) -> List<Trial> {
-  var closest = self
-  closest.trim()
-  closest.kept.map(((_, trial)) => trial)
+  if @kept.size == 2 * @size {
+    @kept = @best()
+    @cutoff = @kept[@size - 1].0
+  }
 }
 
 type Tally {
@@ -91,10 +86,14 @@ fn range_of(counts: [Int]) -> Range {
   }
 }
 
-// Returns a fit for each position.
-pub fn measure(given: Puzzle, positions: [Position], seed: Int, trials: TrialCount) -> List<Fit> {
-  testers = given.testers()
-  (family, matches) = given.with_matches(positions)
+// Returns a fit for each of the matches, who stand for one placement each.
+pub fn measure(
+  family: Pedigree,
+  matches: [PersonId],
+  testers: [Tester],
+  seed: Int,
+  trials: TrialCount,
+) -> List<Fit> {
   pairs: List<Pair> = matches.flat_map(id => testers.map(tester => (id, tester.id)))
   simulator = Simulator(family, pairs, seed)
 
@@ -103,7 +102,7 @@ pub fn measure(given: Puzzle, positions: [Position], seed: Int, trials: TrialCou
     counts: List.filled(testers.size, []),
   }
 
-  var tallies = List.filled(positions.size, empty)
+  var tallies = List.filled(matches.size, empty)
   for start in 0..trials by round_size {
     numbers = List.filled_by(min(round_size, trials - start), at => Trial(start + at))
     jobs = parallel.filled_by(numbers.size.ceil_div(job_size), job => {
@@ -122,6 +121,6 @@ pub fn measure(given: Puzzle, positions: [Position], seed: Int, trials: TrialCou
   tallies.map(tally => Fit {
     estimate: tally.weights.estimate(),
     ranges: tally.counts.map(counts => range_of(counts)),
-    closest: tally.closest.trials(),
+    closest: tally.closest.best().map(((_, trial)) => trial),
   })
 }

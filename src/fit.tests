@@ -15,7 +15,8 @@ const cousins = """
 
 fn fits_for(text: Str, seed: Int, trials: TrialCount) -> List<Fit> {
   given = parse.puzzle_from(text)
-  measure(given, given.placements.map(placement => placement.position), seed, trials)
+  (family, matches) = given.with_matches(given.placements.map(placement => placement.position))
+  measure(family, matches, given.testers(), seed, trials)
 }
 
 test "the fits follow from the plain version's totals" {

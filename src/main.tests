@@ -33,6 +33,17 @@ test "shows a tie, and says when nothing fits" with scenarios {
   })
 }
 
+test "says why there's nobody to test" with scenarios {
+  with_tool(() => {
+    lines = "man A, shares 3500; match M; place child of A; place child of A; place child of A"
+    expect run_on(lines).stdout.contains(
+      "\nTo see whose test would separate A, B and C, mark untested relatives as 'living'.\n"
+    )
+    expect run_on("{lines}; man B, living").stdout
+      .contains("\nNo living relative's test would clearly separate A, B and C.\n")
+  })
+}
+
 test "says when every placement is rejected" with scenarios {
   with_tool(() => {
     expect run_on("man A, born 2000, shares 90; match M, born 1990; place child of A")

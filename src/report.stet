@@ -1,6 +1,6 @@
 // Turns an analysis into the text that the command prints.
 import unicode
-import ./analysis { Analysis, Standing }
+import ./analysis { Analysis, NextTest, Standing }
 import ./fit { Range }
 import ./likelihood
 import ./puzzle { Puzzle }
@@ -70,6 +70,19 @@ fn ranking_text(given: Puzzle, found: Analysis) -> Text {
   text
 }
 
+fn next_test_text(given: Puzzle, found: Analysis, next: NextTest) -> Text {
+  labels = found.standings[..next.leader_count].map(standing => label(standing.placement))
+  leaders = labels[..labels.size - 1].join(", ") + " and " + labels[labels.size - 1]
+  match next.advice {
+    :ask(id, accuracy) => "Test {given.people[id].name} next, to separate {leaders}.\n"
+      + "That result would point to the right one {percent(accuracy)} of the time, "
+      + "against {percent(1.0 / F64(labels.size))} for a guess.\n"
+    :nobody_to_ask =>
+      "To see whose test would separate {leaders}, mark untested relatives as 'living'.\n"
+    :nobody_would_help => "No living relative's test would clearly separate {leaders}.\n"
+  }
+}
+
 fn range_text(range: Range, shares: F64) -> Text {
   mark = if is_well_outside(range, shares) { " *" } else { "" }
   if range.low == range.high { return "{range.median}{mark}" }
@@ -107,6 +120,7 @@ pub fn text_of(given: Puzzle, found: Analysis, seed: Int, trials: Int) -> Text {
     sections.push("No placement is left to rank.\n")
   } else {
     sections.push(ranking_text(given, found))
+    if found.next_test is some(next) { sections.push(next_test_text(given, found, next)) }
     sections.push(ranges_text(given, found))
   }
 

@@ -13,6 +13,9 @@ Rank    Chance     Placement
 2 tied     25%  D  great-grandchild of Ada Hale and Bert Hale
 The trials can't separate placements that are tied.
 
+Test Gus next, to separate A, B, C and D.
+That result would point to the right one 79% of the time, against 25% for a guess.
+
 Expected cM: the median, and the range of 99% of the trials
 Relative  Shares  A              B                 C               D
 Fay          455  413 (167-741)  412 (172-750)     856 (458-1322)  416 (175-736)

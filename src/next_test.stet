@@ -1,0 +1,88 @@
+// Finds the relative whose test would best separate the leading placements.
+//
+// It reruns only the trials that came closest to the amounts that are already known. So a relative
+// gets credit only for what their test would add, and a tested person's child usually gets none.
+import parallel
+import ./pedigree { Pair, Pedigree, PersonId }
+import ./puzzle { Person }
+import ./walk { Simulator, Trial }
+
+// The match at one of the leading placements. All leaders have the same number of trials.
+pub data Leader { newcomer: PersonId, trials: List<Trial> }
+
+pub type Advice =
+  | ask(PersonId, F64)  // with how often the result would point to the right leader
+  | nobody_to_ask
+  | nobody_would_help
+
+// Totals are grouped by their square roots, and the genome's is under 60.
+const bin_count = 60
+
+// How many trials fell in each bin, for the even trials and for the odd ones.
+type Halves = [[Int; bin_count]; 2]
+
+fn count_bins(totals: [u16]) -> Halves {
+  var halves = [[0; bin_count]; 2]
+  for at, total in totals { halves[at % 2][Int(total).isqrt()] += 1 }
+  halves
+}
+
+// Returns how often a result would point to the leader that it came from. Half of the trials decide
+// where each result points, and the other half are scored, or else noise would look like a signal.
+fn accuracy(leaders: [Halves]) -> F64 {
+  var right = 0.0, all = 0
+  for half in 0..2 {
+    for bin in 0..bin_count {
+      most = leaders.map(counts => counts[half][bin]).max() else panic("there are leaders")
+      chosen = leaders.filter(counts => counts[half][bin] == most)
+      right += F64(chosen.sum(counts => counts[1 - half][bin])) / F64(chosen.size)
+      all += leaders.sum(counts => counts[1 - half][bin])
+    }
+  }
+
+  right / F64(all)
+}
+
+// A test has to beat a guess by five standard errors, since it's the best of many that were tried.
+fn beats_a_guess(rate: F64, leaders: [Leader]) -> Bool {
+  guess = 1.0 / F64(leaders.size)
+  trials = F64(leaders.sum(leader => leader.trials.size))
+  rate > guess + 5.0 * (guess * (1.0 - guess) / trials).sqrt()
+}
+
+// Returns the accuracy of each candidate's test.
+fn accuracies(family: Pedigree, leaders: [Leader], candidates: [PersonId], seed: Int) -> List<F64> {
+  by_leader = parallel.map(leaders, leader => {
+    pairs: List<Pair> = candidates.map(id => (leader.newcomer, id))
+    Simulator(family, pairs, seed).run(leader.trials).map(totals => count_bins(totals))
+  })
+
+  List.filled_by(candidates.size, at => accuracy(by_leader.map(bins => bins[at])))
+}
+
+// The family begins with these people, and has to be the one that the leaders' trials were run on.
+pub fn advise(people: [Person], family: Pedigree, leaders: [Leader], seed: Int) -> Advice {
+  require leaders.size >= 2
+  claim if result is :ask(id, _) { people[id].is_living and people[id].shares is none }
+
+  var candidates = List<PersonId>()
+  for id, person in people {
+    if person.is_living and person.shares is none { candidates.push(id) }
+  }
+
+  rates = accuracies(family, leaders, candidates, seed)
+  best = rates.find_max_by(rate => rate) else return :nobody_to_ask
+  if not beats_a_guess(rates[best], leaders) { return :nobody_would_help }
+  :ask(candidates[best], rates[best])
+}
+
+test "accuracy is 1 for leaders that never overlap, and a guess for ones that are alike" {
+  (near, far) = (count_bins([900, 900, 3538, 3538]), count_bins([0, 0, 7, 7]))
+  expect accuracy([near, far]) == 1.0
+  expect accuracy([near, near]) == 0.5
+  expect accuracy([near, near, far, far]) == 0.5
+}
+
+test "a result that was seen only once earns nothing" {
+  expect accuracy([count_bins([1, 4]), count_bins([9, 16])]) == 0.5
+}
