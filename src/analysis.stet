@@ -12,16 +12,16 @@ pub data Rejection { placement: Size, reason: Text }
 pub data Standing {
   placement: Size,
   rank: Int,
+  tied_with: List<Size>,
   chance: F64,  // if one of the placements is right, and all were equally likely beforehand
   fit: Fit,
 }
 
-// The leaders are the first of the standings.
-pub data NextTest { leader_count: Size, advice: Advice }
+pub data NextTest { leaders: List<Size>, advice: Advice }
 
 pub data Analysis {
   rejections: List<Rejection>,
-  standings: List<Standing>,    // by rank, and within a tie in the puzzle's order
+  standings: List<Standing>,    // by rank, and then by chance
   next_test: NextTest? = none,  // if there are at least two standings
 }
 
@@ -37,33 +37,30 @@ fn standings_of(placements: [Size], fits: [Fit]) -> List<Standing> {
   best = fits.map(each => each.estimate.log).max() else return []
   odds = fits.map(each => (each.estimate.log - best).exp())
   total = odds.sum()
-  places = ranks.ranks_of(fits.map(each => score_of(each.estimate)))
+  places = ranks.places_of(fits.map(each => score_of(each.estimate)))
 
   var standings = List.filled_by(fits.size, at => {
     Standing {
       placement: placements[at],
-      rank: places[at],
+      rank: places[at].rank,
+      tied_with: places[at].tied_with.map(other => placements[other]),
       chance: odds[at] / total,
       fit: fits[at],
     }
   })
 
-  standings.sort_by(standing => standing.rank)
+  standings.sort_by(standing => (standing.rank, -standing.fit.estimate.log))
   standings
 }
 
-// The leaders are the first two, any others with a tenth of the best chance, and all that tie with
-// those.
-fn count_leaders(standings: [Standing]) -> Size {
+// The leaders are all that rank first, have a tenth of the best chance, or have half of the second
+// best. So there are at least two.
+fn leaders_among(standings: [Standing]) -> List<Standing> {
   require standings.size >= 2
 
-  best = standings.map(each => each.chance).max() else panic("there are standings")
-  var last_rank = standings[1].rank
-  for each in standings {
-    if each.chance >= best / 10.0 { last_rank = max(last_rank, each.rank) }
-  }
-
-  standings.count(each => each.rank <= last_rank)
+  logs = standings.map(each => each.fit.estimate.log).sorted_by(log => -log)
+  lowest = min(logs[0] - F64(10).ln(), logs[1] - F64(2).ln())
+  standings.filter(each => each.rank == 1 or each.fit.estimate.log >= lowest)
 }
 
 pub fn analyze(given: Puzzle, seed: Int, trials: TrialCount) -> Analysis {
@@ -81,11 +78,16 @@ pub fn analyze(given: Puzzle, seed: Int, trials: TrialCount) -> Analysis {
   standings = standings_of(possible, fit.measure(family, matches, given.testers(), seed, trials))
   if standings.size < 2 { return Analysis { rejections, standings } }
 
-  leaders = standings[..count_leaders(standings)].map(standing => {
+  leading = leaders_among(standings)
+  leaders = leading.map(standing => {
     at = possible.find(standing.placement) else panic("only possible placements are ranked")
     Leader { newcomer: matches[at], trials: standing.fit.closest }
   })
 
-  advice = next_test.advise(given.people, family, leaders, seed)
-  Analysis { rejections, standings, next_test: NextTest { leader_count: leaders.size, advice } }
+  next = NextTest {
+    leaders: leading.map(standing => standing.placement),
+    advice: next_test.advise(given.people, family, leaders, seed),
+  }
+
+  Analysis { rejections, standings, next_test: next }
 }

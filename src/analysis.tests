@@ -11,9 +11,10 @@ const family = """
 
   """
 
-// Returns each placement and its rank, in the order that they're shown.
+// Returns each placement and its rank, by rank and then in the puzzle's order.
 fn ranking(text: Str, seed: Int = 1, trials: TrialCount = 16_000) -> List<(Int, Int)> {
-  analyze(parse.puzzle_from(text), seed, trials).standings.map(each => (each.placement, each.rank))
+  standings = analyze(parse.puzzle_from(text), seed, trials).standings
+  standings.map(each => (Int(each.placement), each.rank)).sorted_by(((at, rank)) => (rank, at))
 }
 
 test "880 cM is a first cousin, and then a half first cousin, and never a half sibling" {
@@ -32,6 +33,12 @@ test "the best fit is still rejected if its years are impossible" {
   analysis = analyze(given, 1, 100)
   expect analysis.rejections.map(each => each.placement) == [0]
   expect analysis.standings.map(each => (each.placement, each.rank, each.chance)) == [(1, 1, 1.0)]
+}
+
+test "a tie names placements by their position in the file, counting rejected ones" {
+  given = parse.puzzle_from(family + "place child of Eve\nplace child of Dan\nplace child of Dan")
+  ties = analyze(given, 1, 100).standings.map(each => (each.placement, each.tied_with))
+  expect ties.sorted() == [(1, [2]), (2, [1])]
 }
 
 test "every placement may be rejected" { expect ranking(family + "place child of Eve") == [] }
@@ -119,15 +126,19 @@ test "a tested person's child adds nothing" {
 
 test "one placement needs no test" { expect advice_for(family + "place child of Dan") == "none" }
 
-test "the leaders are the first two, those with a tenth of the best chance, and their ties" {
+test "the leaders rank first, or have a tenth of the best chance or half of the second best" {
   (drawn, expected) = each<(List<(Int, F64)>, Int)>(
-    ([(1, 0.98), (2, 0.01), (3, 0.01)], 2),
-    ([(1, 0.98), (2, 0.01), (2, 0.01)], 3),
+    ([(1, 0.986), (2, 0.01), (3, 0.004)], 2),
+    ([(1, 0.98), (2, 0.011), (2, 0.009)], 3),
     ([(1, 0.6), (2, 0.28), (3, 0.07), (4, 0.05)], 3),
-    ([(1, 0.5), (1, 0.5), (3, 0.0)], 2),
+    ([(1, 0.5), (1, 0.5), (1, 0.0001), (3, 0.0001)], 3),
   )
 
-  blank = Fit { estimate: Estimate { low: 0.0, log: 0.0, high: 0.0 }, ranges: [], closest: [] }
-  standings = drawn.map(((rank, chance)) => Standing { placement: 0, rank, chance, fit: blank })
-  expect count_leaders(standings) == expected
+  standings = drawn.map(((rank, chance)) => {
+    estimate = Estimate { low: chance.ln(), log: chance.ln(), high: chance.ln() }
+    fit = Fit { estimate, ranges: [], closest: [] }
+    Standing { placement: 0, rank, tied_with: [], chance, fit }
+  })
+
+  expect leaders_among(standings) == standings[..expected]
 }

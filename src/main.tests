@@ -27,7 +27,9 @@ test "prints the example's report" with scenarios {
 test "shows a tie, and says when nothing fits" with scenarios {
   with_tool(() => {
     output = run_on("man A, shares 90; match M; place child of A; place child of A").stdout
-    expect output.contains("1 tied     50%  A  child of A\n1 tied     50%  B  child of A\n")
+    expect output.contains(
+      "   1     50%  A  child of A  tied with B\n   1     50%  B  child of A  tied with A\n"
+    )
     expect output.contains("The trials can't separate placements that are tied.\n")
     expect output.contains("No placement explains every amount")
   })

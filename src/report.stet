@@ -13,6 +13,12 @@ fn label(placement: Size) -> Text {
   if placement < 26 { letter } else { label(placement / 26 - 1) + letter }
 }
 
+fn labels(placements: [Size]) -> Text {
+  var all = placements.map(placement => label(placement))
+  last = all.pop() else return ""
+  if all.is_empty() { last } else { all.join(", ") + " and " + last }
+}
+
 // A simulation can't show that anything is certain or impossible, so this never says 0% or 100%.
 fn percent(chance: F64) -> Text {
   if chance < 0.01 { return "<1%" }
@@ -43,23 +49,23 @@ fn rejections_text(given: Puzzle, found: Analysis) -> Text {
   text
 }
 
-fn is_tied(found: Analysis, standing: Standing) -> Bool {
-  found.standings.count(other => other.rank == standing.rank) > 1
-}
-
 fn ranking_text(given: Puzzle, found: Analysis) -> Text {
+  has_ties = found.standings.any(standing => not standing.tied_with.is_empty())
   var rows: List<List<Text>> = [["Rank", "Chance", "", "Placement"]]
   for standing in found.standings {
-    rows.push([
-      if is_tied(found, standing) { "{standing.rank} tied" } else { "{standing.rank}" },
+    var row: List<Text> = [
+      "{standing.rank}",
       percent(standing.chance),
       label(standing.placement),
       given.placements[standing.placement].description,
-    ])
+    ]
+
+    if not standing.tied_with.is_empty() { row.push("tied with {labels(standing.tied_with)}") }
+    rows.push(row)
   }
 
-  var text = unicode.format_table(rows, [:left, :right])
-  if found.standings.any(standing => is_tied(found, standing)) {
+  var text = unicode.format_table(rows, [:right, :right])
+  if has_ties {
     text += "The trials can't separate placements that are tied.\n"
   }
 
@@ -70,13 +76,12 @@ fn ranking_text(given: Puzzle, found: Analysis) -> Text {
   text
 }
 
-fn next_test_text(given: Puzzle, found: Analysis, next: NextTest) -> Text {
-  labels = found.standings[..next.leader_count].map(standing => label(standing.placement))
-  leaders = labels[..labels.size - 1].join(", ") + " and " + labels[labels.size - 1]
+fn next_test_text(given: Puzzle, next: NextTest) -> Text {
+  leaders = labels(next.leaders)
   match next.advice {
     :ask(id, accuracy) => "Test {given.people[id].name} next, to separate {leaders}.\n"
       + "That result would point to the right one {percent(accuracy)} of the time, "
-      + "against {percent(1.0 / F64(labels.size))} for a guess.\n"
+      + "against {percent(1.0 / F64(next.leaders.size))} for a guess.\n"
     :nobody_to_ask =>
       "To see whose test would separate {leaders}, mark untested relatives as 'living'.\n"
     :nobody_would_help => "No living relative's test would clearly separate {leaders}.\n"
@@ -120,7 +125,7 @@ pub fn text_of(given: Puzzle, found: Analysis, seed: Int, trials: Int) -> Text {
     sections.push("No placement is left to rank.\n")
   } else {
     sections.push(ranking_text(given, found))
-    if found.next_test is some(next) { sections.push(next_test_text(given, found, next)) }
+    if found.next_test is some(next) { sections.push(next_test_text(given, next)) }
     sections.push(ranges_text(given, found))
   }
 
