@@ -118,8 +118,9 @@ pub fn measure(
     })
   }
 
+  best = tallies.map(tally => tally.weights.best()).max() else return []
   tallies.map(tally => Fit {
-    estimate: tally.weights.estimate(),
+    estimate: tally.weights.estimate(best),
     ranges: tally.counts.map(counts => range_of(counts)),
     closest: tally.closest.best().map(((_, trial)) => trial),
   })

@@ -42,7 +42,13 @@ pub fn Weights.new() -> Weights { Weights {} }
 
 pub fn Weights.add(edit self, trial: u32, log: F64) { @groups[trial % group_count].add(log) }
 
-pub fn Weights.estimate(self) -> Estimate {
+// The logarithm of the largest weight.
+pub fn Weights.best(self) -> F64 {
+  @groups.map(group => group.peak).max() else panic("there are groups")
+}
+
+// `best` is the logarithm of the largest weight in any placement's trials.
+pub fn Weights.estimate(self, best: F64) -> Estimate {
   require @groups.all(group => group.count > 0)
 
   logs = @groups.map(group => group.peak + (group.scaled / F64(group.count)).ln())
@@ -57,11 +63,11 @@ pub fn Weights.estimate(self) -> Estimate {
   margin = standard_errors * (variance / groups_that_count).sqrt()
   log = peak + (means.sum() / F64(group_count)).ln()
   trials = F64(@groups.sum(group => group.count))
-  Estimate { low: log - margin, log, high: min(log + margin, ceiling(log, trials)) }
+  Estimate { low: log - margin, log, high: min(log + margin, best + ceiling(log - best, trials)) }
 }
 
-// The groups of a hopeless placement scatter so widely that its margin could reach the leader's,
-// and tie the whole ranking. But no trial weighs more than 1, so a total weight is at least as
+// The groups of a hopeless placement scatter so widely that its margin could reach the leader's.
+// But taking the best trial of all as 1, no trial weighs more, so a total weight is at least as
 // steady as a count of rare events. This is the highest likelihood that such a count would allow.
 fn ceiling(log: F64, trials: F64) -> F64 {
   half = standard_errors / 2.0

@@ -1,7 +1,7 @@
-fn estimate_of(count: u32, log: fn(u32) -> F64) -> Estimate {
+fn estimate_of(count: u32, log: fn(u32) -> F64, best: F64 = 0.0) -> Estimate {
   var weights = Weights()
   for trial in 0..count { weights.add(u32(trial), log(u32(trial))) }
-  weights.estimate()
+  weights.estimate(best)
 }
 
 test "equal weights give an exact answer, however small they are" {
@@ -20,9 +20,10 @@ test "one lucky trial gives a wide margin" {
   expect estimate.log - estimate.low > 8.0
 }
 
-test "trials that all miss can't hide more than a few hits" {
-  estimate = estimate_of(3200, trial => -30.0 - 5.0 * F64(trial % 32))
-  expect (estimate.high.exp() * 3200.0 - 9.0).abs() < 0.001
+test "trials that all miss can't hide more than a few as good as the best of any placement" {
+  best = each(0.0, -5.0)
+  estimate = estimate_of(3200, trial => -30.0 - 5.0 * F64(trial % 32), best)
+  expect ((estimate.high - best).exp() * 3200.0 - 9.0).abs() < 0.001
 }
 
 test "the tolerance widens after four relatives" {

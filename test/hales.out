@@ -8,8 +8,8 @@ F  child of Kim
 
 Rank  Chance     Placement
    1     74%  A  child of Gus
-   2     25%  D  great-grandchild of Ada Hale and Bert Hale  tied with C
-   2     <1%  C  grandchild of Cora                          tied with B and D
+   2     25%  D  great-grandchild of Ada Hale and Bert Hale
+   3     <1%  C  grandchild of Cora                          tied with B
    3     <1%  B  child of Hal                                tied with C
 The trials can't separate placements that are tied.
 
