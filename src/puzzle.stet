@@ -67,8 +67,15 @@ pub fn Puzzle.testers(self) -> List<Tester> {
 }
 
 fn ancestor_word(between: Size) -> Text {
-  if between == 0 { "parent" } else { "great-".repeat(between - 1) + "grandparent" }
+  match between {
+    0 => "parent"
+    1 => "grandparent"
+    2 => "great-grandparent"
+    else => "{between - 1}x great-grandparent"
+  }
 }
+
+expect ancestor_word(2) == "great-grandparent" and ancestor_word(3) == "2x great-grandparent"
 
 test "a great-grandchild is grafted below two unknown people" {
   var people: List<Person> = [Person { name: "Ada" }]
