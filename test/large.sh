@@ -1,0 +1,20 @@
+#!/bin/sh
+# A tree of 5,000 people, with 50 who have tested, 100 placements and 1,500 living relatives.
+set -eu
+
+awk 'BEGIN {
+  print "woman P0"
+  for (i = 1; i < 5000; i++) {
+    line = "person P" i ", child of P" int((i - 1) / 3)
+    if (i == 3001) line = line ", shares 1750"
+    else if (i % 60 == 0 && i >= 2040 && i != 3000) line = line ", shares 0"
+    else if (i >= 3450) line = line ", living"
+    print line
+  }
+  print "match Robin"
+  for (i = 950; i < 1050; i++) print "place child of P" i
+}' > tree.txt
+
+# P3001 is a child of P1000, so the match is a half sibling there, and only there.
+"$PROGRAM" tree.txt --trials 20000 > out
+grep -Eq '^ +1 +>99% +AY +child of P1000$' out
