@@ -1,4 +1,3 @@
-import arrays
 import ./plain
 
 expect genome.chromosome_lengths.sum(length => length.ceil_div(word_length)) == genome_words
@@ -64,7 +63,8 @@ test "any tree gives the plain version's totals" (
 test "a child has one parent's strand or the other at each position, and never both" (seed: Int) {
   family = family_of([[none, none], [none, none], [0, 1], [2, none]])
   simulator = Simulator(family, [(0, 3), (1, 3)], seed)
-  keys = arrays.map([0, 1, 2, 3, 4, 5, 6, 7, 8, 9, 10, 11, 12, 13, 14, 15], n => mix(u32(n)))
+  var keys = [u32(0); lanes]
+  for k, edit key in keys { key = mix(u32(k)) }
   var tracks = List.filled(simulator.plan.track_count, [[u32(0); lanes]; max_words])
   var totals = List.filled(2, [u32(0); lanes])
   walk_chromosome<9>(simulator, keys, 0, 284, edit tracks, edit totals)
