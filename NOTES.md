@@ -6,6 +6,8 @@
   and a father at most 90.
 - **Whose way of counting shared DNA?** Testing companies differ. This program counts a position
   once even if both copies match, leaves out the X chromosome, and drops stretches under 7 cM.
+- **Who could be asked to test?** Only people marked `living`, so that someone born in 1850 with no
+  recorded death is never suggested.
 
 ## Rules that must always hold
 1. Each child takes exactly one copy from each parent at every position.
@@ -16,3 +18,19 @@
    that clearly fits worse.
 5. Only a living relative who hasn't tested is suggested, and only if the test would help.
 6. The same file, seed and number of trials give the same report on any number of cores.
+
+## Other rules
+- A child can be born in the year of the mother's death, or up to the year after the father's.
+- A parent whose sex isn't given has a father's limits, unless the child's other parent is a man.
+- Years run from 1 to 9999. If the tree's own years are impossible, that's a mistake in the file.
+- If every placement is rejected, the report says so and the exit code is 0.
+- Placements are lettered in the file's order, and listed by rank and then by chance.
+- A rank is 1 more than the number of placements that are clearly better. A tie isn't passed along,
+  so two tied placements can have different ranks. A margin is three standard errors each way.
+- A reported amount is allowed an error of about twice its square root, such as 30 cM in 225, and
+  more if over four relatives have tested. It gets a `*` if it's further than that first allowance
+  outside its range, and the report warns if every placement has a `*`.
+- The leaders are the placements that rank first, have a tenth of the best chance, or have half of
+  the second best. No test is suggested if only one placement is left.
+- A relative's test is judged by what it adds to the known amounts, with the leaders taken as equally
+  likely. It has to beat a guess by five standard errors.

@@ -1,4 +1,101 @@
 # Where the Cousin Fits
 
 A command that passes simulated chromosomes down a family tree many times, and ranks where an
-unplaced DNA match could belong.
+unplaced DNA match could belong. It shows the amounts that each placement would lead you to expect,
+and names the relative whose test would best separate the leaders.
+
+    stet build -o tmp/cousin
+    tmp/cousin examples/hales.txt
+
+```text
+Where Robin fits (200,000 trials, seed 1)
+
+Rejected by birth years
+E  child of Ed
+   Robin was born in 1982, but Ed died in 1951
+F  child of Kim
+   a child of Kim would be born in 1986 or later, but Robin was born in 1982
+
+Rank  Chance     Placement
+   1     76%  A  child of Gus
+   2     24%  D  great-grandchild of Ada Hale and Bert Hale
+   3     <1%  C  grandchild of Cora
+   4     <1%  B  child of Hal
+
+Test Gus next, to separate A and D.
+That result would point to the right one >99% of the time, against 50% for a guess.
+
+Expected cM: the median, and the range of 99% of the trials
+Relative  Shares  A              D              C               B
+Fay          455  415 (165-743)  415 (166-740)  861 (460-1331)  414 (167-741)
+Ivy          390  414 (165-742)  414 (166-745)  414 (165-745)   413 (164-741)
+Jon          240  200 (42-447)   200 (42-446)   420 (151-787)   200 (42-444)
+Max          205  202 (35-471)   95 (0-273)     95 (0-273)      860 (454-1332) *
+* The shared amount is well outside this range.
+```
+
+`--trials N` sets the number of trials, from 32 to 2^32, and more of them can break a tie. `--seed N`
+picks other random numbers, and `-` reads the tree from standard input. The exit code is 1 for a
+mistake in the file, 2 for a bad option or a file that can't be read, and 3 if output was lost.
+
+## The file
+
+```text
+woman Ada Hale, born 1898, died 1975
+man Bert Hale
+woman Cora, born 1920, child of Ada Hale and Bert Hale
+man Dan, child of Ada Hale and Bert Hale
+person Fay, child of Cora, shares 455 cM  # Fay has tested.
+man Gus, born 1948, child of Dan, living  # Gus could be asked to.
+person Baby, born 1975-1990, child of Gus
+
+match Robin, born 1980-1989
+
+place child of Gus
+place great-grandchild of Ada Hale and Bert Hale
+place as Baby
+```
+
+- Each person is a `woman`, a `man` or a `person`, with a name and any of the details above. List
+  parents before their children. A name can't have a comma, a `#` or the word "and" in it.
+- **A parent who isn't named is a stranger to everyone else.** So two people who are each just a
+  `child of Cora` are half siblings. For full siblings, name both parents, even with a made-up name.
+- `shares` is the cM shared with the match, up to 4000. Give `shares 0` for someone who has tested
+  and doesn't match. Use a total that counts each position once, where full siblings share about
+  2600 cM.
+- `place` takes `child of`, `grandchild of`, `great-grandchild of`, `great-great-grandchild of` and
+  so on, with one ancestor or a couple. Anyone in between is a new person who isn't in the tree.
+  `place as` says that the match is an untested person in the tree, such as someone's unknown father.
+
+A chance assumes that one of the placements is right, and that all were equally likely beforehand.
+
+## How it works
+
+The 22 autosomes are 3538 positions of 1 cM, with one crossover in 100 cM on average. Each of 16 SIMD
+lanes is one trial, and walks along them 32 positions at a time. Shared stretches count from 7 cM. A
+trial is weighted by how close it came to all of the reported amounts at once, and the scatter of
+those weights gives each placement a margin of error. Placements whose margins overlap are tied.
+
+On four cores with AVX-512, the example takes 0.2 s. A tree of 5,000 people with 50 tested relatives
+and 100 placements takes 13 s and 120 MB. On one core, the lanes are about 400 times as fast as the
+plain version, or 100 times with AVX2.
+
+## What's proved, and what's tested
+
+Proved:
+- The step that makes a child's copy takes each position from exactly one of the parent's two
+  copies. Feeding that step the right parents is only tested.
+- A set of limits on birth years is found impossible just when no years could meet them. Working out
+  those limits from the tree, and rejecting placements before the trials, are only tested.
+- Two placements are tied just when their margins overlap. Otherwise the better one ranks higher.
+  Estimating the margins, and printing the ranks, are only tested.
+- A relative who is suggested is marked as living and hasn't tested. That it's the best one to ask
+  is only tested.
+
+Only tested:
+- The lanes' totals match the plain version's (src/plain.tests) for the same seed, on generated trees.
+- Average amounts are the textbook ones, and placements with the same relationships come out tied.
+- The file format, the expected ranges and the report, which is the same on one core as on several.
+
+The model has no X chromosome, no difference between mothers' and fathers' crossovers, and no
+distant shared ancestors beyond those in the tree. It hasn't been compared with real families' tests.

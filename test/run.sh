@@ -1,6 +1,7 @@
 #!/bin/sh
-# The tests run vector code a lane at a time. This checks that the built program, with real vector
-# instructions, prints the same report as they expect, on all cores and on one.
+# The tests run vector code a lane at a time. This checks that the built program, which has real
+# vector instructions if it's optimized, prints the report that they expect, and that the number of
+# cores makes no difference.
 set -eu
 here=$(dirname "$0")
 
