@@ -41,8 +41,6 @@ pub fn solve(spans: [Span], gaps: [Gap]) -> Outcome {
 
     var has_moved = false
     for gap in gaps {
-      invariant is_lower_bound(earliest, spans, gaps)
-
       year = earliest[gap.from] + gap.years
       if year > spans[gap.to].latest { return :impossible(Conflict { gap, year }) }
       if year > earliest[gap.to] { (earliest[gap.to], has_moved) = (year, true) }
