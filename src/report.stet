@@ -14,7 +14,7 @@ fn label(placement: Size) -> Text {
 }
 
 fn labels(placements: [Size]) -> Text {
-  var all = placements.map(placement => label(placement))
+  var all = placements.sorted().map(placement => label(placement))
   last = all.pop() else return ""
   if all.is_empty() { last } else { all.join(", ") + " and " + last }
 }
@@ -133,6 +133,7 @@ pub fn text_of(given: Puzzle, found: Analysis, seed: Int, trials: Int) -> Text {
 }
 
 expect [0, 25, 26, 701, 702].map(at => label(at)) == ["A", "Z", "AA", "ZZ", "AAA"]
+expect labels([2, 0, 1]) == "A, B and C" and labels([3]) == "D"
 expect [0.0, 0.01, 0.456, 0.99, 1.0].map(x => percent(x)) == ["<1%", "1%", "46%", "99%", ">99%"]
 
 test "an amount is marked only if it's well outside its range" {
