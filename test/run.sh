@@ -8,6 +8,10 @@ here=$(dirname "$0")
 "$PROGRAM" "$here/../examples/hales.txt" --trials 4001 > out
 diff "$here/hales.out" out
 
+# This report came from the program as it was before it was tuned.
+"$PROGRAM" "$here/../examples/five_generations.txt" --trials 50001 > out
+diff "$here/five_generations.out" out
+
 "$PROGRAM" - < "$here/../examples/hales.txt" > all_cores
 if command -v taskset > /dev/null; then
   core=$(taskset -cp $$ | sed 's/.*: //; s/[-,].*//')
