@@ -1,106 +1,139 @@
-// Works out, once for all trials, the least that has to be simulated to compare some pairs.
+// Works out, once for all trials, the steps that compare some pairs.
 //
-// A person has two *strands*, one from each parent. A strand from an unknown parent is a *source*,
-// and all other DNA descends from those. A *track* has a bit for each position, which is set where
-// one strand carries one source's DNA. Two people share a position if they both carry the same
-// source there, so only the tracks that lead from a source to both people of a pair are kept. Those
-// are few: first cousins have four sources in common, however large the rest of the tree is.
-import ./pedigree { Pair, Pedigree, PersonId }
+// A *track* is the space for one of the circuit's signals, or for its *windows*, which are the
+// positions that end 7 set positions in a row. A pair's total follows from its windows alone.
+import ./ancestry { Ancestry, Strand, strands }
+import ./circuit { Circuit, Question, Signal }
+import ./pedigree { Pair, Pedigree }
 
 // The number of a track.
 pub type Track = u32
 
-pub const empty_track: Track = 0  // for a strand that the source can't reach
-pub const full_track: Track = 1   // for the source itself
+// These hold the two constant signals, which are their own windows.
+pub const empty_track: Track = 0
+pub const full_track: Track = 1
 
-// Makes a child's track from the tracks of the parent's two strands.
-pub data Pick { first: Track, second: Track, child: Track }
+// These two are the circuit's gates, with tracks in place of signals.
+pub data Pick { sides: Track, first: Track, second: Track }
+pub data Aligned { pick: Pick, other: Track, is_crossed: Bool }
 
-// The making of one strand. All of its picks use the same crossovers.
-pub data Meiosis { strand: Size, picks: List<Pick> }
+pub type Work =
+  | meiosis(u32)  // the sides that were taken by this item of the plan's `meioses`
+  | pick(Pick)
+  | aligned(Aligned)
+  | windows(Track)
 
-// Two people share the positions that are set in both tracks.
-pub data Overlap { a: Track, b: Track }
+pub type Step =
+  | make(Track, Work)
+  | count(Track, u32)  // adds the stretches of these windows to a pair's total
 
 pub data Plan {
-  track_count: Size,
-  meioses: List<Meiosis>,            // parents come first
-  comparisons: List<List<Overlap>>,  // one for each pair
+  pair_count: Size,
+  track_count: Size = 2,
+  meioses: List<Strand> = [],
+  steps: List<Step> = [],
 }
 
-fn strands(person: PersonId) -> [Size; 2] { [2 * person, 2 * person + 1] }
-
-fn parent_behind(family: Pedigree, strand: Size) -> PersonId? {
-  family.parents[strand / 2][strand % 2]
+fn Pick.each_input(edit self, visit: fn(edit Track)) {
+  visit(edit @sides)
+  visit(edit @first)
+  visit(edit @second)
 }
 
-// Says which people could have inherited from the source.
-fn carriers(family: Pedigree, source: Size) -> List<Bool> {
-  var carries = List.filled(family.size(), false)
-  carries[source / 2] = true
-  for person in source / 2 + 1..family.size() {
-    carries[person] = family.parents[person].any(parent => parent is some(id) and carries[id])
-  }
-
-  carries
-}
-
-// Says which people are in a pair of two carriers, or are ancestors of someone who is.
-fn needed_people(family: Pedigree, pairs: [Pair], carries: [Bool]) -> List<Bool> {
-  var is_needed = List.filled(family.size(), false)
-  for (a, b) in pairs {
-    if carries[a] and carries[b] { (is_needed[a], is_needed[b]) = (true, true) }
-  }
-
-  for person in reverse 0..family.size() {
-    for parent in family.parents[person] {
-      if is_needed[person] and parent is some(id) { is_needed[id] = true }
+fn Work.each_input(edit self, visit: fn(edit Track)) {
+  match edit self {
+    :meiosis(_) => {}
+    :pick(pick) => pick.each_input(visit)
+    :aligned(aligned) => {
+      aligned.pick.each_input(visit)
+      visit(edit aligned.other)
     }
+    :windows(track) => visit(edit track)
   }
-
-  is_needed
 }
 
-// Adds the tracks of one source. There's a meiosis for every strand at this point.
-fn Plan.follow(edit self, family: Pedigree, pairs: [Pair], source: Size) {
-  carries = carriers(family, source)
-  is_needed = needed_people(family, pairs, carries)
+// Gives out new numbers for tracks, to a caller who goes through the steps from last to first.
+type Renumbering { numbers: List<Track?>, free: List<Track> = [], count: Size = 2 }
 
-  var tracks = List.filled(2 * family.size(), empty_track)
-  tracks[source] = full_track
-  for strand in source + 1..tracks.size {
-    parent = parent_behind(family, strand) else continue
-    if not (is_needed[strand / 2] and carries[parent]) { continue }
+fn Renumbering.use(edit self, edit track: Track) {
+  if track <= full_track { return }
+  if @numbers[track] is none {
+    if @free.is_empty() {
+      @free.push(Track(@count))
+      @count += 1
+    }
 
-    [first, second] = strands(parent)
-    child = Track(@track_count)
-    @track_count += 1
-    tracks[strand] = child
-    @meioses[strand].picks.push(Pick { first: tracks[first], second: tracks[second], child })
+    @numbers[track] = @free.pop()
   }
 
-  for index, (a, b) in pairs {
-    for mine in strands(a) {
-      for theirs in strands(b) {
-        if tracks[mine] != empty_track and tracks[theirs] != empty_track {
-          @comparisons[index].push(Overlap { a: tracks[mine], b: tracks[theirs] })
-        }
+  track = @numbers[track] else panic("it has just been given a number")
+}
+
+// Lets a track be overwritten after its last use, so that the tracks stay in the fastest cache.
+fn Plan.reuse_tracks(edit self) {
+  var renumbering = Renumbering { numbers: List.filled(@track_count, none) }
+  for at in reverse 0..@steps.size {
+    match edit @steps[at] {
+      :make(output, work) => {
+        renumbering.use(edit output)
+        renumbering.free.push(output)
+        work.each_input((edit track) => renumbering.use(edit track))
       }
+      :count(track, _) => renumbering.use(edit track)
     }
   }
+
+  @track_count = renumbering.count
+}
+
+// A plan in which each track is made once, just before it's first needed.
+type Draft { plan: Plan, circuit: Circuit, tracks: Map<Signal, Track> = Map() }
+
+fn Draft.make(edit self, work: Work) -> Track {
+  track = Track(@plan.track_count)
+  @plan.track_count += 1
+  @plan.steps.push(:make(track, work))
+  track
+}
+
+fn Draft.pick_of(edit self, pick: circuit.Pick) -> Pick {
+  first = @track_of(pick.first)
+  second = @track_of(pick.second)
+  Pick { sides: @track_of(pick.sides), first, second }
+}
+
+fn Draft.track_of(edit self, signal: Signal) -> Track {
+  if @tracks.get(signal) is some(track) { return track }
+  work: Work = match @circuit.gates[signal] {
+    :constant(is_set) => return if is_set { full_track } else { empty_track }
+    :sides(strand) => {
+      @plan.meioses.push(strand)
+      :meiosis(u32(@plan.meioses.size - 1))
+    }
+    :pick(pick) => :pick(@pick_of(pick))
+    :aligned(gate) => {
+      pick = @pick_of(gate.pick)
+      :aligned(Aligned { pick, other: @track_of(gate.other), is_crossed: gate.is_crossed })
+    }
+  }
+
+  track = @make(work)
+  @tracks[signal] = track
+  track
 }
 
 pub fn Plan.new(family: Pedigree, pairs: [Pair]) -> Plan {
-  var plan = Plan {
-    track_count: 2,
-    meioses: List.filled_by(2 * family.size(), strand => Meiosis { strand, picks: [] }),
-    comparisons: List.filled(pairs.size, List<Overlap>()),
+  questions = pairs.map(((a, b)) => Question { mine: strands(a).list(), theirs: strands(b).list() })
+  (gates, answers) = circuit.answering(Ancestry(family, pairs), questions)
+
+  var draft = Draft { plan: Plan { pair_count: pairs.size }, circuit: gates }
+  for pair, signal in answers {
+    if signal == circuit.nowhere { continue }
+    shared = draft.track_of(signal)
+    windows = draft.make(:windows(shared))
+    draft.plan.steps.push(:count(windows, u32(pair)))
   }
 
-  for strand in 0..2 * family.size() {
-    if parent_behind(family, strand) is none { plan.follow(family, pairs, strand) }
-  }
-
-  plan.meioses.retain(meiosis => not meiosis.picks.is_empty())
-  plan
+  draft.plan.reuse_tracks()
+  take draft.plan
 }

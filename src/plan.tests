@@ -14,23 +14,21 @@ fn cousins() -> Pedigree {
   family
 }
 
-test "first cousins need four meioses above them, their own two, and four sources" {
-  plan = Plan(cousins(), [(4, 5)])
-  expect plan.meioses.map(meiosis => meiosis.strand) == [4, 5, 6, 7, 8, 11]
-  expect plan.meioses.map(meiosis => meiosis.picks.size) == [2, 2, 2, 2, 4, 4]
-  expect plan.comparisons.map(overlaps => overlaps.size) == [4]
+test "first cousins need four meioses above them, and their own two" {
+  expect Plan(cousins(), [(4, 5)]).meioses.sorted() == [4, 5, 6, 7, 8, 11]
 }
 
 test "people who aren't related need no work" {
   plan = Plan(cousins(), [(0, 1)])
-  expect plan.meioses.is_empty() and plan.comparisons[0].is_empty()
+  expect plan.meioses.is_empty() and plan.steps.is_empty()
 }
 
-test "a parent's own strands are the sources that a child is compared with" {
-  plan = Plan(cousins(), [(0, 2)])
-  expect plan.meioses[0].picks == [
-    Pick { first: full_track, second: empty_track, child: 2 },
-    Pick { first: empty_track, second: full_track, child: 3 },
-  ]
-  expect plan.comparisons[0] == [Overlap { a: full_track, b: 2 }, Overlap { a: full_track, b: 3 }]
+test "a parent and a child need only the meiosis between them" {
+  expect Plan(cousins(), [(0, 2)]).meioses == [4]
+}
+
+test "a long line needs no more tracks than a short one" {
+  var family = cousins()
+  for _ in 0..50 { _ = family.add([family.size() - 1, none]) }
+  expect Plan(family, [(4, 56)]).track_count == Plan(family, [(4, 7)]).track_count
 }

@@ -1,7 +1,5 @@
 import ./plain
 
-expect genome.chromosome_lengths.sum(length => length.ceil_div(word_length)) == genome_words
-
 fn family_of(all: [pedigree.Parents]) -> Pedigree {
   var family = Pedigree()
   for parents in all { _ = family.add(parents) }
@@ -61,20 +59,33 @@ test "any tree gives the plain version's totals" (
 }
 
 test "a child has one parent's strand or the other at each position, and never both" (seed: Int) {
-  family = family_of([[none, none], [none, none], [0, 1], [2, none]])
-  simulator = Simulator(family, [(0, 3), (1, 3)], seed)
-  var keys = [u32(0); lanes]
-  for k, edit key in keys { key = mix(u32(k)) }
-  var tracks = List.filled(simulator.plan.track_count, [[u32(0); lanes]; max_words])
-  var totals = List.filled(2, [u32(0); lanes])
-  walk_chromosome<9>(simulator, keys, 0, 284, edit tracks, edit totals)
+  var rng = random.new(seed), salts = List.filled(3, [u32(0); piece_words]), keys = [u32(0); lanes]
+  for edit words in salts {
+    for edit word in words { word = u32.wrap(rng.next()) }
+  }
 
-  // The grandchild's strand has a track for each of the grandparents' four strands.
-  picks = simulator.plan.meioses[2].picks
-  expect picks.size == 4
+  for k, edit key in keys { key = key_of(u32(k)) }
+
+  // The grandchild's strand gets a track for each of the grandparents' four strands.
+  var steps = List<Step>.filled_by(3, at => :make(u32(2 + at), :meiosis(u32(at))))
+  for source in 0..4 {
+    (track, side) = (u32(5 + source), u32(source % 2))
+    steps.push(:make(track, :pick(Pick {
+      sides: u32(2 + source / 2),
+      first: 1 - side,
+      second: side,
+    })))
+
+    (first, second) = if source < 2 { (track, u32(0)) } else { (u32(0), track) }
+    steps.push(:make(track, :pick(Pick { sides: 4, first, second })))
+  }
+
+  var tracks = List.filled(9, [[u32(0); lanes]; window_words]), sums = List<Sums>()
+  tracks[plan.full_track] = [[u32.max_value(); lanes]; window_words]
+  walk_piece(steps, salts, pieces.all[0], keys, edit tracks, edit sums)
   for k in 0..lanes {
-    for at in 0..284 {
-      expect picks.count(pick => (tracks[pick.child][at / 32][k] >> (at % 32)) & 1 == 1) == 1
+    for at in 0..piece_words * word_length {
+      expect tracks[5..].count(track => (track[at / 32][k] >> (at % 32)) & 1 == 1) == 1
     }
   }
 }
@@ -101,6 +112,7 @@ test "averages and spreads are the textbook ones" {
 }
 
 test "there's one crossover in 100 cM" {
-  in_word = List.filled_by(1 << 15, draw => u32(draw)).count(draw => after_crossover(draw) != 0)
+  in_word =
+    List.filled_by(1 << 15, draw => u32(spot(u16(draw)))).count(at => after_crossover(at) != 0)
   expect (2.0 * F64(in_word) / 32_768.0 / 32.0 - 0.01).abs() < 0.000_001
 }
