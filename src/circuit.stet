@@ -32,13 +32,13 @@ fn Circuit.new() -> Circuit {
   Circuit { gates: [:constant(false), :constant(true)], signals: Map() }
 }
 
-pub fn Circuit.add(edit self, gate: Gate) -> Signal {
+fn Circuit.add(edit self, gate: Gate) -> Signal {
   signal = @signals.get_or_insert(gate, @gates.size)
   if signal == @gates.size { @gates.push(gate) }
   signal
 }
 
-pub fn Circuit.pick(edit self, sides: Signal, first: Signal, second: Signal) -> Signal {
+fn Circuit.pick(edit self, sides: Signal, first: Signal, second: Signal) -> Signal {
   if first == second or sides == nowhere { return first }
   if sides == everywhere { return second }
 
@@ -59,7 +59,7 @@ pub fn Circuit.pick(edit self, sides: Signal, first: Signal, second: Signal) -> 
 }
 
 // Takes each position from one of two signals, as the strand takes it from the parent's strands.
-fn Circuit.pass_down(edit self, strand: Strand, first: Signal, second: Signal) -> Signal {
+pub fn Circuit.pass_down(edit self, strand: Strand, first: Signal, second: Signal) -> Signal {
   sides = @add(:sides(strand))
   @pick(sides, first, second)
 }

@@ -7,7 +7,7 @@
 import random
 import ./pedigree { Pair, Pedigree }
 import ./pieces { Piece, genome_words, piece_words, window_words, word_length }
-import ./plan { Aligned, Pick, Plan, Step }
+import ./plan { Aligned, Pick, Plan, Stage, Step }
 
 // The number of a trial.
 pub type Trial = u32
@@ -208,12 +208,12 @@ fn lookup(item: fn(Int) -> Int) -> [u8; 64] {
 }
 
 // Adds up the stretches of 7 cM or more.
-inline fn add_shared(windows: TrackRows, piece: Piece, edit sums: Sums) {
+inline fn add_shared(mine: TrackRows, meeting: TrackRows, theirs: TrackRows, edit sums: Sums) {
   // A byte gets at most 14 from each of 15 words, so only the links wrap, which subtracts them.
   var lengths = [u8(0); 64]
   for word in 0..window_words {
     var row = [u32(0); lanes], bytes = [u8(0); 64]
-    for k in 0..lanes { row[k] = windows[word][k] & piece.inside[word] }
+    for k in 0..lanes { row[k] = mine[word][k] & meeting[word][k] & theirs[word][k] }
     for k in 0..64 { bytes[k] = u8.wrap(row[k / 4] >> (8 * (k % 4))) }
     for k in 0..64 {
       count = bytes[k].count_ones()
@@ -229,6 +229,34 @@ inline fn add_shared(windows: TrackRows, piece: Piece, edit sums: Sums) {
   }
 
   sums = next
+}
+
+inline fn both(a: TrackRows, b: TrackRows) -> TrackRows {
+  var rows = [[u32(0); lanes]; window_words]
+  for word in 0..window_words {
+    for k in 0..lanes { rows[word][k] = a[word][k] & b[word][k] }
+  }
+
+  rows
+}
+
+// The first person's line stays in registers for all of its pairs.
+inline fn climb(stages: [Stage], piece: Piece, tracks: [TrackRows], edit sums: [Sums]) {
+  var mine = [[u32(0); lanes]; window_words]
+  for word in 0..window_words {
+    for k in 0..lanes { mine[word][k] = piece.inside[word] }
+  }
+
+  for stage in stages {
+    leg = tracks[stage.leg]
+    for word in 0..window_words {
+      for k in 0..lanes { mine[word][k] &= leg[word][k] }
+    }
+
+    for count in stage.counts {
+      add_shared(mine, tracks[count.meeting], tracks[count.theirs], edit sums[count.pair])
+    }
+  }
 }
 
 simd fn walk_piece(
@@ -254,7 +282,12 @@ simd fn walk_piece(
         rows = load(tracks[input])
         store_windows(rows, edit tracks[output])
       }
-      :count(windows, pair) => add_shared(tracks[windows], piece, edit sums[pair])
+      :make(output, :both(a, b)) => {
+        rows = both(tracks[a], tracks[b])
+        edit track = tracks[output]
+        for word in 0..window_words { track[word] = rows[word] }
+      }
+      :climb(stages) => climb(stages, piece, tracks, edit sums)
     }
   }
 }
