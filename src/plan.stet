@@ -9,23 +9,23 @@ import ./circuit { Circuit, Signal }
 import ./pedigree { Pair, Pedigree }
 import ./routes { Route }
 
-// The number of a track.
+// The number of a track. Tracks of signals and tracks of windows are numbered separately.
 pub type Track = u32
 
 // These hold the two constant signals, which are their own windows.
 pub const empty_track: Track = 0
 pub const full_track: Track = 1
 
-// These two are the circuit's gates, with tracks in place of signals.
 pub data Pick { sides: Track, first: Track, second: Track }
-pub data Aligned { pick: Pick, other: Track, is_crossed: Bool }
 
-pub type Work =
-  | meiosis(u32)  // the sides that were taken by this item of the plan's `meioses`
+// The circuit's gates, with tracks in place of signals, and with shortcuts for the commonest.
+pub type Formula =
+  | itself(Track)
+  | opposite(Track)
+  | same(Track, Track)
   | pick(Pick)
-  | aligned(Aligned)
-  | windows(Track)
-  | both(Track, Track)  // the windows that two tracks have in common
+  | aligned(Pick, Track)
+  | crossed(Pick, Track)
 
 // A pair, and the windows of its meeting and of the second person's whole line.
 pub data Count { meeting: Track, theirs: Track, pair: u32 }
@@ -33,43 +33,20 @@ pub data Count { meeting: Track, theirs: Track, pair: u32 }
 // Takes the first person's line up one more leg, and counts the pairs whose lines end there.
 pub data Stage { leg: Track, counts: List<Count> }
 
-pub type Step = make(Track, Work) | climb(List<Stage>)
+// A step's first track is the one that it makes.
+pub type Step =
+  | meiosis(Track, u32)  // the sides that were taken by this item of the plan's `meioses`
+  | signal(Track, Formula)
+  | windows(Track, Formula)
+  | both(Track, Track, Track)  // the windows that two tracks have in common
+  | climb(List<Stage>)
 
 pub data Plan {
   pair_count: Size,
-  track_count: Size = 2,
+  signal_tracks: Size = 2,
+  window_tracks: Size = 2,
   meioses: List<Strand> = [],
   steps: List<Step> = [],
-}
-
-fn Pick.each_input(edit self, visit: fn(edit Track)) {
-  visit(edit @sides)
-  visit(edit @first)
-  visit(edit @second)
-}
-
-fn Work.each_input(edit self, visit: fn(edit Track)) {
-  match edit self {
-    :meiosis(_) => {}
-    :pick(pick) => pick.each_input(visit)
-    :aligned(aligned) => {
-      aligned.pick.each_input(visit)
-      visit(edit aligned.other)
-    }
-    :windows(track) => visit(edit track)
-    :both(a, b) => {
-      visit(edit a)
-      visit(edit b)
-    }
-  }
-}
-
-fn Stage.each_input(edit self, visit: fn(edit Track)) {
-  visit(edit @leg)
-  for edit count in @counts {
-    visit(edit count.meeting)
-    visit(edit count.theirs)
-  }
 }
 
 // Gives out new numbers for tracks, to a caller who goes through the steps from last to first.
@@ -89,40 +66,84 @@ fn Renumbering.use(edit self, edit track: Track) {
   track = @numbers[track] else panic("it has just been given a number")
 }
 
+// Earlier steps may use a track's number for something else.
+fn Renumbering.make(edit self, edit track: Track) {
+  @use(edit track)
+  @free.push(track)
+}
+
+fn Renumbering.use_pick(edit self, edit pick: Pick) {
+  @use(edit pick.sides)
+  @use(edit pick.first)
+  @use(edit pick.second)
+}
+
+fn Renumbering.use_formula(edit self, edit formula: Formula) {
+  match edit formula {
+    :itself(track) | :opposite(track) => @use(edit track)
+    :same(a, b) => {
+      @use(edit a)
+      @use(edit b)
+    }
+    :pick(pick) => @use_pick(edit pick)
+    :aligned(pick, other) | :crossed(pick, other) => {
+      @use_pick(edit pick)
+      @use(edit other)
+    }
+  }
+}
+
+fn Renumbering.use_stage(edit self, edit stage: Stage) {
+  @use(edit stage.leg)
+  for edit count in stage.counts {
+    @use(edit count.meeting)
+    @use(edit count.theirs)
+  }
+}
+
 // Lets a track be overwritten after its last use, so that the tracks stay in the fastest cache.
 fn Plan.reuse_tracks(edit self) {
-  var renumbering = Renumbering { numbers: List.filled(@track_count, none) }
+  var signals = Renumbering { numbers: List.filled(@signal_tracks, none) }
+  var windows = Renumbering { numbers: List.filled(@window_tracks, none) }
   for at in reverse 0..@steps.size {
     match edit @steps[at] {
-      :make(output, work) => {
-        renumbering.use(edit output)
-        renumbering.free.push(output)
-        work.each_input((edit track) => renumbering.use(edit track))
+      :meiosis(output, _) => signals.make(edit output)
+      :signal(output, formula) => {
+        signals.make(edit output)
+        signals.use_formula(edit formula)
       }
-      :climb(stages) => for edit stage in stages {
-        stage.each_input((edit track) => renumbering.use(edit track))
+      :windows(output, formula) => {
+        windows.make(edit output)
+        signals.use_formula(edit formula)
       }
+      :both(output, a, b) => {
+        windows.make(edit output)
+        windows.use(edit a)
+        windows.use(edit b)
+      }
+      :climb(stages) => for edit stage in stages { windows.use_stage(edit stage) }
     }
   }
 
-  @track_count = renumbering.count
+  (@signal_tracks, @window_tracks) = (signals.count, windows.count)
 }
 
 // A plan in which each track is made once, just before it's first needed.
 type Draft {
   plan: Plan,
   circuit: Circuit,
-  tracks: Map<Signal, Track> = Map(),
-  made: Map<Work, Track> = Map(),
+  signals: Map<Signal, Track> = constant_tracks(),
+  windows: Map<Signal, Track> = constant_tracks(),
+  lines: Map<(Track, Track), Track> = Map(),
 }
 
-fn Draft.make(edit self, work: Work) -> Track {
-  if @made.get(work) is some(track) { return track }
-  track = Track(@plan.track_count)
-  @made[work] = track
-  @plan.track_count += 1
-  @plan.steps.push(:make(track, work))
-  track
+fn constant_tracks() -> Map<Signal, Track> {
+  Map.of_pairs([(circuit.nowhere, empty_track), (circuit.everywhere, full_track)])
+}
+
+fn next_track(edit count: Size) -> Track {
+  count += 1
+  Track(count - 1)
 }
 
 fn Draft.pick_of(edit self, pick: circuit.Pick) -> Pick {
@@ -131,36 +152,65 @@ fn Draft.pick_of(edit self, pick: circuit.Pick) -> Pick {
   Pick { sides: @track_of(pick.sides), first, second }
 }
 
-fn Draft.track_of(edit self, signal: Signal) -> Track {
-  if @tracks.get(signal) is some(track) { return track }
-  work: Work = match @circuit.gates[signal] {
-    :constant(is_set) => return if is_set { full_track } else { empty_track }
-    :sides(strand) => {
-      @plan.meioses.push(strand)
-      :meiosis(u32(@plan.meioses.size - 1))
+fn Draft.formula_of(edit self, signal: Signal) -> Formula {
+  match @circuit.gates[signal] {
+    :constant(_) | :sides(_) => :itself(@track_of(signal))
+    :pick(gate) => {
+      pick = @pick_of(gate)
+      if (pick.first, pick.second) == (empty_track, full_track) { return :itself(pick.sides) }
+      if (pick.first, pick.second) == (full_track, empty_track) { return :opposite(pick.sides) }
+      :pick(pick)
     }
-    :pick(pick) => :pick(@pick_of(pick))
     :aligned(gate) => {
       pick = @pick_of(gate.pick)
-      :aligned(Aligned { pick, other: @track_of(gate.other), is_crossed: gate.is_crossed })
+      other = @track_of(gate.other)
+      if gate.is_crossed { return :crossed(pick, other) }
+      if (pick.first, pick.second) == (full_track, full_track) { return :same(pick.sides, other) }
+      :aligned(pick, other)
     }
   }
+}
 
-  track = @make(work)
-  @tracks[signal] = track
+fn Draft.track_of(edit self, signal: Signal) -> Track {
+  if @signals.get(signal) is some(track) { return track }
+  track = next_track(edit @plan.signal_tracks)
+  if @circuit.gates[signal] is :sides(strand) {
+    @plan.steps.push(:meiosis(track, u32(@plan.meioses.size)))
+    @plan.meioses.push(strand)
+  } else {
+    formula = @formula_of(signal)
+    if formula is :itself(same) { return same }
+    @plan.steps.push(:signal(track, formula))
+  }
+
+  @signals[signal] = track
   track
 }
 
+// The signal itself isn't stored, since that costs more than working it out again.
 fn Draft.windows_of(edit self, signal: Signal) -> Track {
-  track = @track_of(signal)
-  if track <= full_track { track } else { @make(:windows(track)) }
+  if @windows.get(signal) is some(track) { return track }
+  formula = @formula_of(signal)
+  track = next_track(edit @plan.window_tracks)
+  @plan.steps.push(:windows(track, formula))
+  @windows[signal] = track
+  track
+}
+
+fn Draft.both(edit self, a: Track, b: Track) -> Track {
+  if a == full_track { return b }
+  if @lines.get((a, b)) is some(track) { return track }
+  track = next_track(edit @plan.window_tracks)
+  @plan.steps.push(:both(track, a, b))
+  @lines[(a, b)] = track
+  track
 }
 
 fn Draft.line_of(edit self, legs: [Signal]) -> Track {
   var line = full_track
   for leg in legs {
     windows = @windows_of(leg)
-    line = if line == full_track { windows } else { @make(:both(line, windows)) }
+    line = @both(line, windows)
   }
 
   line

@@ -30,5 +30,6 @@ test "a parent and a child need only the meiosis between them" {
 test "a long line needs no more tracks than a short one" {
   var family = cousins()
   for _ in 0..50 { _ = family.add([family.size() - 1, none]) }
-  expect Plan(family, [(4, 56)]).track_count == Plan(family, [(4, 7)]).track_count
+  (long, short) = (Plan(family, [(4, 56)]), Plan(family, [(4, 12)]))
+  expect (long.signal_tracks, long.window_tracks) == (short.signal_tracks, short.window_tracks)
 }

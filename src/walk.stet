@@ -7,7 +7,7 @@
 import random
 import ./pedigree { Pair, Pedigree }
 import ./pieces { Piece, genome_words, piece_words, window_words, word_length }
-import ./plan { Aligned, Pick, Plan, Stage, Step }
+import ./plan { Formula, Pick, Plan, Stage, Step }
 
 // The number of a trial.
 pub type Trial = u32
@@ -20,11 +20,13 @@ type Row = [u32; lanes]
 // One signal along one piece.
 type SignalRows = [Row; piece_words]
 
-// A signal leaves the last rows of its track unused.
-type TrackRows = [Row; window_words]
+// A signal's windows and links along one piece.
+type WindowRows = [Row; window_words]
 
-// A pair's total so far, in two parts for each lane.
-type Sums = [u16; 32]
+// A pair's total so far in each lane.
+type Sums = [i32; lanes]
+
+type Word = Int where 0 <= it < piece_words
 
 type Salts = [u32; piece_words]
 
@@ -65,10 +67,15 @@ inline fn after_crossover(at: u32) -> u32 {
   if at < word_length { u32.max_value() <<% Int(at) } else { 0 }
 }
 
-// Returns the positions at which each half of a draw has switched sides.
-inline fn switches(draws: Row) -> Row {
-  var halves = [u16(0); 32], row = draws
-  for k in 0..lanes { row[k] &= 0x7fff_7fff }
+// Finishes the draws, and returns the positions where their two halves leave the sides switched.
+inline fn switches(unfinished: Row) -> Row {
+  var halves = [u16(0); 32], row = [u32(0); lanes]
+
+  // This is `spread` and a mask. Masking both of its terms lets the compiler fuse them.
+  for k in 0..lanes {
+    row[k] = (unfinished[k] & 0x7fff_7fff) ^ ((unfinished[k] >> 15) & 0x7fff_7fff)
+  }
+
   for k in 0..32 { halves[k] = u16.wrap(row[k / 2] >> (16 * (k % 2))) }
   for k in 0..32 { halves[k] = spot(halves[k]) }
   for k in 0..lanes { row[k] = u32(halves[2 * k]) | (u32(halves[2 * k + 1]) << 16) }
@@ -95,9 +102,7 @@ inline fn meiosis(keys: Row, salts: Salts, piece: Piece) -> SignalRows {
   var last = [u32(0); lanes]
   for word in 0..piece_words {
     if word == 0 or piece.is_first[word] { last = rows[word] }
-    var draws = [u32(0); lanes]
-    for k in 0..lanes { draws[k] = spread(rows[word][k]) }
-    switched = switches(draws)
+    switched = switches(rows[word])
     for k in 0..lanes { last[k] = u32.wrap(i32.wrap(last[k]) >> 31) ^ switched[k] }
     rows[word] = last
   }
@@ -116,39 +121,68 @@ inline fn inherit(first: u32, second: u32, sides: u32) -> u32 {
   (first & ~sides) | (second & sides)
 }
 
-inline fn picked(pick: Pick, tracks: [TrackRows]) -> SignalRows {
-  first = tracks[pick.first]
-  second = tracks[pick.second]
-  sides = tracks[pick.sides]
-  var rows = [[u32(0); lanes]; piece_words]
-  for word in 0..piece_words {
-    for k in 0..lanes {
-      rows[word][k] = inherit(first[word][k], second[word][k], sides[word][k])
+// Passes each word's number and row to `use`, and says whether the row still has to be inverted.
+inline fn each_row(formula: Formula, signals: [SignalRows], use: fn(Word, Row, Bool)) {
+  match formula {
+    :itself(track) => {
+      rows = signals[track]
+      for word in 0..piece_words { use(word, rows[word], false) }
     }
+    :opposite(track) => {
+      rows = signals[track]
+      for word in 0..piece_words { use(word, rows[word], true) }
+    }
+    :same(a, b) => {
+      mine = signals[a]
+      theirs = signals[b]
+      for word in 0..piece_words {
+        var row = [u32(0); lanes]
+        for k in 0..lanes { row[k] = mine[word][k] ^ theirs[word][k] }
+        use(word, row, true)
+      }
+    }
+    :pick(pick) => each_picked_row(pick, pick.sides, signals, (_, _) => u32.max_value(), use)
+    :aligned(pick, other) => each_picked_row(pick, other, signals, (a, b) => ~(a ^ b), use)
+    :crossed(pick, other) => each_picked_row(pick, other, signals, (a, b) => a ^ b, use)
   }
-
-  rows
 }
 
-inline fn aligned(gate: Aligned, flip: u32, tracks: [TrackRows]) -> SignalRows {
-  var rows = picked(gate.pick, tracks)
-  sides = tracks[gate.pick.sides]
-  other = tracks[gate.other]
+// `keep` says which positions to keep, from the pick's sides and the other ones.
+inline fn each_picked_row(
+  pick: Pick,
+  other: plan.Track,
+  signals: [SignalRows],
+  keep: fn(u32, u32) -> u32,
+  use: fn(Word, Row, Bool),
+) {
+  first = signals[pick.first]
+  second = signals[pick.second]
+  sides = signals[pick.sides]
+  others = signals[other]
   for word in 0..piece_words {
-    for k in 0..lanes { rows[word][k] &= sides[word][k] ^ other[word][k] ^ flip }
+    var row = [u32(0); lanes]
+    for k in 0..lanes {
+      row[k] = inherit(first[word][k], second[word][k], sides[word][k])
+    }
+
+    for k in 0..lanes { row[k] &= keep(sides[word][k], others[word][k]) }
+    use(word, row, false)
   }
-
-  rows
 }
 
-inline fn store(rows: SignalRows, edit track: TrackRows) {
-  for word in 0..piece_words { track[word] = rows[word] }
-}
-
-inline fn load(track: TrackRows) -> SignalRows {
+inline fn signal_of(formula: Formula, signals: [SignalRows]) -> SignalRows {
   var rows = [[u32(0); lanes]; piece_words]
-  for word in 0..piece_words { rows[word] = track[word] }
+  each_row(formula, signals, (word, row, is_inverted) => {
+    for k in 0..lanes {
+      rows[word][k] = if is_inverted { ~row[k] } else { row[k] }
+    }
+  })
+
   rows
+}
+
+inline fn store<n>(rows: [Row; n], edit track: [Row; n]) {
+  for word in 0..n { track[word] = rows[word] }
 }
 
 // Moves a word's bits along by `count` positions, and brings in the end of the word before it.
@@ -159,15 +193,16 @@ inline fn shifted(word: u32, before: u32, count: Int) -> u32 {
 }
 
 // Stores a signal's windows and links. Those that aren't inside one chromosome mean nothing.
-inline fn store_windows(rows: SignalRows, edit track: TrackRows) {
-  var last1 = [u32(0); lanes], last3 = [u32(0); lanes], last7 = [u32(0); lanes]
-  var edges = [[u32(0); lanes]; 4]
-  for word in 0..piece_words {
+inline fn store_windows(formula: Formula, signals: [SignalRows], edit track: WindowRows) {
+  var last1 = [u32(0); lanes], last2 = [u32(0); lanes], last4 = [u32(0); lanes]
+  var last7 = [u32(0); lanes], edges = [[u32(0); lanes]; 4]
+  each_row(formula, signals, (word, row, is_inverted) => {
     for k in 0..lanes {
       // A bit of runN is set if it ends N set positions in a row.
-      run1 = rows[word][k]
-      run3 = run1 & shifted(run1, last1[k], 1) & shifted(run1, last1[k], 2)
-      run7 = run3 & shifted(run3, last3[k], 2) & shifted(run3, last3[k], 4)
+      before = shifted(row[k], last1[k], 1)
+      run2 = if is_inverted { ~(row[k] | before) } else { row[k] & before }
+      run4 = run2 & shifted(run2, last2[k], 2)
+      run7 = run4 & shifted(run4, last4[k], 3)
 
       // Four words share a row of edges, with two bits for each place where bytes meet.
       bit = 2 * (word % 4)
@@ -178,11 +213,11 @@ inline fn store_windows(rows: SignalRows, edit track: TrackRows) {
         inherit(edges[word / 4][k], moved, u32(0x0303_0303) << bit)
       }
 
-      (last1[k], last3[k], last7[k]) = (run1, run3, run7)
+      (last1[k], last2[k], last4[k], last7[k]) = (row[k], run2, run4, run7)
     }
 
     track[word] = last7
-  }
+  })
 
   for half in 0..2 {
     var links = [u32(0); lanes]
@@ -197,41 +232,50 @@ inline fn store_windows(rows: SignalRows, edit track: TrackRows) {
 
 // Two stretches' windows are at least 8 positions apart, so those in one byte belong to a single
 // stretch, which is 6 cM longer than their number. Each link takes back one such 6.
-const length_by_windows: [u8; 64] = lookup(count => if count == 0 { 0 } else { count + 6 })
-const length_by_links: [u8; 64] = lookup(count => -6 * count)
+const overhang = pieces.window_length - 1
+const length_by_windows: [u8; 64] = lengths_table()
 
 // With 64 items, looking up a row of bytes takes one instruction.
-fn lookup(item: fn(Int) -> Int) -> [u8; 64] {
-  var items = [u8(0); 64]
-  for count in 0..=8 { items[count] = u8.wrap(item(count)) }
-  items
+fn lengths_table() -> [u8; 64] {
+  var lengths = [u8(0); 64]
+  for count in 1..=8 { lengths[count] = u8(count + overhang) }
+  lengths
+}
+
+inline fn sum_of_lane(bytes: [u8; 64], k: Int, weight: i32) -> i32 {
+  require 0 <= k < lanes, -8 <= weight <= 8
+
+  i32(bytes[4 * k]) * weight
+    + i32(bytes[4 * k + 1]) * weight
+    + i32(bytes[4 * k + 2]) * weight
+    + i32(bytes[4 * k + 3]) * weight
 }
 
 // Adds up the stretches of 7 cM or more.
-inline fn add_shared(mine: TrackRows, meeting: TrackRows, theirs: TrackRows, edit sums: Sums) {
-  // A byte gets at most 14 from each of 15 words, so only the links wrap, which subtracts them.
-  var lengths = [u8(0); 64]
+inline fn add_shared(mine: WindowRows, meeting: WindowRows, theirs: WindowRows, edit sums: Sums) {
+  // A byte gets at most 14 from each of 15 words, and a total is at most the genome's length. So
+  // none of these sums wraps.
+  var lengths = [u8(0); 64], links = [u8(0); 64]
   for word in 0..window_words {
     var row = [u32(0); lanes], bytes = [u8(0); 64]
     for k in 0..lanes { row[k] = mine[word][k] & meeting[word][k] & theirs[word][k] }
     for k in 0..64 { bytes[k] = u8.wrap(row[k / 4] >> (8 * (k % 4))) }
-    for k in 0..64 {
-      count = bytes[k].count_ones()
-      lengths[k] = lengths[k]
-        +% (if word < piece_words { length_by_windows[count] } else { length_by_links[count] })
+    if word < piece_words {
+      for k in 0..64 {
+        lengths[k] = lengths[k] +% length_by_windows[bytes[k].count_ones()]
+      }
+    } else {
+      for k in 0..64 { links[k] = links[k] +% u8(bytes[k].count_ones()) }
     }
   }
 
-  // A total is at most the genome's length, so it never wraps.
   var next = sums
-  for k in 0..32 {
-    next[k] = next[k] +% (u16(lengths[2 * k]) + u16(lengths[2 * k + 1]))
-  }
-
+  for k in 0..lanes { next[k] = next[k] +% sum_of_lane(lengths, k, 1) }
+  for k in 0..lanes { next[k] = next[k] +% sum_of_lane(links, k, -overhang) }
   sums = next
 }
 
-inline fn both(a: TrackRows, b: TrackRows) -> TrackRows {
+inline fn both(a: WindowRows, b: WindowRows) -> WindowRows {
   var rows = [[u32(0); lanes]; window_words]
   for word in 0..window_words {
     for k in 0..lanes { rows[word][k] = a[word][k] & b[word][k] }
@@ -241,7 +285,7 @@ inline fn both(a: TrackRows, b: TrackRows) -> TrackRows {
 }
 
 // The first person's line stays in registers for all of its pairs.
-inline fn climb(stages: [Stage], piece: Piece, tracks: [TrackRows], edit sums: [Sums]) {
+inline fn climb(stages: [Stage], piece: Piece, tracks: [WindowRows], edit sums: [Sums]) {
   var mine = [[u32(0); lanes]; window_words]
   for word in 0..window_words {
     for k in 0..lanes { mine[word][k] = piece.inside[word] }
@@ -264,52 +308,51 @@ simd fn walk_piece(
   salts: [Salts],
   piece: Piece,
   keys: Row,
-  edit tracks: [TrackRows],
+  edit signals: [SignalRows],
+  edit windows: [WindowRows],
   edit sums: [Sums],
 ) {
   for step in steps {
     match step {
-      :make(output, :meiosis(at)) => store(meiosis(keys, salts[at], piece), edit tracks[output])
-      :make(output, :pick(pick)) => {
-        rows = picked(pick, tracks)
-        store(rows, edit tracks[output])
+      :meiosis(output, at) => store(meiosis(keys, salts[at], piece), edit signals[output])
+      :signal(output, formula) => {
+        rows = signal_of(formula, signals)
+        store(rows, edit signals[output])
       }
-      :make(output, :aligned(gate)) => {
-        rows = aligned(gate, if gate.is_crossed { 0 } else { u32.max_value() }, tracks)
-        store(rows, edit tracks[output])
+      :windows(output, formula) => store_windows(formula, signals, edit windows[output])
+      :both(output, a, b) => {
+        rows = both(windows[a], windows[b])
+        store(rows, edit windows[output])
       }
-      :make(output, :windows(input)) => {
-        rows = load(tracks[input])
-        store_windows(rows, edit tracks[output])
-      }
-      :make(output, :both(a, b)) => {
-        rows = both(tracks[a], tracks[b])
-        edit track = tracks[output]
-        for word in 0..window_words { track[word] = rows[word] }
-      }
-      :climb(stages) => climb(stages, piece, tracks, edit sums)
+      :climb(stages) => climb(stages, piece, windows, edit sums)
     }
   }
 }
 
+fn new_tracks<n>(count: Size) -> List<[Row; n]> {
+  var tracks = List.filled(count, [[u32(0); lanes]; n])
+  tracks[plan.full_track] = [[u32.max_value(); lanes]; n]
+  tracks
+}
+
 // Returns a list for each pair, with the cM that it shared in each of the trials.
 pub fn Simulator.run(self, trials: [Trial]) -> List<List<u16>> {
-  var tracks = List.filled(@plan.track_count, [[u32(0); lanes]; window_words])
-  tracks[plan.full_track] = [[u32.max_value(); lanes]; window_words]
-  var sums = List.filled(@plan.pair_count, [u16(0); 32])
+  var signals = new_tracks<piece_words>(@plan.signal_tracks)
+  var windows = new_tracks<window_words>(@plan.window_tracks)
+  var sums = List.filled(@plan.pair_count, [i32(0); lanes])
   var totals = List.filled(sums.size, List.filled(trials.size, u16(0)))
   for start in 0..trials.size by lanes {
     used = min(lanes, trials.size - start)
     var keys = [u32(0); lanes]
     for k in 0..used { keys[k] = key_of(trials[start + k]) }
 
-    sums.fill([0; 32])
+    sums.fill([0; lanes])
     for index, piece in pieces.all {
-      walk_piece(@plan.steps, @salts[index], piece, keys, edit tracks, edit sums)
+      walk_piece(@plan.steps, @salts[index], piece, keys, edit signals, edit windows, edit sums)
     }
 
     for pair, row in sums {
-      for k, edit total in totals[pair][start..start + used] { total = row[2 * k] + row[2 * k + 1] }
+      for k, edit total in totals[pair][start..start + used] { total = u16(row[k]) }
     }
   }
 

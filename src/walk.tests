@@ -67,22 +67,21 @@ test "a child has one parent's strand or the other at each position, and never b
   for k, edit key in keys { key = key_of(u32(k)) }
 
   // The grandchild's strand gets a track for each of the grandparents' four strands.
-  var steps = List<Step>.filled_by(3, at => :make(u32(2 + at), :meiosis(u32(at))))
+  var steps = List<Step>.filled_by(3, at => :meiosis(u32(2 + at), u32(at)))
   for source in 0..4 {
     (track, side) = (u32(5 + source), u32(source % 2))
-    steps.push(:make(track, :pick(Pick {
+    steps.push(:signal(track, :pick(Pick {
       sides: u32(2 + source / 2),
       first: 1 - side,
       second: side,
     })))
 
     (first, second) = if source < 2 { (track, u32(0)) } else { (u32(0), track) }
-    steps.push(:make(track, :pick(Pick { sides: 4, first, second })))
+    steps.push(:signal(track, :pick(Pick { sides: 4, first, second })))
   }
 
-  var tracks = List.filled(9, [[u32(0); lanes]; window_words]), sums = List<Sums>()
-  tracks[plan.full_track] = [[u32.max_value(); lanes]; window_words]
-  walk_piece(steps, salts, pieces.all[0], keys, edit tracks, edit sums)
+  var tracks = new_tracks<piece_words>(9), windows = List<WindowRows>(), sums = List<Sums>()
+  walk_piece(steps, salts, pieces.all[0], keys, edit tracks, edit windows, edit sums)
   for k in 0..lanes {
     for at in 0..piece_words * word_length {
       expect tracks[5..].count(track => (track[at / 32][k] >> (at % 32)) & 1 == 1) == 1
