@@ -1,11 +1,6 @@
 import ./ancestry { strands }
+import ./helpers { family_of }
 import ./pedigree { Pair, Parents, Pedigree }
-
-fn family_of(all: [Parents]) -> Pedigree {
-  var family = Pedigree()
-  for parents in all { _ = family.add(parents) }
-  family
-}
 
 fn questions_for(pairs: [Pair]) -> List<Question> {
   pairs.map(((a, b)) => Question { mine: strands(a).list(), theirs: strands(b).list() })

@@ -1,16 +1,14 @@
 // Runs the trials on all cores, and sums up how well each placement fits.
-import parallel
+import ./genome
+import ./histogram { Histogram, Range }
 import ./likelihood { Estimate, Weights }
 import ./pedigree { Pair, Pedigree, PersonId }
 import ./puzzle { Tester }
-import ./walk { Simulator, Trial }
+import ./walk { Round, Simulator, Totals, Trial, lanes }
 
 // Each of the likelihood's groups needs a trial, and a trial's number has 32 bits.
 pub type TrialCount = Int
   where likelihood.group_count <= it <= 1 << 32, "has to be from 32 to 4294967296"
-
-// The cM that one relative shared in the middle 99% of the trials.
-pub data Range { low: Int, median: Int, high: Int }
 
 pub data Fit {
   estimate: Estimate,
@@ -20,10 +18,6 @@ pub data Fit {
 
 // This many trials measure a test's worth to about 1%.
 const max_closest = 4000
-
-// Memory holds the totals of one round at a time.
-const job_size = 256
-const round_size = 32 * job_size
 
 // The trials with the smallest distances so far. The list grows to twice its size between sorts.
 type Closest { size: Size, kept: List<(F64, Trial)> = [], cutoff: F64 = F64.infinity() }
@@ -44,45 +38,41 @@ fn Closest.add(edit self, trial: Trial, distance: F64) {
 type Tally {
   closest: Closest,
   weights: Weights = Weights(),
-  counts: List<List<Int>>,  // for each tester, how many trials shared each number of cM
+  histograms: List<Histogram>,  // one for each tester
 }
 
-// There's a list of totals for each tester, starting with trial number `first`.
-fn Tally.add(edit self, testers: [Tester], first: Size, totals: [List<u16>]) {
-  var distances = List.filled(totals[0].size, 0.0)
-  for index, tester in testers {
-    edit counts = @counts[index]
-    for at, total in totals[index] {
-      if total >= counts.size { counts.grow_to(Int(total) + 1, 0) }
-      counts[total] += 1
-      distances[at] += likelihood.miss(F64(total), tester.shares).powi(2)
+const batches_ahead = 3
+
+// Looking up a square root is quicker than working it out.
+const roots: List<F64> = List.filled_by(genome.length + 1, total => F64(total).sqrt())
+
+// Adds a batch that starts with trial number `first`. The totals and the square roots of the
+// reported amounts have an item for each tester.
+inline fn Tally.add_batch(edit self, first: Size, used: Size, totals: [Totals], reported: [F64]) {
+  require used <= lanes, totals.size == reported.size
+
+  for tester, row in totals { @histograms[tester].add(row, used) }
+
+  var distances = [0.0; lanes], logs = [0.0; lanes]
+  for tester, row in totals {
+    for k in 0..lanes { distances[k] += (roots[row[k]] - reported[tester]).powi(2) }
+  }
+
+  for k in 0..lanes { logs[k] = likelihood.log_weight(distances[k], totals.size) }
+  @weights.add(logs[..used])
+  for k, distance in distances[..used] { @closest.add(Trial(first + k), distance) }
+}
+
+simd fn Tally.add(edit self, round: Round, placement: Size, reported: [F64]) {
+  for batch in 0..round.batch_count() {
+    // Other cores wrote these, so they take a while to arrive.
+    if batch + batches_ahead < round.batch_count() {
+      later = round.batch(batch + batches_ahead).chunk(placement, reported.size)
+      for tester in 0..later.size { later.prefetch(tester) }
     }
-  }
 
-  for at, distance in distances {
-    @weights.add(Trial(first + at), likelihood.log_weight(distance, testers.size))
-    @closest.add(Trial(first + at), distance)
-  }
-}
-
-// Returns the total at this index of the sorted totals.
-fn nth_smallest(counts: [Int], index: Int) -> Int {
-  var seen = 0
-  for total, count in counts {
-    seen += count
-    if seen > index { return total }
-  }
-
-  panic("the index is less than the number of trials")
-}
-
-fn range_of(counts: [Int]) -> Range {
-  trials = counts.sum()
-  tail = trials / 200
-  Range {
-    low: nth_smallest(counts, tail),
-    median: nth_smallest(counts, trials / 2),
-    high: nth_smallest(counts, trials - 1 - tail),
+    totals = round.batch(batch).chunk(placement, reported.size)
+    @add_batch(round.first + batch * lanes, round.lanes_used(batch), totals, reported)
   }
 }
 
@@ -99,29 +89,24 @@ pub fn measure(
 
   empty = Tally {
     closest: Closest { size: min(trials / 8, max_closest) },
-    counts: List.filled(testers.size, []),
+    histograms: List.filled(testers.size, Histogram()),
   }
 
   var tallies = List.filled(matches.size, empty)
-  for start in 0..trials by round_size {
-    numbers = List.filled_by(min(round_size, trials - start), at => Trial(start + at))
-    jobs = parallel.filled_by(numbers.size.ceil_div(job_size), job => {
-      simulator.run(numbers[job * job_size..].first_items(job_size))
-    })
-
-    // Each tally takes its trials in order, so the number of cores can't change a sum.
-    tallies.parallel_each((index, edit tally) => {
-      for job, totals in jobs {
-        own = totals[index * testers.size..(index + 1) * testers.size]
-        tally.add(testers, start + job * job_size, own)
-      }
-    })
-  }
+  reported = testers.map(tester => tester.shares.sqrt())
+  simulator.run(
+    trials,
+    at => Trial(at),
+    round => {
+      // Each tally takes its trials in order, so the number of cores can't change a sum.
+      tallies.parallel_each((placement, edit tally) => tally.add(round, placement, reported))
+    },
+  )
 
   best = tallies.map(tally => tally.weights.best()).max() else return []
   tallies.map(tally => Fit {
     estimate: tally.weights.estimate(best),
-    ranges: tally.counts.map(counts => range_of(counts)),
+    ranges: tally.histograms.map(histogram => histogram.range(trials)),
     closest: tally.closest.best().map(((_, trial)) => trial),
   })
 }

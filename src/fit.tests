@@ -1,3 +1,4 @@
+import ./helpers { first_trials, simulated }
 import ./parse
 import ./plain
 
@@ -48,9 +49,9 @@ test "the fits follow from the plain version's totals" {
 
 test "each trial is counted once, across jobs and rounds" {
   text = "woman A\nman B, child of A, shares 1700\nmatch M\nplace child of A"
-  trials = round_size + job_size + 32
+  trials = 8480  // several rounds and a part of one, with the same number in each group
   (family, _) = parse.puzzle_from(text).with_matches([:below([0, none], 0)])
-  totals = Simulator(family, [(2, 1)], 3).run(List.filled_by(trials, trial => Trial(trial)))[0]
+  totals = simulated(family, [(2, 1)], 3, first_trials(trials))[0]
   average =
     totals.sum(cm => (-(F64(cm).sqrt() - F64(1700).sqrt()).powi(2) / 2.0).exp()) / F64(trials)
   expect (fits_for(text, 3, trials)[0].estimate.log - average.ln()).abs() < 1e-9

@@ -18,40 +18,52 @@ pub fn log_weight(distance: F64, relatives: Size) -> F64 {
   -distance / (2.0 * max(1.0, F64(relatives) / 4.0))
 }
 
-// A sum of weights, which is `scaled` times e to the `peak`, so that tiny weights don't round to 0.
-type Group { peak: F64 = 0.0, scaled: F64 = 0.0, count: Size = 0 }
-
-fn Group.add(edit self, log: F64) {
-  if @count == 0 {
-    (@peak, @scaled) = (log, 1.0)
-  } else if log > @peak {
-    (@peak, @scaled) = (log, @scaled * (@peak - log).exp() + 1.0)
-  } else {
-    @scaled += (log - @peak).exp()
-  }
-
-  @count += 1
+// A group's sum of weights is `scaled` times e to the `peak`, so that tiny weights don't round
+// to 0.
+pub type Weights {
+  peaks: [F64; group_count] = [-F64.infinity(); group_count],
+  scaled: [F64; group_count] = [0.0; group_count],
+  trials: Size = 0,
 }
-
-pub type Weights { groups: [Group; group_count] = [Group {}; group_count] }
 
 // The logarithm of a likelihood, and the range that the true value may be in.
 pub data Estimate { low: F64, log: F64, high: F64 }
 
 pub fn Weights.new() -> Weights { Weights {} }
 
-pub fn Weights.add(edit self, trial: u32, log: F64) { @groups[trial % group_count].add(log) }
+// A weight this far below another is lost when they're added. Stopping here changes no sum, and
+// keeps clear of subnormal numbers, which are slow.
+const negligible = -100.0
+
+// Adds the next trials, given the logarithms of their weights. They mustn't run past the last
+// group.
+pub simd fn Weights.add(edit self, logs: [F64]) {
+  require @trials % group_count + logs.size <= group_count
+
+  first = @trials % group_count
+  edit peaks = @peaks[first..first + logs.size]
+  edit scaled = @scaled[first..first + logs.size]
+  for at, log in logs {
+    ratio = max(-(log - peaks[at]).abs(), negligible).exp()
+    scaled[at] = if log > peaks[at] { scaled[at] * ratio + 1.0 } else { scaled[at] + ratio }
+    peaks[at] = if log > peaks[at] { log } else { peaks[at] }
+  }
+
+  @trials += logs.size
+}
 
 // The logarithm of the largest weight.
-pub fn Weights.best(self) -> F64 {
-  @groups.map(group => group.peak).max() else panic("there are groups")
-}
+pub fn Weights.best(self) -> F64 { @peaks.max() else panic("there are groups") }
 
 // `best` is the logarithm of the largest weight in any placement's trials.
 pub fn Weights.estimate(self, best: F64) -> Estimate {
-  require @groups.all(group => group.count > 0)
+  require @trials >= group_count
 
-  logs = @groups.map(group => group.peak + (group.scaled / F64(group.count)).ln())
+  logs = List.filled_by(group_count, group => {
+    count = (@trials - group).ceil_div(group_count)
+    @peaks[group] + (@scaled[group] / F64(count)).ln()
+  })
+
   peak = logs.max() else panic("there are groups")
   means = logs.map(log => (log - peak).exp())
 
@@ -62,7 +74,7 @@ pub fn Weights.estimate(self, best: F64) -> Estimate {
   groups_that_count = means.sum().powi(2) / means.sum(mean => mean * mean)
   margin = standard_errors * (variance / groups_that_count).sqrt()
   log = peak + (means.sum() / F64(group_count)).ln()
-  trials = F64(@groups.sum(group => group.count))
+  trials = F64(@trials)
   Estimate { low: log - margin, log, high: min(log + margin, best + ceiling(log - best, trials)) }
 }
 

@@ -1,6 +1,6 @@
 fn estimate_of(count: u32, log: fn(u32) -> F64, best: F64 = 0.0) -> Estimate {
   var weights = Weights()
-  for trial in 0..count { weights.add(u32(trial), log(u32(trial))) }
+  for trial in 0..count { weights.add([log(u32(trial))]) }
   weights.estimate(best)
 }
 
@@ -28,4 +28,29 @@ test "trials that all miss can't hide more than a few as good as the best of any
 
 test "the tolerance widens after four relatives" {
   expect log_weight(8.0, 1) == -4.0 and log_weight(8.0, 4) == -4.0 and log_weight(8.0, 16) == -1.0
+}
+
+// The plain version of one group's sum, which takes every ratio as it is.
+fn plain_sum(logs: [F64]) -> (F64, F64) {
+  var peak = logs[0], scaled = 1.0
+  for log in logs[1..] {
+    if log > peak {
+      (peak, scaled) = (log, scaled * (peak - log).exp() + 1.0)
+    } else {
+      scaled += (log - peak).exp()
+    }
+  }
+
+  (peak, scaled)
+}
+
+test "each group's sum is the plain version's, to the last bit" (drawn: [u16; 150]) {
+  scale = each(7.0, 300.0, 9000.0)
+  logs = drawn.map(n => -F64(n) / scale)
+  var weights = Weights()
+  for batch in logs.chunks(16) { weights.add(batch) }
+  for group in 0..group_count {
+    own = logs.chunks(group_count).filter_map(round => round.get(group))
+    expect (weights.peaks[group], weights.scaled[group]) == plain_sum(own)
+  }
 }

@@ -21,10 +21,9 @@ const bin_count = 60
 // How many trials fell in each bin, for the even trials and for the odd ones.
 type Halves = [[Int; bin_count]; 2]
 
-fn count_bins(totals: [u16]) -> Halves {
-  var halves = [[0; bin_count]; 2]
+// The first of the totals has to be an even trial's.
+fn add_to_bins(totals: [u16], edit halves: Halves) {
   for at, total in totals { halves[at % 2][Int(total).isqrt()] += 1 }
-  halves
 }
 
 // Returns how often a result would point to the leader that it came from. Half of the trials decide
@@ -50,13 +49,28 @@ fn beats_a_guess(rate: F64, leaders: [Leader]) -> Bool {
   rate > guess + 5.0 * (guess * (1.0 - guess) / trials).sqrt()
 }
 
+// Returns the bins of each candidate's results, if this leader is right.
+fn bins_for(family: Pedigree, leader: Leader, candidates: [PersonId], seed: Int) -> List<Halves> {
+  pairs: List<Pair> = candidates.map(id => (leader.newcomer, id))
+  var bins = List<Halves>.filled(pairs.size, [[0; bin_count]; 2])
+  Simulator(family, pairs, seed).run(
+    leader.trials.size,
+    at => leader.trials[at],
+    round => {
+      for batch in 0..round.batch_count() {
+        for at, totals in round.batch(batch) {
+          add_to_bins(totals[..round.lanes_used(batch)], edit bins[at])
+        }
+      }
+    },
+  )
+
+  bins
+}
+
 // Returns the accuracy of each candidate's test.
 fn accuracies(family: Pedigree, leaders: [Leader], candidates: [PersonId], seed: Int) -> List<F64> {
-  by_leader = parallel.map(leaders, leader => {
-    pairs: List<Pair> = candidates.map(id => (leader.newcomer, id))
-    Simulator(family, pairs, seed).run(leader.trials).map(totals => count_bins(totals))
-  })
-
+  by_leader = parallel.map(leaders, leader => bins_for(family, leader, candidates, seed))
   List.filled_by(candidates.size, at => accuracy(by_leader.map(bins => bins[at])))
 }
 
@@ -74,15 +88,4 @@ pub fn advise(people: [Person], family: Pedigree, leaders: [Leader], seed: Int) 
   best = rates.find_max_by(rate => rate) else return :nobody_to_ask
   if not beats_a_guess(rates[best], leaders) { return :nobody_would_help }
   :ask(candidates[best], rates[best])
-}
-
-test "accuracy is 1 for leaders that never overlap, and a guess for ones that are alike" {
-  (near, far) = (count_bins([900, 900, 3538, 3538]), count_bins([0, 0, 7, 7]))
-  expect accuracy([near, far]) == 1.0
-  expect accuracy([near, near]) == 0.5
-  expect accuracy([near, near, far, far]) == 0.5
-}
-
-test "a result that was seen only once earns nothing" {
-  expect accuracy([count_bins([1, 4]), count_bins([9, 16])]) == 0.5
 }

@@ -1,7 +1,7 @@
 // Turns an analysis into the text that the command prints.
 import unicode
 import ./analysis { Analysis, NextTest, Standing }
-import ./fit { Range }
+import ./histogram { Range }
 import ./likelihood
 import ./puzzle { Puzzle }
 

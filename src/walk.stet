@@ -12,7 +12,16 @@ import ./plan { Formula, Pick, Plan, Stage, Step }
 // The number of a trial.
 pub type Trial = u32
 
-const lanes = 16
+pub const lanes = 16
+
+// The cM that one pair shared in a *batch* of trials, which has one for each lane.
+pub type Totals = [u16; lanes]
+
+// A core takes this many batches at a time.
+const job_batches = 2
+
+// Memory holds the totals of this many trials at a time.
+const round_size = 2048
 
 // A word for each lane.
 type Row = [u32; lanes]
@@ -335,26 +344,62 @@ fn new_tracks<n>(count: Size) -> List<[Row; n]> {
   tracks
 }
 
-// Returns a list for each pair, with the cM that it shared in each of the trials.
-pub fn Simulator.run(self, trials: [Trial]) -> List<List<u16>> {
+// Leaves each pair's totals for the first batch in `totals`, and then those for the next.
+fn Simulator.run_job(self, trials: [Trial], edit totals: [Totals]) {
   var signals = new_tracks<piece_words>(@plan.signal_tracks)
   var windows = new_tracks<window_words>(@plan.window_tracks)
   var sums = List.filled(@plan.pair_count, [i32(0); lanes])
-  var totals = List.filled(sums.size, List.filled(trials.size, u16(0)))
-  for start in 0..trials.size by lanes {
-    used = min(lanes, trials.size - start)
+  for batch in 0..trials.size.ceil_div(lanes) {
     var keys = [u32(0); lanes]
-    for k in 0..used { keys[k] = key_of(trials[start + k]) }
-
-    sums.fill([0; lanes])
+    for k, trial in trials.chunk_up_to(batch, lanes) { keys[k] = key_of(trial) }
     for index, piece in pieces.all {
       walk_piece(@plan.steps, @salts[index], piece, keys, edit signals, edit windows, edit sums)
     }
 
-    for pair, row in sums {
-      for k, edit total in totals[pair][start..start + used] { total = u16(row[k]) }
-    }
+    move_sums(edit sums, edit totals.chunk(batch, sums.size))
   }
+}
 
-  totals
+simd fn move_sums(edit sums: [Sums], edit totals: [Totals]) {
+  require sums.size == totals.size
+
+  for pair, edit row in sums {
+    var narrow = [u16(0); lanes]
+    for k in 0..lanes { narrow[k] = u16(row[k]) }
+    (totals[pair], row) = (narrow, [0; lanes])
+  }
+}
+
+// The totals of some trials in a row.
+pub type Round {
+  pub readonly first: Size,
+  pub readonly size: Size,
+  pair_count: Size,
+  totals: [Totals],
+}
+
+pub fn Round.batch_count(self) -> Size { @size.ceil_div(lanes) }
+
+// Only the last batch of all can have lanes that aren't used.
+pub fn Round.lanes_used(self, batch: Size) -> Size { min(lanes, @size - batch * lanes) }
+
+// Returns the totals of each pair.
+pub fn Round.batch(self, batch: Size) -> [Totals] { @totals.chunk(batch, @pair_count) }
+
+// Runs `count` trials on all cores, and passes them to `use` in order. `trial_at` says which they
+// are.
+pub fn Simulator.run(self, count: Size, trial_at: fn(Size) -> Trial, use: fn(Round)) {
+  pair_count = @plan.pair_count
+  if pair_count == 0 { return }
+
+  var totals = List.filled(min(count, round_size).ceil_div(lanes) * pair_count, [u16(0); lanes])
+  for first in 0..count by round_size {
+    trials = List.filled_by(min(round_size, count - first), at => trial_at(first + at))
+    totals.truncate(trials.size.ceil_div(lanes) * pair_count)
+    totals.parallel_chunks(job_batches * pair_count, (start, edit own) => {
+      @run_job(trials[start / pair_count * lanes..].first_items(job_batches * lanes), edit own)
+    })
+
+    use(Round { first, size: trials.size, pair_count, totals })
+  }
 }

@@ -1,15 +1,8 @@
+import ./helpers { family_of, first_trials, simulated }
 import ./plain
 
-fn family_of(all: [pedigree.Parents]) -> Pedigree {
-  var family = Pedigree()
-  for parents in all { _ = family.add(parents) }
-  family
-}
-
-fn first_trials(count: Size) -> List<Trial> { List.filled_by(count, trial => Trial(trial)) }
-
 fn expect_plain_totals(family: Pedigree, pairs: [Pair], seed: Int, trials: [Trial]) {
-  totals = Simulator(family, pairs, seed).run(trials)
+  totals = simulated(family, pairs, seed, trials)
   for index, trial in trials {
     expect totals.map(list => Int(list[index])) == plain.totals(family, pairs, seed, trial)
   }
@@ -103,7 +96,7 @@ test "averages and spreads are the textbook ones" {
     ((1, 9), 0.0, 0.0, 0.0),       // no relation
   )
 
-  totals = Simulator(large_family(), [pair], 7).run(first_trials(1600))[0].map(cm => F64(cm))
+  totals = simulated(large_family(), [pair], 7, first_trials(1600))[0].map(cm => F64(cm))
   mean = totals.sum() / 1600.0
   spread = (totals.sum(cm => (cm - mean).powi(2)) / 1600.0).sqrt()
   expect 0.95 * share * 3538.0 <= mean <= 1.005 * share * 3538.0
