@@ -1,4 +1,5 @@
 // Runs the trials on all cores, and sums up how well each placement fits.
+import ./closest { Closest }
 import ./genome
 import ./histogram { Histogram, Range }
 import ./likelihood { Estimate, Weights }
@@ -18,22 +19,6 @@ pub data Fit {
 
 // This many trials measure a test's worth to about 1%.
 const max_closest = 4000
-
-// The trials with the smallest distances so far. The list grows to twice its size between sorts.
-type Closest { size: Size, kept: List<(F64, Trial)> = [], cutoff: F64 = F64.infinity() }
-
-fn Closest.best(self) -> List<(F64, Trial)> {
-  copy @kept.sorted_by(((distance, _)) => distance).first_items(@size)
-}
-
-fn Closest.add(edit self, trial: Trial, distance: F64) {
-  if distance >= @cutoff { return }
-  @kept.push((distance, trial))
-  if @kept.size == 2 * @size {
-    @kept = @best()
-    @cutoff = @kept[@size - 1].0
-  }
-}
 
 type Tally {
   closest: Closest,
@@ -87,12 +72,11 @@ pub fn measure(
   pairs: List<Pair> = matches.flat_map(id => testers.map(tester => (id, tester.id)))
   simulator = Simulator(family, pairs, seed)
 
-  empty = Tally {
-    closest: Closest { size: min(trials / 8, max_closest) },
+  var tallies = matches.map(_ => Tally {
+    closest: Closest(min(trials / 8, max_closest)),
     histograms: List.filled(testers.size, Histogram()),
-  }
+  })
 
-  var tallies = List.filled(matches.size, empty)
   reported = testers.map(tester => tester.shares.sqrt())
   simulator.run(
     trials,
@@ -104,9 +88,14 @@ pub fn measure(
   )
 
   best = tallies.map(tally => tally.weights.best()).max() else return []
-  tallies.map(tally => Fit {
-    estimate: tally.weights.estimate(best),
-    ranges: tally.histograms.map(histogram => histogram.range(trials)),
-    closest: tally.closest.best().map(((_, trial)) => trial),
-  })
+  var fits = List<Fit>()
+  for tally in take tallies {
+    fits.push(Fit {
+      estimate: tally.weights.estimate(best),
+      ranges: tally.histograms.map(histogram => histogram.range(trials)),
+      closest: tally.closest.into_trials(),
+    })
+  }
+
+  fits
 }

@@ -18,8 +18,9 @@ pub type Advice =
 // Totals are grouped by their square roots, and the genome's is under 60.
 const bin_count = 60
 
-// How many trials fell in each bin, for the even trials and for the odd ones.
-type Halves = [[Int; bin_count]; 2]
+// How many trials fell in each bin, for the even trials and for the odd ones. A leader has at most
+// a few thousand.
+type Halves = [[u16; bin_count]; 2]
 
 // The first of the totals has to be an even trial's.
 fn add_to_bins(totals: [u16], edit halves: Halves) {
@@ -34,8 +35,8 @@ fn accuracy(leaders: [Halves]) -> F64 {
     for bin in 0..bin_count {
       most = leaders.map(counts => counts[half][bin]).max() else panic("there are leaders")
       chosen = leaders.filter(counts => counts[half][bin] == most)
-      right += F64(chosen.sum(counts => counts[1 - half][bin])) / F64(chosen.size)
-      all += leaders.sum(counts => counts[1 - half][bin])
+      right += F64(chosen.sum(counts => Int(counts[1 - half][bin]))) / F64(chosen.size)
+      all += leaders.sum(counts => Int(counts[1 - half][bin]))
     }
   }
 
