@@ -17,11 +17,8 @@ pub const lanes = 16
 // The cM that one pair shared in a *batch* of trials, which has one for each lane.
 pub type Totals = [u16; lanes]
 
-// A core takes this many batches at a time.
-const job_batches = 2
-
 // Memory holds the totals of this many trials at a time.
-const round_size = 2048
+const round_size = 1024
 
 // A word for each lane.
 type Row = [u32; lanes]
@@ -344,29 +341,26 @@ fn new_tracks<n>(count: Size) -> List<[Row; n]> {
   tracks
 }
 
-// Leaves each pair's totals for the first batch in `totals`, and then those for the next.
-fn Simulator.run_job(self, trials: [Trial], edit totals: [Totals]) {
+// Runs a trial in each lane, and leaves each pair's totals.
+fn Simulator.run_batch(self, trials: [Trial], edit totals: [Totals]) {
   var signals = new_tracks<piece_words>(@plan.signal_tracks)
   var windows = new_tracks<window_words>(@plan.window_tracks)
-  var sums = List.filled(@plan.pair_count, [i32(0); lanes])
-  for batch in 0..trials.size.ceil_div(lanes) {
-    var keys = [u32(0); lanes]
-    for k, trial in trials.chunk_up_to(batch, lanes) { keys[k] = key_of(trial) }
-    for index, piece in pieces.all {
-      walk_piece(@plan.steps, @salts[index], piece, keys, edit signals, edit windows, edit sums)
-    }
-
-    move_sums(edit sums, edit totals.chunk(batch, sums.size))
+  var sums = List.filled(@plan.pair_count, [i32(0); lanes]), keys = [u32(0); lanes]
+  for k, trial in trials { keys[k] = key_of(trial) }
+  for index, piece in pieces.all {
+    walk_piece(@plan.steps, @salts[index], piece, keys, edit signals, edit windows, edit sums)
   }
+
+  narrow(sums, edit totals)
 }
 
-simd fn move_sums(edit sums: [Sums], edit totals: [Totals]) {
+simd fn narrow(sums: [Sums], edit totals: [Totals]) {
   require sums.size == totals.size
 
-  for pair, edit row in sums {
-    var narrow = [u16(0); lanes]
-    for k in 0..lanes { narrow[k] = u16(row[k]) }
-    (totals[pair], row) = (narrow, [0; lanes])
+  for pair, wide in sums {
+    var row = [u16(0); lanes]
+    for k in 0..lanes { row[k] = u16(wide[k]) }
+    totals[pair] = row
   }
 }
 
@@ -396,8 +390,8 @@ pub fn Simulator.run(self, count: Size, trial_at: fn(Size) -> Trial, use: fn(Rou
   for first in 0..count by round_size {
     trials = List.filled_by(min(round_size, count - first), at => trial_at(first + at))
     totals.truncate(trials.size.ceil_div(lanes) * pair_count)
-    totals.parallel_chunks(job_batches * pair_count, (start, edit own) => {
-      @run_job(trials[start / pair_count * lanes..].first_items(job_batches * lanes), edit own)
+    totals.parallel_chunks(pair_count, (start, edit own) => {
+      @run_batch(trials.chunk_up_to(start / pair_count, lanes), edit own)
     })
 
     use(Round { first, size: trials.size, pair_count, totals })
