@@ -1,5 +1,5 @@
 import ./ancestry { strands }
-import ./helpers { family_of }
+import ./helpers { family_of, intermarried }
 import ./pedigree { Pair, Parents, Pedigree }
 
 fn questions_for(pairs: [Pair]) -> List<Question> {
@@ -75,14 +75,10 @@ test "people who aren't related need no gates" {
 }
 
 test "a family whose cousins keep marrying needs only a few gates for each person" {
-  var family = family_of([[none, none], [none, none]])
-  for _ in 0..20 { _ = family.add([0, 1]) }
-  for at in 0..200 {
-    start = 2 + at / 20 * 20
-    _ = family.add([start + at % 20, start + (7 * at + 3) % 20])
-  }
-
+  family = intermarried()
   pairs: List<Pair> = [(221, 220), (219, 218)]
   known = Ancestry(family, pairs)
-  expect answering(known, questions_for(pairs)).0.gates.size < 6 * family.size()
+  gates = answering(known, questions_for(pairs)).0.gates
+  expect gates == by_labels(known, questions_for(pairs)).0.gates
+  expect gates.size < 6 * family.size()
 }

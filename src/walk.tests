@@ -1,5 +1,10 @@
-import ./helpers { family_of, first_trials, simulated }
+import sim
+import ./helpers { family_of, first_trials, intermarried, simulated }
+import ./parse
+import ./pedigree { Parents, PersonId }
 import ./plain
+
+const five_generations: [u8] = embed "../examples/five_generations.txt"
 
 fn expect_plain_totals(family: Pedigree, pairs: [Pair], seed: Int, trials: [Trial]) {
   totals = simulated(family, pairs, seed, trials)
@@ -49,6 +54,71 @@ test "any tree gives the plain version's totals" (
 
   pairs: List<Pair> = compared.map(((a, b)) => (7 - Int(a) % 8, 7 - Int(b) % 8))
   expect_plain_totals(family, pairs, seed, [trial])
+}
+
+// Most parents come from outside, so pairs share long lines. A few relatives marry each other.
+fn any_descendants() -> Pedigree {
+  var family =
+    family_of([[none, none], [none, none], [0, 1], sim.one_of<Parents>([[0, 1], [1, 0]])])
+  var line: List<PersonId> = [2, 3]
+  for _ in 0..10 {
+    parent = sim.one_of(line.last_items(5))
+    other: PersonId? = match Sim.below(8) {
+      0 => sim.one_of(line)
+      1 | 2 => family.add([none, none])
+      else => none
+    }
+
+    for _ in 0..1 + Sim.below(2) {
+      line.push(family.add(if Sim.below(2) == 0 { [parent, other] } else { [other, parent] }))
+    }
+  }
+
+  family
+}
+
+test "pairs that share their lines give the plain version's totals" (seed: Int, trial: Trial) {
+  family = any_descendants()
+  people = List.filled_by(4, _ => family.size() - 1 - Sim.below(family.size()))
+  others = List.filled_by(5, _ => family.size() - 1 - Sim.below(family.size()))
+  pairs: List<Pair> = people.flat_map(a => others.map(b => (Size(a), Size(b))))
+  trace(family.parents)
+  expect_plain_totals(family, pairs, seed, [trial])
+}
+
+// This is a family that the circuit compares by labels.
+test "cousins who keep marrying give the plain version's totals" {
+  expect_plain_totals(intermarried(), [(221, 220), (219, 218), (221, 221), (0, 219)], 3, [0, 9])
+}
+
+test "a tree of 150 people gives the plain version's totals for all 40 placements" {
+  given = parse.puzzle_from(five_generations.utf8_lossy())
+  (family, matches) = given.with_matches(given.placements.map(placement => placement.position))
+  pairs: List<Pair> = matches.flat_map(id => given.testers().map(tester => (id, tester.id)))
+  expect_plain_totals(family, pairs, 1, [0, 999_999, u32.max_value()])
+}
+
+test "the lanes count a stretch of any length, wherever it starts" {
+  (start, piece) = (each(0..64), pieces.all[0])
+
+  // Each lane has two stretches of its own length, with one position between them.
+  var signals = new_tracks<piece_words>(3), windows = new_tracks<window_words>(3)
+  for k in 0..lanes {
+    for at in start..=start + 2 * k {
+      if at != start + k { signals[2][at / 32][k] |= u32(1) << (at % 32) }
+    }
+  }
+
+  counts = [plan.Count { meeting: 2, theirs: plan.full_track, pair: 0 }]
+  steps: List<Step> = [
+    :windows(2, :itself(2)),
+    :climb([Stage { leg: plan.full_track, counts: counts.list() }]),
+  ]
+  var sums: List<Sums> = [[0; lanes]]
+  walk_piece(steps, [], piece, [0; lanes], edit signals, edit windows, edit sums)
+  for k in 0..lanes {
+    expect sums[0][k] == if k >= 7 { 2 * k } else { 0 }
+  }
 }
 
 test "a child has one parent's strand or the other at each position, and never both" (seed: Int) {
