@@ -76,15 +76,26 @@ lanes is one trial, and walks along them 32 positions at a time. Shared stretche
 trial is weighted by how close it came to all of the reported amounts at once, and the scatter of
 those weights gives each placement a margin of error. Placements whose margins overlap are tied.
 
-On four cores with AVX-512, the example takes 0.2 s. A tree of 5,000 people with 50 tested relatives
-and 100 placements takes 13 s and 120 MB. On one core, the lanes are about 400 times as fast as the
-plain version, or 100 times with AVX2.
+The tree is first turned into a circuit that says where each pair shares DNA (src/circuit.stet).
+Most pairs split into a line of descent on each side and the place where the lines meet, and other
+pairs have the same parts (src/routes.stet). So the lanes find each part's runs of 7 cM once, and a
+pair only has to count the runs that its parts have in common (src/plan.stet and src/walk.stet).
+
+These times are from four shared cores with AVX-512. With only AVX2, the second takes about four
+times as long.
+
+| Tree | Trials | Time | Memory |
+|-|-|-|-|
+| examples/hales.txt | 200,000 | 0.1 s | 3 MB |
+| examples/five_generations.txt, with 150 people, 12 tested and 40 placements | 1,000,000 | 7 s | 9 MB |
+| 5,000 people, with 50 tested and 100 placements | 200,000 | 8 s | 38 MB |
 
 ## What's proved, and what's tested
 
 Proved:
-- The step that makes a child's copy takes each position from exactly one of the parent's two
-  copies. Feeding that step the right parents is only tested.
+- The general step that follows a child's copy up to a parent takes each position from exactly one
+  of the parent's two copies. Feeding that step the right parents is only tested, and so are the
+  shortcuts that replace it for a single generation or for two children of one parent.
 - A set of limits on birth years is found impossible just when no years could meet them. Working out
   those limits from the tree, and rejecting placements before the trials, are only tested.
 - Two placements are tied just when their margins overlap. Otherwise the better one ranks higher.
@@ -93,7 +104,8 @@ Proved:
   is only tested.
 
 Only tested:
-- The lanes' totals match the plain version's (src/plain.tests) for the same seed, on generated trees.
+- The lanes' totals match the plain version's (src/plain.tests) for the same seed, on generated trees
+  and on the tree of 150 people.
 - Average amounts are the textbook ones, and placements with the same relationships come out tied.
 - The file format, the expected ranges and the report, which is the same on one core as on several.
 

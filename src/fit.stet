@@ -26,6 +26,7 @@ type Tally {
   histograms: List<Histogram>,  // one for each tester
 }
 
+// Totals are prefetched this many batches before they're needed.
 const batches_ahead = 3
 
 // Looking up a square root is quicker than working it out.
