@@ -27,6 +27,8 @@
 - Placements are lettered in the file's order, and listed by rank and then by chance.
 - A rank is 1 more than the number of placements that are clearly better. A tie isn't passed along,
   so two tied placements can have different ranks. A margin is three standard errors each way.
+  It also reaches down to the ninth best of 32 groups of trials, so that a few lucky trials can't
+  break a tie.
 - A reported amount is allowed an error of about twice its square root, such as 30 cM in 225, and
   more if over four relatives have tested. It gets a `*` if it's further than that first allowance
   outside its range, and the report warns if every placement has a `*`.

@@ -51,6 +51,15 @@ test "placements with the same relationships are tied, whether they fit well or 
   expect ranking(text, each(0..10), trials) == [(0, 1), (1, 1)]
 }
 
+// So few trials share anything that one placement often has a lucky trial, and the other has none.
+test "distant placements with the same relationships are tied" {
+  (greats, trials) = each<(Int, TrialCount)>((6, 32), (8, 100), (12, 500))
+  text = "woman A\nman B, child of A\nman C, child of B\nman D, child of C\nman E, child of D\n"
+    + "man F, child of E, shares 40\nmatch M\n"
+    + "place {"great-".repeat(greats)}grandchild of A\n".repeat(2)
+  expect ranking(text, each(0..10), trials) == [(0, 1), (1, 1)]
+}
+
 test "more trials separate placements that differ only a little" {
   text = "woman A\nwoman B, child of A\nwoman C, child of B, shares 1750\nmatch M\n"
     + "place grandchild of C\nplace child of B"

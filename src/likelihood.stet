@@ -9,6 +9,9 @@ pub const group_count = 32
 
 const standard_errors = 3.0
 
+// If two placements are alike, this many of the best groups are all one's about once in 1,000 runs.
+const lucky_groups = 9
+
 // Amounts are compared by their square roots, where every relationship has about the same spread.
 pub fn miss(simulated: F64, reported: F64) -> F64 { simulated.sqrt() - reported.sqrt() }
 
@@ -75,7 +78,19 @@ pub fn Weights.estimate(self, best: F64) -> Estimate {
   margin = standard_errors * (variance / groups_that_count).sqrt()
   log = peak + (means.sum() / F64(group_count)).ln()
   trials = F64(@trials)
-  Estimate { low: log - margin, log, high: min(log + margin, best + ceiling(log - best, trials)) }
+  Estimate {
+    low: min(log - margin, without_luck(logs)),
+    log,
+    high: min(log + margin, best + ceiling(log - best, trials)),
+  }
+}
+
+// A distant relative usually shares nothing, so a placement's groups can all be equal, and leave it
+// no margin. A few lucky groups mustn't rank another placement above it.
+fn without_luck(logs: [F64]) -> F64 {
+  require logs.size == group_count
+
+  logs.sorted_by(log => -log)[lucky_groups - 1]
 }
 
 // The groups of a hopeless placement scatter so widely that its margin could reach the leader's.

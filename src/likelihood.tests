@@ -20,6 +20,12 @@ test "one lucky trial gives a wide margin" {
   expect estimate.log - estimate.low > 8.0
 }
 
+test "it takes nine lucky groups to be clearly better than trials that all miss alike" {
+  lucky = each<u32>(1, 8, 9)
+  estimate = estimate_of(3200, trial => if trial < lucky { 0.0 } else { -20.0 })
+  expect (estimate.low > estimate_of(3200, _ => -20.0).high) == (lucky == 9)
+}
+
 test "trials that all miss can't hide more than a few as good as the best of any placement" {
   best = each(0.0, -5.0)
   estimate = estimate_of(3200, trial => -30.0 - 5.0 * F64(trial % 32), best)
