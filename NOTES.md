@@ -8,6 +8,13 @@
   once even if both copies match, leaves out the X chromosome, and drops stretches under 7 cM.
 - **Who could be asked to test?** Only people marked `living`, so that someone born in 1850 with no
   recorded death is never suggested.
+- **How sure does a margin have to be?** Three standard errors would miss 3 times in 1,000 if the
+  trials' weights were well behaved. With many tested relatives, few trials come close and the
+  estimates run low, so the true likelihood is above the margin more often. For the best placement
+  in examples/five_generations.txt, that's 63% of runs at 32 trials, 18% at 500 and 2% at 4,000. For
+  a hopeless one it can be most runs, even at 32,000. All placements run low together: of a million
+  pairs that were ranked apart there, none was in the wrong order. So the margins, which only decide
+  ties and are never printed, haven't been widened.
 
 ## Rules that must always hold
 1. Each child takes exactly one copy from each parent at every position.

@@ -70,3 +70,54 @@ test "relatives are judged together" {
 
   expect logs[2] < logs[0] + logs[1] - 1.0
 }
+
+const five_generations: [u8] = embed "../examples/five_generations.txt"
+
+// Returns the placements' estimates for each seed from 1 to `runs`.
+fn estimates_for(text: Str, runs: Size, trials: TrialCount) -> List<List<Estimate>> {
+  List.filled_by(runs, run => fits_for(text, run + 1, trials).map(each => each.estimate))
+}
+
+// The true values in these two tests are from 100,000,000 trials with seed 0.
+test "with 12 tested cousins, the true likelihood is nearly always within the margin" {
+  set_time_limit(120s)
+  var text = "woman A\nman B\nmatch M\nplace grandchild of A and B\n"
+  for at, cm in [880, 790, 960, 850, 910, 700, 1010, 870, 820, 930, 760, 890] {
+    if at < 4 { text += "person C{at}, child of A and B\n" }
+    text += "person T{at}, child of C{at % 4}, shares {cm}\n"
+  }
+
+  estimates = estimates_for(text, 100, 500).map(run => run[0])
+  expect estimates.count(each => each.low <= -8.084 <= each.high) >= 98
+
+  // A margin could also be right by being so wide that everything ties.
+  expect estimates.sum(each => each.high - each.low) / 100.0 < 4.0
+}
+
+// Few trials come close to these 12 amounts, so the estimates tend to be low, and all by about as
+// much. NOTES.md says what that means for the margins.
+test "on the tree of 150 people, margins hold 9 in 10 true likelihoods, and none is out of order" {
+  set_time_limit(120s)
+  best_four = [
+    ("child of P35 and P55", -10.74),
+    ("child of P39", -14.84),
+    ("child of P30", -14.81),
+    ("grandchild of P12 and P22", -14.84),
+  ]
+  text = five_generations.utf8_lossy().cut_text("\nplace ").0
+    + best_four.map(((place, _)) => "\nplace {place}").join("")
+  truths = best_four.map(((_, truth)) => truth)
+
+  var within = 0
+  for run in estimates_for(text, 60, 1000) {
+    for at, estimate in run {
+      if estimate.low <= truths[at] <= estimate.high { within += 1 }
+      expect estimate.low <= truths[at]
+
+      // The last three are too close for even those trials to separate.
+      if at > 0 { expect run.all(other => estimate.low <= other.high) }
+    }
+  }
+
+  expect within >= 216
+}
