@@ -7,11 +7,53 @@ const youngest_parent = 12
 const oldest_mother = 60
 const oldest_father = 90
 
+// The rules as NOTES.md gives them. They share nothing with the code below, so that a slip in one
+// can't change both.
+pub spec fn could_be_born(people: [Person], born: [Int]) -> Bool {
+  born.size == people.size and every id, person in people {
+    suits_own_life(person, born[id]) and every parent in person.parents {
+      if parent is some(above) {
+        above < people.size and suits_parent(people, born, id, above)
+      }
+    }
+  }
+}
+
+spec fn suits_own_life(person: Person, year: Int) -> Bool {
+  person.born.earliest <= year <= person.born.latest
+    and if person.died is some(died) { year <= died }
+}
+
+spec fn suits_parent(people: [Person], born: [Int], child: Int, parent: Int) -> Bool {
+  require born.size == people.size, 0 <= child < people.size, 0 <= parent < people.size
+
+  (oldest, after_death) = if is_the_mother(people, people[child], parent) {
+    (60, 0)
+  } else {
+    (90, 1)
+  }
+
+  12 <= born[child] - born[parent] <= oldest
+    and if people[parent].died is some(died) { born[child] <= died + after_death }
+}
+
+spec fn is_the_mother(people: [Person], child: Person, parent: Int) -> Bool {
+  has_sex(people, parent, :woman)
+    or (not has_sex(people, parent, :man)
+      and any other in child.parents { other is some(id) and has_sex(people, id, :man) })
+}
+
+spec fn has_sex(people: [Person], id: Int, sex: Sex) -> Bool {
+  0 <= id < people.size and people[id].sex == sex
+}
+
 // The last year in which someone can have been born, and the fact that says so.
 data Deadline { year: Int, because: Text }
 
 // A parent whose sex isn't given is the mother if the other parent is a man.
 fn is_mother(people: [Person], child: Person, parent: PersonId) -> Bool {
+  claim result == is_the_mother(people, child, parent)
+
   match people[parent].sex {
     some(sex) => sex is :woman
     none => child.parents.any(other => other is some(id) and people[id].sex == Sex.man)
@@ -25,7 +67,21 @@ fn birth_text(person: Person) -> Text {
   "{person.name} was born in {earliest}-{latest}"
 }
 
+// Whether a birth in this year is no later than the person's own dates and the parents' deaths
+// allow.
+spec fn is_in_time(people: [Person], person: Person, year: Int) -> Bool {
+  year <= person.born.latest
+    and (if person.died is some(died) { year <= died })
+    and every parent in person.parents {
+      if parent is some(id) and id < people.size and people[id].died is some(died) {
+        year <= died + if is_the_mother(people, person, id) { 0 } else { 1 }
+      }
+    }
+}
+
 fn deadline(people: [Person], person: Person) -> Deadline {
+  claim is_in_time(people, person, result.year) and not is_in_time(people, person, result.year + 1)
+
   var first = Deadline { year: person.born.latest, because: birth_text(person) }
   if person.died is some(died) and died < first.year {
     first = Deadline { year: died, because: "{person.name} died in {died}" }
@@ -45,9 +101,38 @@ fn deadline(people: [Person], person: Person) -> Deadline {
   first
 }
 
+// Whether the gap is one of the two limits on a parent's age.
+spec fn is_age_limit(people: [Person], gap: Gap) -> Bool {
+  gap.from < people.size
+    and gap.to < people.size
+    and if gap.years == 12 {
+      people[gap.to].parents.has(gap.from)
+    } else {
+      people[gap.from].parents.has(gap.to)
+        and gap.years == if is_the_mother(people, people[gap.from], gap.to) { -60 } else { -90 }
+    }
+}
+
+spec fn has_age_limits(gaps: [Gap], child: Int, parent: PersonId?) -> Bool {
+  if parent is some(id) {
+    (any gap in gaps { gap.from == id and gap.to == child and gap.years == 12 })
+      and (any gap in gaps { gap.from == child and gap.to == id and gap.years != 12 })
+  }
+}
+
 fn age_gaps(people: [Person]) -> List<Gap> {
+  claim every gap in result { is_age_limit(people, gap) }
+  claim every child, person in people {
+    every parent in person.parents { has_age_limits(result, child, parent) }
+  }
+
   var gaps = List<Gap>()
   for child, person in people {
+    invariant every gap in gaps { is_age_limit(people, gap) }
+    invariant every earlier in 0..child {
+      every parent in people[earlier].parents { has_age_limits(gaps, earlier, parent) }
+    }
+
     for parent in person.parents {
       id = parent else continue
       oldest: i16 = if is_mother(people, person, id) { oldest_mother } else { oldest_father }
@@ -61,9 +146,15 @@ fn age_gaps(people: [Person]) -> List<Gap> {
 
 // Says why nobody could choose birth years for these people, or returns none if they could.
 pub fn tree_conflict(people: [Person]) -> Text? {
+  claim (result is none) == any born: [Int] { could_be_born(people, born) }
+
   deadlines = people.map(person => deadline(people, person))
   var spans = List<Span>()
   for id, person in people {
+    invariant spans.size == id and every earlier, span in spans {
+      span.earliest == people[earlier].born.earliest and span.latest == deadlines[earlier].year
+    }
+
     if deadlines[id].year < person.born.earliest {
       return "{birth_text(person)}, but {deadlines[id].because}"
     }
@@ -71,17 +162,37 @@ pub fn tree_conflict(people: [Person]) -> Text? {
     spans.push(Span { earliest: person.born.earliest, latest: deadlines[id].year })
   }
 
-  :impossible(conflict) = years.solve(spans, age_gaps(people)) else return none
+  gaps = age_gaps(people)
+  prove every born: [Int] {
+    if years.fits(born, spans, gaps) { could_be_born(people, born) }
+  }
+
+  prove every born: [Int] {
+    if could_be_born(people, born) { years.fits(born, spans, gaps) }
+  }
+
+  :impossible(conflict) = years.solve(spans, gaps) else return none
   Gap { from, to, .. } = conflict.gap
   role = if conflict.gap.years > 0 { "child" } else { "parent" }
   "a {role} of {people[from].name} would be born in {conflict.year} or later, "
     + "but {deadlines[to].because}"
 }
 
+// Whether everyone could have been born in these years, if the match is this one of the people.
+pub spec fn could_be_match(people: [Person], id: Int, newcomer: Person, born: [Int]) -> Bool {
+  could_be_born(people, born)
+    and 0 <= id < born.size
+    and newcomer.born.earliest <= born[id] <= newcomer.born.latest
+}
+
 // Says why the match can't be at this position, or returns none if the years could work.
 pub fn placement_conflict(given: Puzzle, position: Position) -> Text? {
-  var people = copy given.people
-  id = puzzle.graft(edit people, given.newcomer, position)
+  claim if given.with_match(position) returns (tree, id) {
+    (result is none) == any born: [Int] { could_be_match(tree, id, given.newcomer, born) }
+  }
+
+  var (people, id) = given.with_match(position)
+  spec tree = people
 
   // If the match is someone in the tree, what's known of each has to be true of both.
   earliest = max(people[id].born.earliest, given.newcomer.born.earliest)
@@ -91,5 +202,19 @@ pub fn placement_conflict(given: Puzzle, position: Position) -> Text? {
   }
 
   people[id].born = Span { earliest, latest }
+  prove every child in people {
+    every parent in 0..people.size {
+      is_the_mother(people, child, parent) == is_the_mother(tree, child, parent)
+    }
+  }
+
+  prove every born: [Int] {
+    if could_be_born(people, born) { could_be_match(tree, id, given.newcomer, born) }
+  }
+
+  prove every born: [Int] {
+    if could_be_match(tree, id, given.newcomer, born) { could_be_born(people, born) }
+  }
+
   tree_conflict(people)
 }

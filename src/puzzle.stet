@@ -29,14 +29,60 @@ pub data Placement { description: Text, position: Position }
 // Parents come before their children in `people`.
 pub data Puzzle { people: List<Person>, newcomer: Person, placements: List<Placement> }
 
+spec fn is_unknown(person: Person) -> Bool {
+  person.sex is none and person.born == any_year and person.died is none
+}
+
+// Whether `tree` is these people and the match, who is number `id` and is at this position.
+spec fn is_grafted(
+  tree: [Person],
+  id: Int,
+  people: [Person],
+  newcomer: Person,
+  at: Position,
+) -> Bool {
+  match at {
+    :same_as(person) => id == person and identical(tree, people)
+    :below(ancestors, between) => id == people.size + between
+      and tree.size == id + 1
+      and identical(tree[..people.size], people)
+      and tree[people.size].parents == ancestors
+      and (every next in people.size..id {
+        is_unknown(tree[next]) and has_one_parent(tree[next + 1], next)
+      })
+      and identical(tree[id], Person { ..newcomer, parents: tree[id].parents })
+  }
+}
+
+spec fn has_one_parent(person: Person, parent: Int) -> Bool {
+  person.parents[0] is some(first) and first == parent and person.parents[1] is none
+}
+
 // Adds the match to the tree, below any unknown people that the position needs, and returns who the
 // match is.
-pub fn graft(edit people: List<Person>, newcomer: Person, position: Position) -> PersonId {
+fn graft(edit people: List<Person>, newcomer: Person, position: Position) -> PersonId {
+  claim is_grafted(people, result, old people, newcomer, position)
+
   match position {
     :same_as(id) => id
     :below(ancestors, between) => {
       var parents = ancestors
       for generations in reverse 0..between {
+        invariant people.size == (old people).size + between - generations
+        invariant identical(people[..(old people).size], old people)
+        invariant if generations == between {
+          parents == ancestors
+        } else {
+          people[(old people).size].parents == ancestors
+            and parents[0] == people.size - 1
+            and parents[1] is none
+        }
+
+        invariant every next in (old people).size..people.size {
+          is_unknown(people[next])
+            and (next == (old people).size or has_one_parent(people[next], next - 1))
+        }
+
         people.push(Person { name: "{newcomer.name}'s {ancestor_word(generations)}", parents })
         parents = [people.size - 1, none]
       }
@@ -45,6 +91,15 @@ pub fn graft(edit people: List<Person>, newcomer: Person, position: Position) ->
       people.size - 1
     }
   }
+}
+
+// Returns the tree with the match at this position, and who the match is.
+pub fn Puzzle.with_match(self, position: Position) -> (List<Person>, PersonId) {
+  claim is_grafted(result.0, result.1, @people, @newcomer, position)
+
+  var people = copy @people
+  id = graft(edit people, @newcomer, position)
+  (people, id)
 }
 
 // Returns one pedigree with a separate match at each of the positions, and who those matches are.

@@ -11,7 +11,7 @@ pub data Conflict { gap: Gap, year: Int }
 
 pub type Outcome = possible(List<Int>) | impossible(Conflict)
 
-spec fn fits(years: [Int], spans: [Span], gaps: [Gap]) -> Bool {
+pub spec fn fits(years: [Int], spans: [Span], gaps: [Gap]) -> Bool {
   years.size == spans.size
     and (every person, span in spans { span.earliest <= years[person] <= span.latest })
     and (every gap in gaps {
