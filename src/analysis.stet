@@ -3,7 +3,7 @@ import ./births
 import ./fit { Fit, TrialCount }
 import ./likelihood { Estimate }
 import ./next_test { Advice, Leader }
-import ./puzzle { Puzzle }
+import ./puzzle { Position, Puzzle }
 import ./ranks { Score }
 
 // A placement is given by its position in the puzzle's list.
@@ -25,6 +25,14 @@ pub data Analysis {
   next_test: NextTest? = none,  // if there are at least two standings
 }
 
+pub spec fn is_ranked(standings: [Standing], placement: Int) -> Bool {
+  any standing in standings { standing.placement == placement }
+}
+
+pub spec fn is_rejected(rejections: [Rejection], placement: Int) -> Bool {
+  any rejection in rejections { rejection.placement == placement }
+}
+
 // Scores are in millionths, and are rounded outward so that rounding never breaks a tie.
 fn score_of(estimate: Estimate) -> Score {
   Score {
@@ -34,6 +42,9 @@ fn score_of(estimate: Estimate) -> Score {
 }
 
 fn standings_of(placements: [Size], fits: [Fit]) -> List<Standing> {
+  require placements.size == fits.size
+  claim every placement: Size { is_ranked(result, placement) == placements.has(placement) }
+
   best = fits.map(each => each.estimate.log).max() else return []
   odds = fits.map(each => (each.estimate.log - best).exp())
   total = odds.sum()
@@ -63,15 +74,59 @@ fn leaders_among(standings: [Standing]) -> List<Standing> {
   standings.filter(each => each.rank == 1 or each.fit.estimate.log >= lowest)
 }
 
-pub fn analyze(given: Puzzle, seed: Int, trials: TrialCount) -> Analysis {
+// births.stet proves that this is true just when some birth years could work.
+fn is_possible(given: Puzzle, position: Position) -> Bool {
+  births.placement_conflict(given, position) is none
+}
+
+// Returns the placements whose years are impossible, and the rest.
+fn split_by_years(given: Puzzle) -> (List<Rejection>, List<Size>) {
+  claim every at, placement in given.placements {
+    is_rejected(result.0, at) != is_possible(given, placement.position)
+      and result.1.has(at) == is_possible(given, placement.position)
+  }
+
+  claim every at in result.1 { at < given.placements.size }
+
   var rejections = List<Rejection>(), possible = List<Size>()
   for index, placement in given.placements {
+    invariant every at in possible { at < index }
+    invariant every rejection in rejections { rejection.placement < index }
+    invariant every at in 0..index {
+      is_rejected(rejections, at) != is_possible(given, given.placements[at].position)
+        and possible.has(at) == is_possible(given, given.placements[at].position)
+    }
+
     match births.placement_conflict(given, placement.position) {
       some(reason) => rejections.push(Rejection { placement: index, reason })
       none => possible.push(index)
     }
   }
 
+  (rejections, possible)
+}
+
+pub fn analyze(given: Puzzle, seed: Int, trials: TrialCount) -> Analysis {
+  // A placement is ranked if its years could work, and otherwise it's rejected.
+  claim every at, placement in given.placements {
+    is_ranked(result.standings, at) == is_possible(given, placement.position)
+      and is_rejected(result.rejections, at) != is_possible(given, placement.position)
+  }
+
+  // Trials only run on a family that has no match at an impossible position.
+  claim before Puzzle.with_matches(_, positions) {
+    every position in positions { is_possible(given, position) }
+  }
+
+  claim before fit.measure(simulated, newcomers, _, _, _) {
+    last Puzzle.with_matches returned made and identical(made.0, simulated) and made.1 == newcomers
+  }
+
+  claim before next_test.advise(_, simulated, _, _) {
+    last Puzzle.with_matches returned made and identical(made.0, simulated)
+  }
+
+  (rejections, possible) = split_by_years(given)
   if possible.is_empty() { return Analysis { rejections, standings: [] } }
 
   (family, matches) = given.with_matches(possible.map(at => given.placements[at].position))
