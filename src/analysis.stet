@@ -33,6 +33,32 @@ pub spec fn is_rejected(rejections: [Rejection], placement: Int) -> Bool {
   any rejection in rejections { rejection.placement == placement }
 }
 
+// Whether all of a's margin is above all of b's.
+spec fn is_clearly_better(a: Standing, b: Standing) -> Bool {
+  score_of(a.fit.estimate).low > score_of(b.fit.estimate).high
+}
+
+// The rules for ties and ranks.
+spec fn is_fair(standings: [Standing]) -> Bool {
+  every a in standings {
+    (a.rank == 1) == (every b in standings { not is_clearly_better(b, a) })
+      and (every other in a.tied_with { is_ranked(standings, other) })
+      and every b in standings { compares_fairly(a, b) }
+  }
+}
+
+spec fn compares_fairly(a: Standing, b: Standing) -> Bool {
+  overlaps = not is_clearly_better(a, b) and not is_clearly_better(b, a)
+  a.tied_with.has(b.placement) == (overlaps and a.placement != b.placement)
+    and if is_clearly_better(a, b) { a.rank < b.rank }
+}
+
+spec fn is_by_rank(standings: [Standing]) -> Bool {
+  every at, standing in standings {
+    every earlier in standings[..at] { earlier.rank <= standing.rank }
+  }
+}
+
 // Scores are in millionths, and are rounded outward so that rounding never breaks a tie.
 fn score_of(estimate: Estimate) -> Score {
   Score {
@@ -41,14 +67,32 @@ fn score_of(estimate: Estimate) -> Score {
   }
 }
 
+// The ranks get a sort of their own, so that no float can put them out of order.
+fn sort_standings(edit standings: List<Standing>) {
+  claim is_by_rank(standings)
+  claim every standing in standings {
+    any was in old standings { identical(was, standing) }
+  }
+
+  claim every was in old standings {
+    any standing in standings { identical(was, standing) }
+  }
+
+  standings.sort_by(standing => -standing.fit.estimate.log)
+  standings.sort_by(standing => standing.rank)
+}
+
 fn standings_of(placements: [Size], fits: [Fit]) -> List<Standing> {
   require placements.size == fits.size
+  proved require every i, at in placements { not placements[..i].has(at) }
+  claim is_fair(result) and is_by_rank(result)
   claim every placement: Size { is_ranked(result, placement) == placements.has(placement) }
 
   best = fits.map(each => each.estimate.log).max() else return []
   odds = fits.map(each => (each.estimate.log - best).exp())
   total = odds.sum()
-  places = ranks.places_of(fits.map(each => score_of(each.estimate)))
+  scores = fits.map(each => score_of(each.estimate))
+  places = ranks.places_of(scores)
 
   var standings = List.filled_by(fits.size, at => {
     Standing {
@@ -60,7 +104,21 @@ fn standings_of(placements: [Size], fits: [Fit]) -> List<Standing> {
     }
   })
 
-  standings.sort_by(standing => (standing.rank, -standing.fit.estimate.log))
+  prove every i, a in standings { score_of(a.fit.estimate) == scores[i] }
+  prove every i, a in standings {
+    every j, b in standings { a.tied_with.has(b.placement) == places[i].tied_with.has(j) }
+  }
+
+  prove every a in standings {
+    every b in standings { compares_fairly(a, b) }
+  }
+
+  prove every a in standings {
+    every other in a.tied_with { is_ranked(standings, other) }
+  }
+
+  prove is_fair(standings)
+  sort_standings(edit standings)
   standings
 }
 
@@ -86,11 +144,11 @@ fn split_by_years(given: Puzzle) -> (List<Rejection>, List<Size>) {
       and result.1.has(at) == is_possible(given, placement.position)
   }
 
-  claim every at in result.1 { at < given.placements.size }
+  claim every i, at in result.1 { at < given.placements.size and not result.1[..i].has(at) }
 
   var rejections = List<Rejection>(), possible = List<Size>()
   for index, placement in given.placements {
-    invariant every at in possible { at < index }
+    invariant every i, at in possible { at < index and not possible[..i].has(at) }
     invariant every rejection in rejections { rejection.placement < index }
     invariant every at in 0..index {
       is_rejected(rejections, at) != is_possible(given, given.placements[at].position)
@@ -112,6 +170,8 @@ pub fn analyze(given: Puzzle, seed: Int, trials: TrialCount) -> Analysis {
     is_ranked(result.standings, at) == is_possible(given, placement.position)
       and is_rejected(result.rejections, at) != is_possible(given, placement.position)
   }
+
+  claim is_fair(result.standings) and is_by_rank(result.standings)
 
   // Trials only run on a family that has no match at an impossible position.
   claim before Puzzle.with_matches(_, positions) {

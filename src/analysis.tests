@@ -1,5 +1,7 @@
+import ./histogram
 import ./parse
 import ./plain
+import ./report
 
 const family = """
   woman Ada, born 1900
@@ -150,4 +152,36 @@ test "the leaders rank first, or have a tenth of the best chance or half of the 
   })
 
   expect leaders_among(standings) == standings[..expected]
+}
+
+test "a score is its margin, rounded outward to millionths" (millionths: i32, fraction: u8) {
+  edge = (F64(millionths) + F64(fraction) / 256.0) / 1e6
+  score = score_of(Estimate { low: edge, log: edge, high: edge })
+  expect F64(score.low) <= edge * 1e6 <= F64(score.high)
+  expect score.high - score.low <= 1
+}
+
+// The placements skip letters, as they do when some are rejected.
+test "the printed ranks and ties follow from the margins" (drawn: [(u8, u8); 5]) {
+  (placements, letters) = ([Size(1), 2, 4, 25, 26], ["B", "C", "E", "Z", "AA"])
+  margins = drawn.map(((low, width)) => (F64(low % 12), F64(low % 12 + width % 4)))
+  fits = margins.map(((low, high)) => Fit {
+    estimate: Estimate { low, log: low, high },
+    ranges: [histogram.Range { low: 880, median: 880, high: 880 }],
+    closest: [],
+  })
+
+  given = parse.puzzle_from(family + "place as Dan\n".repeat(27))
+  found = Analysis { rejections: [], standings: standings_of(placements, fits) }
+  rows = report.text_of(given, found, 1, 32).lines()[3..8].map(line => line.words().list())
+  expect rows.map(row => row[0]).is_sorted()
+  for own, (low, high) in margins {
+    row = rows.first_where(words => words[2] == letters[own]) else panic("it has a row")
+    expect row[0] == "{1 + margins.count(other => other.0 > high)}"
+
+    named = row[5..].map(word => word.trim_suffix(","))
+    for at, other in margins {
+      expect named.has(letters[at]) == (at != own and other.0 <= high and low <= other.1)
+    }
+  }
 }

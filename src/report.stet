@@ -49,20 +49,41 @@ fn rejections_text(given: Puzzle, found: Analysis) -> Text {
   text
 }
 
+// Whether the row has the standing's rank and letter, and names just the placements that it ties
+// with.
+spec fn shows(row: [Text], standing: Standing) -> Bool {
+  row.size == (if standing.tied_with.is_empty() { 4 } else { 5 })
+    and row[0] == "{standing.rank}"
+    and row[2] == label(standing.placement)
+    and if row.size == 5 { row[4] == "tied with {labels(standing.tied_with)}" }
+}
+
+fn ranking_row(given: Puzzle, standing: Standing) -> List<Text> {
+  claim shows(result, standing)
+
+  var row: List<Text> = [
+    "{standing.rank}",
+    percent(standing.chance),
+    label(standing.placement),
+    given.placements[standing.placement].description,
+  ]
+
+  if not standing.tied_with.is_empty() { row.push("tied with {labels(standing.tied_with)}") }
+  row
+}
+
 fn ranking_text(given: Puzzle, found: Analysis) -> Text {
+  // Below its heading, the table has a row for each standing, in order.
+  claim before unicode.format_table(table, _) {
+    table.size == found.standings.size + 1
+      and every at, standing in found.standings { shows(table[at + 1], standing) }
+  }
+
+  claim any unicode.format_table returned laid_out { result.starts_with(laid_out) }
+
   has_ties = found.standings.any(standing => not standing.tied_with.is_empty())
   var rows: List<List<Text>> = [["Rank", "Chance", "", "Placement"]]
-  for standing in found.standings {
-    var row: List<Text> = [
-      "{standing.rank}",
-      percent(standing.chance),
-      label(standing.placement),
-      given.placements[standing.placement].description,
-    ]
-
-    if not standing.tied_with.is_empty() { row.push("tied with {labels(standing.tied_with)}") }
-    rows.push(row)
-  }
+  for standing in found.standings { rows.push(ranking_row(given, standing)) }
 
   var text = unicode.format_table(rows, [:right, :right])
   if has_ties {
