@@ -8,6 +8,11 @@ pub type Parents = [PersonId?; 2]
 
 // Parents come before their children, so nobody is their own ancestor.
 pub type Pedigree { pub readonly parents: List<Parents> = [] }
+  claim every child, both in @parents {
+    every parent in both {
+      if parent is some(id) { id < child }
+    }
+  }
 
 // Two people whose shared DNA is wanted.
 pub type Pair = (PersonId, PersonId)
