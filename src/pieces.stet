@@ -6,6 +6,7 @@ import ./genome
 
 pub const word_length = 32  // cM
 pub const piece_words = 15
+pub const piece_length = piece_words * word_length
 pub const piece_count = 8
 pub const genome_words = 120
 

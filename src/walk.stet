@@ -4,9 +4,11 @@
 //
 // A random number depends only on the seed, the trial, the strand and the position. So trials can
 // be run in any order, any trial can be run again, and strands that don't matter can be left out.
+part proofs/rows
+
 import random
 import ./pedigree { Pair, Pedigree }
-import ./pieces { Piece, genome_words, piece_words, window_words, word_length }
+import ./pieces { Piece, genome_words, piece_length, piece_words, window_words, word_length }
 import ./plan { Formula, Pick, Plan, Stage, Step }
 
 // The number of a trial.
@@ -177,13 +179,27 @@ inline fn each_picked_row(
 }
 
 inline fn signal_of(formula: Formula, signals: [SignalRows]) -> SignalRows {
+  claim every k in 0..lanes {
+    every at in 0..piece_length { is_set(result, k, at) == output(formula, signals, k, at) }
+  }
+
   var rows = [[u32(0); lanes]; piece_words]
+  spec var done = 0
   each_row(formula, signals, (word, row, is_inverted) => {
+    invariant every earlier in 0..done {
+      every k in 0..lanes {
+        rows[earlier][k] == output_word(formula, signals, k, earlier)
+      }
+    }
+
+    prove done == word
+    spec done += 1
     for k in 0..lanes {
       rows[word][k] = if is_inverted { ~row[k] } else { row[k] }
     }
   })
 
+  proof output_words_are_right(formula, signals)
   rows
 }
 
