@@ -67,6 +67,9 @@ fn piece_of(chromosomes: [Int]) -> Piece {
 // The bit of each byte that a word's links are kept in. Eight words share one word of links.
 fn link_bit(word: Int) -> Int { 2 * (word % 4) + word / 4 % 2 }
 
+// Where the link for the byte that starts at this position is, in its word of links.
+pub spec fn link_place(at: Int) -> Int { at % 32 + 2 * (at / 32 % 4) + at / 128 % 2 }
+
 pub const all: List<Piece> = chromosomes_by_piece.map(chromosomes => piece_of(chromosomes))
 
 test "the pieces have each of the genome's words once" {

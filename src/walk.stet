@@ -4,7 +4,7 @@
 //
 // A random number depends only on the seed, the trial, the strand and the position. So trials can
 // be run in any order, any trial can be run again, and strands that don't matter can be left out.
-part proofs/rows
+part proofs/rows, proofs/windows
 
 import random
 import ./pedigree { Pair, Pedigree }
@@ -214,42 +214,82 @@ inline fn shifted(word: u32, before: u32, count: Int) -> u32 {
   (word <<% count) | (before >> (word_length - count))
 }
 
+// Finds a signal's windows a word at a time. A bit of runN is set if it ends N set positions in a
+// row, and each row is for the latest word.
+type Runs {
+  run1: Row = [0; lanes],  // this may still have to be inverted
+  run2: Row = [0; lanes],
+  run4: Row = [0; lanes],
+  run7: Row = [0; lanes],
+  edges: [Row; 4] = [[0; lanes]; 4],
+}
+
+// Four words share a row of edges, with two bits for each place where bytes meet.
+inline fn with_edges(edges: u32, slot: Int, windows: u32, before: u32) -> u32 {
+  require 0 <= slot < 4
+  claim has_edges(result, windows, before, slot)
+  claim every earlier in 0..slot { in_slot(result, earlier) == in_slot(edges, earlier) }
+
+  moved = shifted(windows, before, 2 * slot + 1)
+  if slot == 0 { moved } else { inherit(edges, moved, u32(0x0303_0303) << (2 * slot)) }
+}
+
+inline fn Runs.add(edit self, word: Word, row: Row, is_inverted: Bool) {
+  claim every k in 0..lanes { @follows(old self, k, word, row[k], is_inverted) }
+
+  for k in 0..lanes {
+    invariant every lane in 0..k { @follows(old self, lane, word, row[lane], is_inverted) }
+    invariant every lane in k..lanes { @is_unchanged(old self, lane) }
+
+    before = shifted(row[k], @run1[k], 1)
+    run2 = if is_inverted { ~(row[k] | before) } else { row[k] & before }
+    run4 = run2 & shifted(run2, @run2[k], 2)
+    run7 = run4 & shifted(run4, @run4[k], 3)
+
+    @edges[word / 4][k] = with_edges(@edges[word / 4][k], word % 4, run7, @run7[k])
+    (@run1[k], @run2[k], @run4[k], @run7[k]) = (row[k], run2, run4, run7)
+  }
+}
+
+inline fn links_from(even: Row, odd: Row) -> Row {
+  claim every k in 0..lanes { result[k] == links_of(even[k], odd[k]) }
+
+  var links = [u32(0); lanes]
+  for k in 0..lanes {
+    links[k] = inherit(even[k] & (even[k] >> 1), odd[k] & (odd[k] <<% 1), 0xaaaa_aaaa)
+  }
+
+  links
+}
+
 // Stores a signal's windows and links. Those that aren't inside one chromosome mean nothing.
 inline fn store_windows(formula: Formula, signals: [SignalRows], edit track: WindowRows) {
-  var last1 = [u32(0); lanes], last2 = [u32(0); lanes], last4 = [u32(0); lanes]
-  var last7 = [u32(0); lanes], edges = [[u32(0); lanes]; 4]
+  claim every k in 0..lanes { are_windows(track, k, outputs(formula, signals, k)) }
+
+  var runs = Runs {}
+  spec words = range_list(0, lanes).map(k => words_of(formula, signals, k))
+  spec var done = 0
   each_row(formula, signals, (word, row, is_inverted) => {
-    for k in 0..lanes {
-      // A bit of runN is set if it ends N set positions in a row.
-      before = shifted(row[k], last1[k], 1)
-      run2 = if is_inverted { ~(row[k] | before) } else { row[k] & before }
-      run4 = run2 & shifted(run2, last2[k], 2)
-      run7 = run4 & shifted(run4, last4[k], 3)
+    invariant runs.has_reached(words, done, track)
 
-      // Four words share a row of edges, with two bits for each place where bytes meet.
-      bit = 2 * (word % 4)
-      moved = shifted(run7, last7[k], bit + 1)
-      edges[word / 4][k] = if bit == 0 {
-        moved
-      } else {
-        inherit(edges[word / 4][k], moved, u32(0x0303_0303) << bit)
-      }
-
-      (last1[k], last2[k], last4[k], last7[k]) = (row[k], run2, run4, run7)
+    prove done == word and every k in 0..lanes {
+      words[k].raw(word) == row[k] and words[k].is_inverted == is_inverted
     }
 
-    track[word] = last7
+    spec (before, stored) = (runs, track)
+    runs.add(word, row, is_inverted)
+    track[word] = runs.run7
+    proof reaches_next_word(runs, before, words, word, track, stored)
+    spec done += 1
   })
 
+  prove done == piece_words
+  spec stored = track
   for half in 0..2 {
-    var links = [u32(0); lanes]
-    for k in 0..lanes {
-      (even, odd) = (edges[2 * half][k], edges[2 * half + 1][k])
-      links[k] = inherit(even & (even >> 1), odd & (odd <<% 1), 0xaaaa_aaaa)
-    }
-
-    track[piece_words + half] = links
+    track[piece_words + half] = links_from(runs.edges[2 * half], runs.edges[2 * half + 1])
   }
+
+  proof ends_with_windows(runs, formula, signals, stored, track)
 }
 
 // Two stretches' windows are at least 8 positions apart, so those in one byte belong to a single
