@@ -4,7 +4,7 @@
 //
 // A random number depends only on the seed, the trial, the strand and the position. So trials can
 // be run in any order, any trial can be run again, and strands that don't matter can be left out.
-part proofs/rows, proofs/windows
+part proofs/rows, proofs/windows, proofs/counting
 
 import random
 import ./pedigree { Pair, Pedigree }
@@ -313,16 +313,40 @@ inline fn sum_of_lane(bytes: [u8; 64], k: Int, weight: i32) -> i32 {
     + i32(bytes[4 * k + 3]) * weight
 }
 
-// Adds up the stretches of 7 cM or more.
+inline fn common_bytes(a: Row, b: Row, c: Row) -> [u8; 64] {
+  claim every at in 0..64 {
+    result[at] == byte_of(a[at / 4] & b[at / 4] & c[at / 4], at % 4)
+  }
+
+  var row = [u32(0); lanes], bytes = [u8(0); 64]
+  for k in 0..lanes { row[k] = a[k] & b[k] & c[k] }
+  for k in 0..64 { bytes[k] = u8.wrap(row[k / 4] >> (8 * (k % 4))) }
+  bytes
+}
+
+// Adds up the stretches of 7 cM or more. Its sums are exact, so none of them wraps.
 inline fn add_shared(mine: WindowRows, meeting: WindowRows, theirs: WindowRows, edit sums: Sums) {
-  // A byte gets at most 14 from each of 15 words, and a total is at most the genome's length. So
-  // none of these sums wraps.
+  claim every k in 0..lanes {
+    if 0 <= (old sums)[k] <= u16.max_value() {
+      sums[k] == (old sums)[k] + tally(both(both(mine, meeting), theirs), k)
+    }
+  }
+
+  spec common = both(both(mine, meeting), theirs)
   var lengths = [u8(0); 64], links = [u8(0); 64]
   for word in 0..window_words {
-    var row = [u32(0); lanes], bytes = [u8(0); 64]
-    for k in 0..lanes { row[k] = mine[word][k] & meeting[word][k] & theirs[word][k] }
-    for k in 0..64 { bytes[k] = u8.wrap(row[k / 4] >> (8 * (k % 4))) }
+    invariant every at in 0..64 {
+      lengths[at] == lengths_in(common, at / 4, at % 4, min(word, piece_words))
+    }
+
+    invariant every at in 0..64 {
+      links[at] == links_in(common, at / 4, at % 4, word - piece_words)
+    }
+
+    bytes = common_bytes(mine[word], meeting[word], theirs[word])
+    prove every at in 0..64 { bytes[at] == byte_in(common, at / 4, at % 4, word) }
     if word < piece_words {
+      proof the_table_is_right()
       for k in 0..64 {
         lengths[k] = lengths[k] +% length_by_windows[bytes[k].count_ones()]
       }
@@ -338,6 +362,8 @@ inline fn add_shared(mine: WindowRows, meeting: WindowRows, theirs: WindowRows, 
 }
 
 inline fn both(a: WindowRows, b: WindowRows) -> WindowRows {
+  claim is_common(result, a, b)
+
   var rows = [[u32(0); lanes]; window_words]
   for word in 0..window_words {
     for k in 0..lanes { rows[word][k] = a[word][k] & b[word][k] }

@@ -16,7 +16,7 @@ spec fn is_window(signal: [Bool], at: Int) -> Bool {
 // Whether the link is set for the byte that starts at this position.
 spec fn is_linked(rows: WindowRows, k: Int, at: Int) -> Bool {
   0 <= k < lanes
-    and 0 <= at < piece_length
+    and 0 <= at < 512
     and has_bit32(rows[piece_words + at / 256][k], pieces.link_place(at))
 }
 
