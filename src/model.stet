@@ -64,16 +64,14 @@ pub spec fn Trial.took_second(self, strand: Size, chromosome: Int, position: Int
     != crosses_over(@draw(strand, first_word(chromosome) + position / 32), position % 32)
 }
 
-pub spec fn Trial.sides(self, family: Pedigree, chromosome: Int, position: Int) -> Sides {
+pub spec fn Trial.sides(self, chromosome: Int, position: Int) -> Sides {
   opaque
 
   claim every strand: Size {
-    if strand < 2 * family.parents.size {
-      result.of(strand) == @took_second(strand, chromosome, position)
-    }
+    result.of(strand) == @took_second(strand, chromosome, position)
   }
 
-  strands = range_list(0, 2 * family.parents.size)
+  strands = range_list(0, (1 << 56) + 1)
   Sides {
     took_second: strands.map(
       strand => Size.of(strand) is some(own) and @took_second(own, chromosome, position)
@@ -83,8 +81,7 @@ pub spec fn Trial.sides(self, family: Pedigree, chromosome: Int, position: Int) 
 
 // For each position of the chromosome, whether the pair has DNA in common there.
 pub spec fn Trial.shared(self, family: Pedigree, pair: Pair, chromosome: Int) -> [Bool] {
-  range_list(0, length_of(chromosome))
-    .map(at => share(family, @sides(family, chromosome, at), pair))
+  range_list(0, length_of(chromosome)).map(at => share(family, @sides(chromosome, at), pair))
 }
 
 // The number of shared positions in a row that come just before `end`.

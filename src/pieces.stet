@@ -67,27 +67,6 @@ fn piece_of(chromosomes: [Int]) -> Piece {
 // The bit of each byte that a word's links are kept in. Eight words share one word of links.
 fn link_bit(word: Int) -> Int { 2 * (word % 4) + word / 4 % 2 }
 
-// Where the link for the byte that starts at this position is, in its word of links.
-pub spec fn link_place(at: Int) -> Int { at % 32 + 2 * (at / 32 % 4) + at / 128 % 2 }
-
-pub spec fn Piece.has_window(self, at: Int) -> Bool {
-  0 <= at < piece_length and has_bit32(@inside[at / 32], at % 32)
-}
-
-// What the counting relies on. Two words of links have room for 64 bytes.
-pub spec fn Piece.is_countable(self) -> Bool {
-  (every at in 0..6 { not @has_window(at) })
-    and (every byte in 0..64 {
-      has_bit32(@inside[piece_words + byte / 32], link_place(8 * byte))
-        == (@has_window(8 * byte - 1) and @has_window(8 * byte))
-    })
-    and every at in 0..piece_length {
-      if at % 8 < 7 and not @has_window(at + 1) and @has_window(at) {
-        every later in at + 1..at - at % 8 + 8 { not @has_window(later) }
-      }
-    }
-}
-
 pub const all: List<Piece> = chromosomes_by_piece.map(chromosomes => piece_of(chromosomes))
 
 test "the pieces have each of the genome's words once" {

@@ -4,9 +4,11 @@
 //
 // A random number depends only on the seed, the trial, the strand and the position. So trials can
 // be run in any order, any trial can be run again, and strands that don't matter can be left out.
-part proofs/rows, proofs/windows, proofs/counting
+part proofs/rows, proofs/windows, proofs/counting, proofs/meiosis
 
 import random
+import ./layout
+import ./model
 import ./pedigree { Pair, Pedigree }
 import ./pieces { Piece, genome_words, piece_length, piece_words, window_words, word_length }
 import ./plan { Formula, Pick, Plan, Stage, Step }
@@ -41,7 +43,10 @@ type Salts = [u32; piece_words]
 pub type Simulator {
   plan: Plan,
   salts: List<List<Salts>>,  // for each piece, and each of the plan's meioses
+  seed: ProofOnly<Int>,
 }
+  claim @plan.is_right() and @salts.size == pieces.piece_count
+  claim every index, salts in @salts { are_salts(salts, @seed, @plan.meioses, index) }
 
 // A 32-bit hash, with constants from the Hash Prospector's search, is `fold` and then `stir`.
 inline fn fold(x: u32) -> u32 { x ^ (x >> 16) }
@@ -51,19 +56,40 @@ inline fn spread(x: u32) -> u32 { x ^ (x >> 15) }
 // A draw is the hash of `key ^ salt`. Folding each of those beforehand folds that too.
 fn key_of(trial: Trial) -> u32 { fold(stir(fold(trial))) }
 
-pub fn Simulator.new(family: Pedigree, pairs: [Pair], seed: Int) -> Simulator {
-  steps = Plan(family, pairs)
-  var salts =
-    List.filled(pieces.piece_count, List.filled(steps.meioses.size, [u32(0); piece_words]))
-  for meiosis, strand in steps.meioses {
-    var rng = random.stream(seed, strand), words = [u32(0); genome_words]
-    for edit word in words { word = fold(u32.wrap(rng.next())) }
-    for index, piece in pieces.all {
-      for at, word in piece.words { salts[index][meiosis][at] = words[word] }
-    }
+fn salts_of(seed: Int, strand: Size) -> [u32; genome_words] {
+  claim every word, salt in result { salt == fold(model.salt(seed, strand, word)) }
+
+  var rng = random.stream(seed, strand), words = [u32(0); genome_words]
+  for word in 0..genome_words {
+    invariant identical(rng, model.generator(seed, strand, word))
+    invariant every done in 0..word { words[done] == fold(model.salt(seed, strand, done)) }
+
+    words[word] = fold(u32.wrap(rng.next()))
   }
 
-  Simulator { plan: steps, salts }
+  words
+}
+
+pub fn Simulator.new(family: Pedigree, pairs: [Pair], seed: Int) -> Simulator {
+  claim result.compares(family, pairs, seed)
+
+  steps = Plan(family, pairs)
+  by_strand = steps.meioses.map(strand => salts_of(seed, strand))
+  salts = pieces.all.map(piece => by_strand.map(words => salts_in(piece, words)))
+  proof layout.is_right()
+  Simulator { plan: steps, salts, seed: proof_only(seed) }
+}
+
+pub spec fn Simulator.compares(self, family: Pedigree, pairs: [Pair], seed: Int) -> Bool {
+  identical(@plan.goal.family, family) and @plan.goal.pairs == pairs and @seed == seed
+}
+
+fn salts_in(piece: Piece, words: [u32; genome_words]) -> Salts {
+  claim every at, word in piece.words { word < genome_words and result[at] == words[word] }
+
+  var salts = [u32(0); piece_words]
+  for at, word in piece.words { salts[at] = words[word] }
+  salts
 }
 
 // Picks one of the next 200 cM from 15 random bits. If it's in this word, it's a crossover. Two of
@@ -77,6 +103,8 @@ inline fn after_crossover(at: u32) -> u32 {
 
 // Finishes the draws, and returns the positions where their two halves leave the sides switched.
 inline fn switches(unfinished: Row) -> Row {
+  claim every k in 0..lanes { result[k] == switches_of(spread(unfinished[k])) }
+
   var halves = [u16(0); 32], row = [u32(0); lanes]
 
   // This is `spread` and a mask. Masking both of its terms lets the compiler fuse them.
@@ -85,8 +113,19 @@ inline fn switches(unfinished: Row) -> Row {
   }
 
   for k in 0..32 { halves[k] = u16.wrap(row[k / 2] >> (16 * (k % 2))) }
+  prove every k in 0..lanes { halves[2 * k] == u16(spread(unfinished[k]) & 0x7fff) }
+  prove every k in 0..lanes {
+    halves[2 * k + 1] == u16((spread(unfinished[k]) >> 16) & 0x7fff)
+  }
+
+  spec drawn = halves
   for k in 0..32 { halves[k] = spot(halves[k]) }
+  prove every k in 0..32 { halves[k] == spot(drawn[k]) }
   for k in 0..lanes { row[k] = u32(halves[2 * k]) | (u32(halves[2 * k + 1]) << 16) }
+  prove every k in 0..lanes {
+    row[k] & 0xffff == halves[2 * k] and row[k] >> 16 == halves[2 * k + 1]
+  }
+
   for k in 0..lanes {
     row[k] = after_crossover(row[k] & 0xffff) ^ after_crossover(row[k] >> 16)
   }
@@ -94,9 +133,13 @@ inline fn switches(unfinished: Row) -> Row {
   row
 }
 
-// Returns the sides that one strand takes.
-inline fn meiosis(keys: Row, salts: Salts, piece: Piece) -> SignalRows {
-  // This is `stir`, with a loop for each multiplication so that the processor can overlap them.
+// This is most of `stir`, with a loop for each multiplication so that the processor can overlap
+// them.
+inline fn unfinished_draws(keys: Row, salts: Salts) -> SignalRows {
+  claim every word in 0..piece_words {
+    every k in 0..lanes { result[word][k] == unfinished_draw(keys[k], salts[word]) }
+  }
+
   var rows = [[u32(0); lanes]; piece_words]
   for word in 0..piece_words {
     for k in 0..lanes { rows[word][k] = (keys[k] ^ salts[word]) *% 0x21f0_aaad }
@@ -106,12 +149,38 @@ inline fn meiosis(keys: Row, salts: Salts, piece: Piece) -> SignalRows {
     for k in 0..lanes { rows[word][k] = spread(rows[word][k]) *% 0x735a_2d97 }
   }
 
+  rows
+}
+
+// Returns the sides along a word, which start on the side that's in the top bit of `before`.
+inline fn next_sides(before: Row, unfinished: Row) -> Row {
+  claim every k in 0..lanes {
+    result[k] == sides_after(before[k] >= 0x8000_0000, spread(unfinished[k]))
+  }
+
+  var sides = switches(unfinished)
+  for k in 0..lanes { sides[k] ^= u32.wrap(i32.wrap(before[k]) >> 31) }
+  sides
+}
+
+// Returns the sides that one strand takes.
+inline fn meiosis(keys: Row, salts: Salts, piece: Piece) -> SignalRows {
+  claim every k in 0..lanes {
+    every word in 0..piece_words { is_drawn(result, k, word, keys[k], salts, piece) }
+  }
+
   // A chromosome starts on a random side, and each later word on the side where the last ended.
-  var last = [u32(0); lanes]
+  var rows = unfinished_draws(keys, salts), last = [u32(0); lanes]
+  spec draws = rows
   for word in 0..piece_words {
+    invariant word == 0 or last == rows[word - 1]
+    invariant every later in word..piece_words { rows[later] == draws[later] }
+    invariant every k in 0..lanes {
+      every done in 0..word { is_drawn(rows, k, done, keys[k], salts, piece) }
+    }
+
     if word == 0 or piece.is_first[word] { last = rows[word] }
-    switched = switches(rows[word])
-    for k in 0..lanes { last[k] = u32.wrap(i32.wrap(last[k]) >> 31) ^ switched[k] }
+    last = next_sides(last, rows[word])
     rows[word] = last
   }
 

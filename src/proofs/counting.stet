@@ -62,7 +62,7 @@ spec fn is_common(rows: WindowRows, a: WindowRows, b: WindowRows) -> Bool {
 // What it should be.
 
 spec fn counts(piece: Piece, signal: [Bool], at: Int) -> Bool {
-  piece.has_window(at) and is_window(signal, at)
+  layout.has_window(piece, at) and is_window(signal, at)
 }
 
 // A stretch adds 7 cM at its first window, and 1 cM at each of the others.
@@ -119,7 +119,7 @@ proof fn bits_of_byte(word: u32, byte: Int) {
 
 // Two windows in one byte overlap or touch, so every window between them is set too.
 proof fn windows_in_a_byte_join(piece: Piece, signal: [Bool], first: Int, last: Int) {
-  require piece.is_countable(), 0 <= first < last, first / 8 == last / 8
+  require layout.is_countable(piece), 0 <= first < last, first / 8 == last / 8
   require counts(piece, signal, first), counts(piece, signal, last)
   claim counts(piece, signal, first + 1)
 }
@@ -133,7 +133,7 @@ proof fn byte_adds_its_length(
   byte: Int,
 ) {
   require 0 <= k < lanes, 0 <= word < piece_words, 0 <= byte < 4
-  require piece.is_countable(), are_counted(rows, k, piece, signal)
+  require layout.is_countable(piece), are_counted(rows, k, piece, signal)
   claim length_up_to(piece, signal, 32 * word + 8 * byte + 8)
     == length_up_to(piece, signal, 32 * word + 8 * byte)
       + length_of(byte_in(rows, k, byte, word))
@@ -214,7 +214,7 @@ proof fn words_add_their_lengths(
 ) {
   require 0 <= k < lanes,
     0 <= words <= piece_words,
-    piece.is_countable(),
+    layout.is_countable(piece),
     are_counted(rows, k, piece, signal)
   decreases words
   claim length_up_to(piece, signal, 32 * words)
@@ -233,7 +233,7 @@ proof fn words_add_their_lengths(
 }
 
 pub proof fn tally_is_the_length(rows: WindowRows, k: Int, piece: Piece, signal: [Bool]) {
-  require 0 <= k < lanes, piece.is_countable(), are_counted(rows, k, piece, signal)
+  require 0 <= k < lanes, layout.is_countable(piece), are_counted(rows, k, piece, signal)
   claim tally(rows, k) == length_up_to(piece, signal, piece_length)
 
   words_add_their_lengths(rows, k, piece, signal, piece_words)

@@ -46,8 +46,7 @@ spec fn are_strands(strands: [Strand], family: Pedigree, trial: Trial, person: I
     every chromosome in 0..22 {
       every position in 0..length_of(chromosome) {
         strand.get(start_of(chromosome) + position) is some(source)
-          and source
-            == source_of(family, trial.sides(family, chromosome, position), 2 * person + side)
+          and source == source_of(family, trial.sides(chromosome, position), 2 * person + side)
       }
     }
   }
@@ -86,7 +85,7 @@ proof fn matches_are_shared(
     matches_are_shared(a, b, family, trial, pair, count - 1)
     prove every position in 0..length_of(count - 1) {
       match_at(a, b, start_of(count - 1) + position)
-        == inheritance.share(family, trial.sides(family, count - 1, position), pair)
+        == inheritance.share(family, trial.sides(count - 1, position), pair)
     } by {
       at = start_of(count - 1) + position
       prove match_at(a, b, at)

@@ -17,7 +17,7 @@ spec fn is_window(signal: [Bool], at: Int) -> Bool {
 spec fn is_linked(rows: WindowRows, k: Int, at: Int) -> Bool {
   0 <= k < lanes
     and 0 <= at < 512
-    and has_bit32(rows[piece_words + at / 256][k], pieces.link_place(at))
+    and has_bit32(rows[piece_words + at / 256][k], layout.link_place(at))
 }
 
 // Nothing is said of the first few positions, whose windows would start before the piece.
