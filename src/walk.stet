@@ -4,9 +4,12 @@
 //
 // A random number depends only on the seed, the trial, the strand and the position. So trials can
 // be run in any order, any trial can be run again, and strands that don't matter can be left out.
-part proofs/rows, proofs/windows, proofs/counting, proofs/meiosis
+part proofs/rows, proofs/windows, proofs/counting, proofs/meiosis, proofs/steps
 
 import random
+import ./circuit { Spot }
+import ./contents { Bank, Contents, times_counted, times_in_climb, times_in_stage, times_in_step }
+import ./inheritance
 import ./layout
 import ./model
 import ./pedigree { Pair, Pedigree }
@@ -273,6 +276,8 @@ inline fn signal_of(formula: Formula, signals: [SignalRows]) -> SignalRows {
 }
 
 inline fn store<n>(rows: [Row; n], edit track: [Row; n]) {
+  claim track == rows
+
   for word in 0..n { track[word] = rows[word] }
 }
 
@@ -441,21 +446,109 @@ inline fn both(a: WindowRows, b: WindowRows) -> WindowRows {
   rows
 }
 
-// The first person's line stays in registers for all of its pairs.
-inline fn climb(stages: [Stage], piece: Piece, tracks: [WindowRows], edit sums: [Sums]) {
-  var mine = [[u32(0); lanes]; window_words]
-  for word in 0..window_words {
-    for k in 0..lanes { mine[word][k] = piece.inside[word] }
+inline fn count_stage(stage: Stage, mine: WindowRows, tracks: [WindowRows], edit sums: [Sums]) {
+  claim every lane: Lane {
+    if lane.can_count(stage, mine, tracks) {
+      lane.adds(sums, old sums, times_in_stage(stage, lane.pair))
+    }
   }
 
-  for stage in stages {
-    leg = tracks[stage.leg]
-    for word in 0..window_words {
-      for k in 0..lanes { mine[word][k] &= leg[word][k] }
+  for done, count in stage.counts {
+    invariant every lane: Lane {
+      if lane.can_count(stage, mine, tracks) {
+        lane.adds(sums, old sums, stage.counts[..done].count(each => each.pair == lane.pair))
+      }
     }
 
-    for count in stage.counts {
-      add_shared(mine, tracks[count.meeting], tracks[count.theirs], edit sums[count.pair])
+    add_shared(mine, tracks[count.meeting], tracks[count.theirs], edit sums[count.pair])
+  }
+}
+
+inline fn inside_of(piece: Piece) -> WindowRows {
+  claim every word in 0..window_words {
+    every k in 0..lanes { result[word][k] == piece.inside[word] }
+  }
+
+  var rows = [[u32(0); lanes]; window_words]
+  for word in 0..window_words {
+    for k in 0..lanes { rows[word][k] = piece.inside[word] }
+  }
+
+  rows
+}
+
+// The first person's line stays in registers for all of its pairs.
+inline fn climb(stages: [Stage], piece: Piece, tracks: [WindowRows], edit sums: [Sums]) {
+  claim every lane: Lane {
+    every bank: Bank {
+      if lane.can_climb(stages, piece, tracks, bank) {
+        lane.adds(sums, old sums, times_in_climb(stages, lane.pair))
+      }
+    }
+  }
+
+  var mine = inside_of(piece)
+  proof climb_starts(stages, piece, tracks, mine)
+  for height, stage in stages {
+    invariant has_climbed(stages, height, piece, tracks, mine)
+    invariant every lane: Lane {
+      every bank: Bank {
+        if lane.can_climb(stages, piece, tracks, bank) {
+          lane.adds(sums, old sums, times_in_climb(stages[..height], lane.pair))
+        }
+      }
+    }
+
+    spec below = mine
+    mine = both(mine, tracks[stage.leg])
+    proof climb_goes_up(stages, height, piece, tracks, below, mine)
+    count_stage(stage, mine, tracks, edit sums)
+  }
+}
+
+inline fn take_step(
+  step: Step,
+  salts: [Salts],
+  piece: Piece,
+  keys: Row,
+  edit signals: [SignalRows],
+  edit windows: [WindowRows],
+  edit sums: [Sums],
+) {
+  claim every lane: Lane {
+    every at, own in lane.plan.steps {
+      if identical(own, step)
+          and lane.is_walk(salts, piece, keys)
+          and lane.has(old signals, old windows, at) {
+        lane.has(signals, windows, at + 1)
+          and lane.adds(sums, old sums, times_in_step(step, lane.pair))
+      }
+    }
+  }
+
+  match step {
+    :meiosis(output, at) => {
+      rows = meiosis(keys, salts[at], piece)
+      store(rows, edit signals[output])
+      proof meiosis_is_right(output, at, salts, piece, keys, old signals, signals, windows)
+    }
+    :signal(output, formula) => {
+      rows = signal_of(formula, signals)
+      store(rows, edit signals[output])
+      proof signal_is_right(output, formula, old signals, signals, windows)
+    }
+    :windows(output, formula) => {
+      store_windows(formula, signals, edit windows[output])
+      proof windows_are_right(output, formula, signals, old windows, windows)
+    }
+    :both(output, a, b) => {
+      rows = both(windows[a], windows[b])
+      store(rows, edit windows[output])
+      proof both_is_right(output, a, b, signals, old windows, windows)
+    }
+    :climb(stages) => {
+      proof climb_is_ready(stages, signals, windows)
+      climb(stages, piece, windows, edit sums)
     }
   }
 }
@@ -469,20 +562,27 @@ simd fn walk_piece(
   edit windows: [WindowRows],
   edit sums: [Sums],
 ) {
-  for step in steps {
-    match step {
-      :meiosis(output, at) => store(meiosis(keys, salts[at], piece), edit signals[output])
-      :signal(output, formula) => {
-        rows = signal_of(formula, signals)
-        store(rows, edit signals[output])
-      }
-      :windows(output, formula) => store_windows(formula, signals, edit windows[output])
-      :both(output, a, b) => {
-        rows = both(windows[a], windows[b])
-        store(rows, edit windows[output])
-      }
-      :climb(stages) => climb(stages, piece, windows, edit sums)
+  claim every lane: Lane {
+    if identical(lane.plan.steps, steps)
+        and lane.is_walk(salts, piece, keys)
+        and have_constants(old signals, old windows) {
+      have_constants(signals, windows)
+        and lane.adds(sums, old sums, times_counted(steps, lane.pair))
     }
+  }
+
+  proof walk_starts(signals, windows)
+  for done, step in steps {
+    invariant every lane: Lane {
+      if identical(lane.plan.steps, steps)
+          and lane.is_walk(salts, piece, keys)
+          and have_constants(old signals, old windows) {
+        lane.has(signals, windows, done)
+          and lane.adds(sums, old sums, times_counted(steps[..done], lane.pair))
+      }
+    }
+
+    take_step(step, salts, piece, keys, edit signals, edit windows, edit sums)
   }
 }
 

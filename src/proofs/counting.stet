@@ -232,7 +232,7 @@ proof fn words_add_their_lengths(
   }
 }
 
-pub proof fn tally_is_the_length(rows: WindowRows, k: Int, piece: Piece, signal: [Bool]) {
+proof fn tally_is_the_length(rows: WindowRows, k: Int, piece: Piece, signal: [Bool]) {
   require 0 <= k < lanes, layout.is_countable(piece), are_counted(rows, k, piece, signal)
   claim tally(rows, k) == length_up_to(piece, signal, piece_length)
 

@@ -92,7 +92,7 @@ proof fn place_is_in_word(word: Int) {
   first_words_agree(layout.chromosomes[word])
 }
 
-pub proof fn sides_agree(
+proof fn sides_agree(
   rows: SignalRows,
   k: Int,
   salts: Salts,
