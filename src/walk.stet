@@ -4,7 +4,7 @@
 //
 // A random number depends only on the seed, the trial, the strand and the position. So trials can
 // be run in any order, any trial can be run again, and strands that don't matter can be left out.
-part proofs/rows, proofs/windows, proofs/counting, proofs/meiosis, proofs/steps
+part proofs/rows, proofs/windows, proofs/counting, proofs/meiosis, proofs/steps, proofs/totals
 
 import random
 import ./circuit { Spot }
@@ -85,6 +85,12 @@ pub fn Simulator.new(family: Pedigree, pairs: [Pair], seed: Int) -> Simulator {
 
 pub spec fn Simulator.compares(self, family: Pedigree, pairs: [Pair], seed: Int) -> Bool {
   identical(@plan.goal.family, family) and @plan.goal.pairs == pairs and @seed == seed
+}
+
+// The model's total for one of the pairs.
+pub spec fn Simulator.total(self, pair: Int, number: Trial) -> Int {
+  people = @plan.goal.pairs.get(pair) else return 0
+  model.Trial { seed: @seed, number }.total(@plan.goal.family, people)
 }
 
 fn salts_in(piece: Piece, words: [u32; genome_words]) -> Salts {
@@ -587,6 +593,8 @@ simd fn walk_piece(
 }
 
 fn new_tracks<n>(count: Size) -> List<[Row; n]> {
+  claim has_constants(result)
+
   var tracks = List.filled(count, [[u32(0); lanes]; n])
   tracks[plan.full_track] = [[u32.max_value(); lanes]; n]
   tracks
@@ -594,24 +602,73 @@ fn new_tracks<n>(count: Size) -> List<[Row; n]> {
 
 // Runs a trial in each lane, and leaves each pair's totals.
 fn Simulator.run_batch(self, trials: [Trial], edit totals: [Totals]) {
+  claim totals.size == @plan.pair_count and trials.size <= lanes
+  claim every pair, row in totals {
+    every k, trial in trials { row[k] == @total(pair, trial) }
+  }
+
   var signals = new_tracks<piece_words>(@plan.signal_tracks)
   var windows = new_tracks<window_words>(@plan.window_tracks)
   var sums = List.filled(@plan.pair_count, [i32(0); lanes]), keys = [u32(0); lanes]
   for k, trial in trials { keys[k] = key_of(trial) }
+  prove trials.size <= lanes and every k, trial in trials { keys[k] == key_of(trial) }
+  proof layout.is_right()
   for index, piece in pieces.all {
+    invariant sums.size == @plan.pair_count
+    invariant trials.size == 0 or sums.size == 0 or have_constants(signals, windows)
+    invariant @has_walked(sums, trials, index)
+
+    spec before = sums
     walk_piece(@plan.steps, @salts[index], piece, keys, edit signals, edit windows, edit sums)
+    prove every pair in 0..before.size {
+      every k, trial in trials {
+        have_constants(signals, windows)
+          and @lane(pair, k, trial, piece).adds(sums, before, times_counted(@plan.steps, pair))
+      }
+    } by {
+      lane_is_walk(self, pair, k, trial, index, keys)
+    }
+
+    proof walks_next_piece(self, sums, before, trials, index)
   }
 
+  proof all_pieces_make_the_total(self, sums, trials)
   narrow(sums, edit totals)
 }
 
 simd fn narrow(sums: [Sums], edit totals: [Totals]) {
   require sums.size == totals.size
+  claim every pair, row in totals {
+    every k in 0..lanes { Int(row[k]) == sums[pair][k] }
+  }
 
   for pair, wide in sums {
     var row = [u16(0); lanes]
     for k in 0..lanes { row[k] = u16(wide[k]) }
     totals[pair] = row
+  }
+}
+
+// Runs the trials on all cores. Each batch gets a row of totals for each pair.
+fn Simulator.run_round(self, trials: [Trial], edit totals: [Totals]) {
+  require @plan.pair_count > 0, totals.size == trials.size.ceil_div(lanes) * @plan.pair_count
+  claim every batch in 0..trials.size.ceil_div(lanes) { @has_batch(totals, trials, batch) }
+
+  pair_count = @plan.pair_count
+  totals.parallel_chunks(pair_count, (start, edit own) => {
+    invariant every batch in 0..start / pair_count { @has_batch(totals, trials, batch) }
+
+    @run_batch(trials.chunk_up_to(start / pair_count, lanes), edit own)
+  })
+}
+
+spec fn Simulator.has_batch(self, totals: [Totals], trials: [Trial], batch: Int) -> Bool {
+  every pair in 0..@plan.pair_count {
+    every k in 0..lanes {
+      if trials.get(lanes * batch + k) is some(trial) {
+        totals.get(batch * @plan.pair_count + pair) is some(row) and row[k] == @total(pair, trial)
+      }
+    }
   }
 }
 
@@ -641,10 +698,7 @@ pub fn Simulator.run(self, count: Size, trial_at: fn(Size) -> Trial, use: fn(Rou
   for first in 0..count by round_size {
     trials = List.filled_by(min(round_size, count - first), at => trial_at(first + at))
     totals.truncate(trials.size.ceil_div(lanes) * pair_count)
-    totals.parallel_chunks(pair_count, (start, edit own) => {
-      @run_batch(trials.chunk_up_to(start / pair_count, lanes), edit own)
-    })
-
+    @run_round(trials, edit totals)
     use(Round { first, size: trials.size, pair_count, totals })
   }
 }

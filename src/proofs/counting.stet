@@ -72,6 +72,8 @@ spec fn gain(is_counted: Bool, was_counted: Bool) -> Int {
 
 // The cM in the stretches, up to this position of the piece.
 spec fn length_up_to(piece: Piece, signal: [Bool], end: Int) -> Int {
+  claim 0 <= result <= 7 * max(end, 0)
+
   if end <= 0 { return 0 }
   length_up_to(piece, signal, end - 1)
     + gain(counts(piece, signal, end - 1), counts(piece, signal, end - 2))
