@@ -39,6 +39,16 @@ test "every lane gives the plain version's totals, in a full batch and a partial
   expect_plain_totals(large_family(), pairs, 1, first_trials(lanes + 3))
 }
 
+test "trials keep their order from one round to the next" {
+  (family, trials) = (large_family(), List.filled_by(2 * round_size + 3, at => Trial(7 * at)))
+  pairs: List<Pair> = [(5, 6), (8, 9)]
+  totals = simulated(family, pairs, 4, trials)
+  expect totals.all(list => list.size == trials.size)
+  for at in [0, round_size - 1, round_size, 2 * round_size - 1, 2 * round_size + 2] {
+    expect totals.map(list => Int(list[at])) == plain.totals(family, pairs, 4, trials[at])
+  }
+}
+
 // Any earlier people can be someone's parents, so these trees are full of loops.
 test "any tree gives the plain version's totals" (
   choices: [(u8?, u8?); 7],
@@ -148,6 +158,70 @@ test "a child has one parent's strand or the other at each position, and never b
   for k in 0..lanes {
     for at in 0..piece_words * word_length {
       expect tracks[5..].count(track => (track[at / 32][k] >> (at % 32)) & 1 == 1) == 1
+    }
+  }
+}
+
+// Takes a real plan's steps on one piece, and returns where each pair shares DNA. It keeps the
+// signals themselves in place of their windows, so that short stretches show too.
+fn shared_positions(family: Pedigree, pairs: [Pair], seed: Int, index: Size) -> List<SignalRows> {
+  Simulator { plan: made, salts, .. } = Simulator(family, pairs, seed)
+  var signals = new_tracks<piece_words>(made.signal_tracks), keys = [u32(0); lanes]
+  var kept = new_tracks<piece_words>(made.window_tracks), shared = List.filled(pairs.size, kept[0])
+  var windows = List<WindowRows>(), sums = List<Sums>()
+  for k, edit key in keys { key = key_of(u32(k)) }
+  for step in made.steps {
+    match step {
+      :meiosis(_, _) | :signal(_, _) => walk_piece(
+        [step],
+        salts[index],
+        pieces.all[index],
+        keys,
+        edit signals,
+        edit windows,
+        edit sums,
+      )
+      :windows(output, formula) => kept[output] = signal_of(formula, signals)
+      :both(output, a, b) => kept[output] = overlap(kept[a], kept[b])
+      :climb(stages) => {
+        var line = kept[plan.full_track]
+        for stage in stages {
+          line = overlap(line, kept[stage.leg])
+          for count in stage.counts {
+            shared[count.pair] = overlap(line, overlap(kept[count.meeting], kept[count.theirs]))
+          }
+        }
+      }
+    }
+  }
+
+  shared
+}
+
+fn overlap(take a: SignalRows, b: SignalRows) -> SignalRows {
+  for word, edit row in a {
+    for k in 0..lanes { row[k] &= b[word][k] }
+  }
+
+  a
+}
+
+test "in a real plan, each position comes from just one great-grandparent on each side" (
+  seed: Int,
+) {
+  // 0 to 7 are the great-grandparents of 14, and 0 to 3 are on one side.
+  var family = family_of(List.filled(8, [none, none]))
+  for child in 0..7 { _ = family.add([2 * child, 2 * child + 1]) }
+
+  pairs =
+    List<Pair>.filled_by(8, other => if Sim.below(2) == 0 { (14, other) } else { (other, 14) })
+  for side in shared_positions(family, pairs, seed, Sim.below(pieces.piece_count)).chunks(4) {
+    for word in 0..piece_words {
+      for k in 0..lanes {
+        words = side.map(rows => rows[word][k])
+        expect (words[0] | words[1] | words[2] | words[3]) == u32.max_value()
+        expect words.sum(bits => bits.count_ones()) == word_length
+      }
     }
   }
 }
