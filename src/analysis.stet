@@ -86,6 +86,12 @@ fn standings_of(placements: [Size], fits: [Fit]) -> List<Standing> {
   require placements.size == fits.size
   proved require every i, at in placements { not placements[..i].has(at) }
   claim is_fair(result) and is_by_rank(result)
+  claim every standing in result {
+    any at, own in placements {
+      own == standing.placement and identical(fits[at], standing.fit)
+    }
+  }
+
   claim every placement: Size { is_ranked(result, placement) == placements.has(placement) }
 
   best = fits.map(each => each.estimate.log).max() else return []

@@ -102,11 +102,41 @@ pub fn Puzzle.with_match(self, position: Position) -> (List<Person>, PersonId) {
   (people, id)
 }
 
+// Whether this person is at the position, in a tree whose people have these parents.
+spec fn is_at(parents: [Parents], id: Int, position: Position) -> Bool {
+  match position {
+    :same_as(person) => id == person
+    :below(ancestors, between) => between <= id < parents.size
+      and parents[id - between] == ancestors
+      and every child in id - between + 1..=id {
+        parents[child][0] == child - 1 and parents[child][1] is none
+      }
+  }
+}
+
 // Returns one pedigree with a separate match at each of the positions, and who those matches are.
 pub fn Puzzle.with_matches(self, positions: [Position]) -> (Pedigree, List<PersonId>) {
+  claim every id, person in @people { result.0.parents.get(id) == person.parents }
+  claim result.1.size == positions.size
+  claim every at, id in result.1 { is_at(result.0.parents, id, positions[at]) }
+
   var people = copy @people, matches = List<PersonId>(), family = Pedigree()
-  for position in positions { matches.push(graft(edit people, @newcomer, position)) }
-  for person in people { _ = family.add(person.parents) }
+  for done, position in positions {
+    invariant people.size >= @people.size and identical(people[..@people.size], @people)
+    invariant matches.size == done
+    invariant every at, id in matches {
+      is_at(people.map(person => person.parents), id, positions[at])
+    }
+
+    matches.push(graft(edit people, @newcomer, position))
+  }
+
+  for done, person in people {
+    invariant family.parents == people[..done].map(each => each.parents)
+
+    _ = family.add(person.parents)
+  }
+
   (family, matches)
 }
 
