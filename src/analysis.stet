@@ -156,10 +156,6 @@ fn split_by_years(given: Puzzle) -> (List<Rejection>, List<Size>) {
   for index, placement in given.placements {
     invariant every i, at in possible { at < index and not possible[..i].has(at) }
     invariant every rejection in rejections { rejection.placement < index }
-    invariant every at in 0..index {
-      is_rejected(rejections, at) != is_possible(given, given.placements[at].position)
-        and possible.has(at) == is_possible(given, given.placements[at].position)
-    }
 
     match births.placement_conflict(given, placement.position) {
       some(reason) => rejections.push(Rejection { placement: index, reason })

@@ -107,12 +107,8 @@ pub fn Ancestry.new(family: Pedigree, pairs: [Pair]) -> Ancestry {
   var origins = List<Origin>()
   for person, parents in family.parents {
     invariant origins.size == 2 * person
-    invariant every strand in 0..origins.size {
-      is_origin(origins, family, strand) and has_sources(origins, strand) == is_needed[strand / 2]
-    }
 
-    for side, parent in parents {
-      invariant origins.size == 2 * person + side
+    for parent in parents {
       invariant every strand in 0..origins.size {
         is_origin(origins, family, strand) and has_sources(origins, strand) == is_needed[strand / 2]
       }
@@ -139,7 +135,6 @@ fn have_one_in_common(few: [u32], many: [u32]) -> Bool {
   proved require is_increasing(many)
   claim result == any source in few { many.has(source) }
 
-  prove every source in few { many.is_partitioned(other => other < source) }
   few.any(source => many.get(many.partition_point(other => other < source)) == source)
 }
 

@@ -128,11 +128,6 @@ fn age_gaps(people: [Person]) -> List<Gap> {
 
   var gaps = List<Gap>()
   for child, person in people {
-    invariant every gap in gaps { is_age_limit(people, gap) }
-    invariant every earlier in 0..child {
-      every parent in people[earlier].parents { has_age_limits(gaps, earlier, parent) }
-    }
-
     for parent in person.parents {
       id = parent else continue
       oldest: i16 = if is_mother(people, person, id) { oldest_mother } else { oldest_father }
@@ -163,13 +158,6 @@ pub fn tree_conflict(people: [Person]) -> Text? {
   }
 
   gaps = age_gaps(people)
-  prove every born: [Int] {
-    if years.fits(born, spans, gaps) { could_be_born(people, born) }
-  }
-
-  prove every born: [Int] {
-    if could_be_born(people, born) { years.fits(born, spans, gaps) }
-  }
 
   :impossible(conflict) = years.solve(spans, gaps) else return none
   Gap { from, to, .. } = conflict.gap
@@ -192,7 +180,6 @@ pub fn placement_conflict(given: Puzzle, position: Position) -> Text? {
   }
 
   var (people, id) = given.with_match(position)
-  spec tree = people
 
   // If the match is someone in the tree, what's known of each has to be true of both.
   earliest = max(people[id].born.earliest, given.newcomer.born.earliest)
@@ -202,19 +189,6 @@ pub fn placement_conflict(given: Puzzle, position: Position) -> Text? {
   }
 
   people[id].born = Span { earliest, latest }
-  prove every child in people {
-    every parent in 0..people.size {
-      is_the_mother(people, child, parent) == is_the_mother(tree, child, parent)
-    }
-  }
-
-  prove every born: [Int] {
-    if could_be_born(people, born) { could_be_match(tree, id, given.newcomer, born) }
-  }
-
-  prove every born: [Int] {
-    if could_be_match(tree, id, given.newcomer, born) { could_be_born(people, born) }
-  }
 
   tree_conflict(people)
 }

@@ -247,7 +247,6 @@ fn Circuit.answer_by_tracing(
   pairs = question.related_pairs(family)
   var shared = nowhere
   for at, pair in pairs {
-    invariant extends(@gates, old @gates) and traced.is_right(@gates, family)
     invariant every spot: Spot {
       if spot.follows(@gates) {
         spot.bit(shared) == any_match(pairs[..at], family, spot.sides)
@@ -266,10 +265,7 @@ fn by_tracing(family: Ancestry, questions: [Question], limit: Size) -> (Circuit,
   claim if succeeds { are_answers(result.0.gates, family, result.1, questions) }
 
   var circuit = Circuit(), traced = Traced { limit }, answers = List<Signal>()
-  for at, question in questions {
-    invariant traced.is_right(circuit.gates, family)
-    invariant are_answers(circuit.gates, family, answers, questions[..at])
-
+  for question in questions {
     answers.push(circuit.answer_by_tracing(family, question, edit traced))
   }
 
@@ -303,14 +299,6 @@ fn Circuit.pass_label_down(
   var label = List<Signal>()
   for bit in 0..first.size {
     invariant extends(@gates, old @gates) and label.size == bit
-    invariant every spot: Spot {
-      if spot.follows(@gates) {
-        every done, signal in label {
-          spot.bit(signal)
-            == spot.bit(if spot.sides.of(strand) { second[done] } else { first[done] })
-        }
-      }
-    }
 
     label.push(@pass_down(strand, first[bit], second[bit]))
   }
@@ -340,7 +328,6 @@ fn Circuit.label(edit self, family: Ancestry, width: Size) -> List<List<Signal>>
         nowhere
       }))
 
-      prove is_label(@gates, family, labels[strand], width, strand)
       number += 1
     }
   }
@@ -360,11 +347,6 @@ fn Circuit.compare(edit self, mine: [Signal], theirs: [Signal]) -> Signal {
 
   var same = everywhere
   for bit, sides in mine {
-    invariant extends(@gates, old @gates)
-    invariant every spot: Spot {
-      if spot.follows(@gates) { spot.bit(same) == spot.has_same(mine[..bit], theirs) }
-    }
-
     if sides == theirs[bit] { continue }
     pick = Pick { sides, first: same, second: same }
     same = @add(:aligned(Aligned { pick, other: theirs[bit], is_crossed: false }))
@@ -402,7 +384,6 @@ fn Circuit.answer_by_labels(
       labels_tell_sources_apart(family, spot.sides, pair.0, pair.1, label_width(family))
     }
 
-    prove compares(@gates, family, same, pair.0, pair.1)
     shared = @pick(shared, same, everywhere)
   }
 
@@ -415,10 +396,7 @@ fn by_labels(family: Ancestry, questions: [Question]) -> (Circuit, List<Signal>)
 
   var circuit = Circuit(), answers = List<Signal>()
   labels = circuit.label(family, label_width(family))
-  for at, question in questions {
-    invariant are_labels(circuit.gates, family, labels, label_width(family))
-    invariant are_answers(circuit.gates, family, answers, questions[..at])
-
+  for question in questions {
     answers.push(circuit.answer_by_labels(family, question, labels))
   }
 

@@ -149,7 +149,6 @@ fn Renumbering.use_stage(edit self, edit stage: Stage) {
   @use(edit stage.leg)
   for at in 0..stage.counts.size {
     invariant @follows(old self) and @renames(stage.leg, old stage.leg)
-    invariant stage.counts.size == (old stage).counts.size
     invariant every i, count in stage.counts {
       if i < at {
         @renames_count(count, (old stage).counts[i])
@@ -167,18 +166,7 @@ fn Renumbering.use_climb(edit self, edit stages: [Stage]) {
   proved require every stage in stages { has_stage(@drafted, stage) }
   claim @follows(old self) and @renames_climb(stages, old stages)
 
-  for at in 0..stages.size {
-    invariant @follows(old self)
-    invariant every i, stage in stages {
-      if i < at {
-        @renames_stage(stage, (old stages)[i])
-      } else {
-        identical(stage, (old stages)[i])
-      }
-    }
-
-    @use_stage(edit stages[at])
-  }
+  for at in 0..stages.size { @use_stage(edit stages[at]) }
 }
 
 fn renumber(
@@ -231,13 +219,8 @@ fn Plan.reuse_tracks(edit self, drafted: ProofOnly<Contents>) {
   var windows = Renumbering(@window_tracks, proof_only(drafted.windows))
   @contents = proof_only([needed_in(signals, windows)])
   for at in reverse 0..@steps.size {
-    invariant identical(drafted_in(signals, windows), drafted)
-    invariant @steps.size == (old @steps).size and identical(@steps[..at], (old @steps)[..at])
     invariant @goal.are_steps(@steps[at..], @meioses, @contents)
     invariant identical(@contents[0], needed_in(signals, windows))
-    invariant every pair: Int {
-      times_counted(@steps, pair) == times_counted(old @steps, pair)
-    }
 
     renumber(edit @steps[at], edit signals, edit windows, @goal, proof_only(@meioses))
     @contents = proof_only([needed_in(signals, windows)] + @contents)
@@ -427,7 +410,6 @@ fn Draft.count(edit self, edit stages: [Stage], route: Route, pair: Size) {
   meeting = @windows_of(route.meeting)
   count = Count { meeting, theirs: @line_of(route.theirs), pair: u32(pair) }
   proof climb_stays_right(@plan.goal, stages, old @made.windows, @made.windows)
-  prove @is_climb_up(stages, route.mine)
   prove @plan.goal.is_met_by(count, stages, stages.size, @made.windows)
   stages[stages.size - 1].counts.push(count)
   prove every height: Int {

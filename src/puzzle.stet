@@ -68,19 +68,12 @@ fn graft(edit people: List<Person>, newcomer: Person, position: Position) -> Per
     :below(ancestors, between) => {
       var parents = ancestors
       for generations in reverse 0..between {
-        invariant people.size == (old people).size + between - generations
-        invariant identical(people[..(old people).size], old people)
         invariant if generations == between {
           parents == ancestors
         } else {
           people[(old people).size].parents == ancestors
             and parents[0] == people.size - 1
             and parents[1] is none
-        }
-
-        invariant every next in (old people).size..people.size {
-          is_unknown(people[next])
-            and (next == (old people).size or has_one_parent(people[next], next - 1))
         }
 
         people.push(Person { name: "{newcomer.name}'s {ancestor_word(generations)}", parents })
@@ -122,7 +115,6 @@ pub fn Puzzle.with_matches(self, positions: [Position]) -> (Pedigree, List<Perso
 
   var people = copy @people, matches = List<PersonId>(), family = Pedigree()
   for done, position in positions {
-    invariant people.size >= @people.size and identical(people[..@people.size], @people)
     invariant matches.size == done
     invariant every at, id in matches {
       is_at(people.map(person => person.parents), id, positions[at])

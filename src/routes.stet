@@ -58,6 +58,7 @@ fn line_from(family: Ancestry, person: PersonId, other: PersonId) -> Line {
 
   var line = Line { turns: [], top: related_to(family, strands(person), other) }
   while line.top.size == 1 and family.above(line.top[0]) is some(above) {
+    // A strand that's left behind can't have the other person's DNA.
     invariant line.joins(family, person, other)
 
     next = related_to(family, above, other)
@@ -105,7 +106,6 @@ fn legs_of(line: Line, traffic: Traffic, edit gates: Circuit) -> List<Signal> {
 
   var legs = List<Signal>(), leg = circuit.everywhere
   for at, turn in line.turns {
-    invariant extends(gates.gates, old gates.gates)
     invariant at < line.turns.size or leg == circuit.everywhere
     invariant every spot: Spot {
       if spot.follows(gates.gates) {
@@ -142,7 +142,6 @@ pub fn find(family: Pedigree, pairs: [Pair]) -> (Circuit, List<Route>) {
   var routes = List<Route>()
   for at, both in lines {
     invariant routes.size == at and circuit.are_answers(gates.gates, known, meetings, questions)
-    invariant every done, route in routes { route.is_for(gates.gates, family, pairs[done]) }
 
     mine = legs_of(both.0, traffic, edit gates)
     theirs = legs_of(both.1, traffic, edit gates)

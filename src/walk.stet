@@ -1,5 +1,5 @@
 // The fast simulation. Each SIMD lane is one trial, and walks along the chromosomes 32 cM at a
-// time, with a bit for each cM. plain.tests has the plain version, which has to give the same
+// time, with a bit for each cM. plain.stet has the plain version, which has to give the same
 // totals.
 //
 // A random number depends only on the seed, the trial, the strand and the position. So trials can
@@ -65,7 +65,6 @@ fn salts_of(seed: Int, strand: Size) -> [u32; genome_words] {
   var rng = random.stream(seed, strand), words = [u32(0); genome_words]
   for word in 0..genome_words {
     invariant identical(rng, model.generator(seed, strand, word))
-    invariant every done in 0..word { words[done] == fold(model.salt(seed, strand, done)) }
 
     words[word] = fold(u32.wrap(rng.next()))
   }
@@ -79,7 +78,6 @@ pub fn Simulator.new(family: Pedigree, pairs: [Pair], seed: Int) -> Simulator {
   steps = Plan(family, pairs)
   by_strand = steps.meioses.map(strand => salts_of(seed, strand))
   salts = pieces.all.map(piece => by_strand.map(words => salts_in(piece, words)))
-  proof layout.is_right()
   Simulator { plan: steps, salts, seed: proof_only(seed) }
 }
 
@@ -180,10 +178,8 @@ inline fn meiosis(keys: Row, salts: Salts, piece: Piece) -> SignalRows {
 
   // A chromosome starts on a random side, and each later word on the side where the last ended.
   var rows = unfinished_draws(keys, salts), last = [u32(0); lanes]
-  spec draws = rows
   for word in 0..piece_words {
     invariant word == 0 or last == rows[word - 1]
-    invariant every later in word..piece_words { rows[later] == draws[later] }
     invariant every k in 0..lanes {
       every done in 0..word { is_drawn(rows, k, done, keys[k], salts, piece) }
     }
@@ -318,9 +314,6 @@ inline fn Runs.add(edit self, word: Word, row: Row, is_inverted: Bool) {
   claim every k in 0..lanes { @follows(old self, k, word, row[k], is_inverted) }
 
   for k in 0..lanes {
-    invariant every lane in 0..k { @follows(old self, lane, word, row[lane], is_inverted) }
-    invariant every lane in k..lanes { @is_unchanged(old self, lane) }
-
     before = shifted(row[k], @run1[k], 1)
     run2 = if is_inverted { ~(row[k] | before) } else { row[k] & before }
     run4 = run2 & shifted(run2, @run2[k], 2)
@@ -363,7 +356,6 @@ inline fn store_windows(formula: Formula, signals: [SignalRows], edit track: Win
     spec done += 1
   })
 
-  prove done == piece_words
   spec stored = track
   for half in 0..2 {
     track[piece_words + half] = links_from(runs.edges[2 * half], runs.edges[2 * half + 1])
@@ -424,7 +416,6 @@ inline fn add_shared(mine: WindowRows, meeting: WindowRows, theirs: WindowRows, 
     }
 
     bytes = common_bytes(mine[word], meeting[word], theirs[word])
-    prove every at in 0..64 { bytes[at] == byte_in(common, at / 4, at % 4, word) }
     if word < piece_words {
       proof the_table_is_right()
       for k in 0..64 {
@@ -496,6 +487,7 @@ inline fn climb(stages: [Stage], piece: Piece, tracks: [WindowRows], edit sums: 
   var mine = inside_of(piece)
   proof climb_starts(stages, piece, tracks, mine)
   for height, stage in stages {
+    // `mine` has the windows that the legs so far have in common.
     invariant has_climbed(stages, height, piece, tracks, mine)
     invariant every lane: Lane {
       every bank: Bank {
@@ -611,11 +603,10 @@ fn Simulator.run_batch(self, trials: [Trial], edit totals: [Totals]) {
   var windows = new_tracks<window_words>(@plan.window_tracks)
   var sums = List.filled(@plan.pair_count, [i32(0); lanes]), keys = [u32(0); lanes]
   for k, trial in trials { keys[k] = key_of(trial) }
-  prove trials.size <= lanes and every k, trial in trials { keys[k] == key_of(trial) }
-  proof layout.is_right()
   for index, piece in pieces.all {
-    invariant sums.size == @plan.pair_count
     invariant trials.size == 0 or sums.size == 0 or have_constants(signals, windows)
+
+    // The sums are the model's for the pieces so far, which also keeps them far from wrapping.
     invariant @has_walked(sums, trials, index)
 
     spec before = sums

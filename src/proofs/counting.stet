@@ -112,20 +112,6 @@ proof fn one_stretch(byte: u8, was_counted: Bool) {
       + gain(is_on(byte, 7), is_on(byte, 6))
 }
 
-proof fn bits_of_byte(word: u32, byte: Int) {
-  require 0 <= byte < 4
-  claim every bit in 0..8 {
-    is_on(byte_of(word, byte), bit) == has_bit32(word, 8 * byte + bit)
-  }
-}
-
-// Two windows in one byte overlap or touch, so every window between them is set too.
-proof fn windows_in_a_byte_join(piece: Piece, signal: [Bool], first: Int, last: Int) {
-  require layout.is_countable(piece), 0 <= first < last, first / 8 == last / 8
-  require counts(piece, signal, first), counts(piece, signal, last)
-  claim counts(piece, signal, first + 1)
-}
-
 proof fn byte_adds_its_length(
   rows: WindowRows,
   k: Int,
@@ -142,46 +128,24 @@ proof fn byte_adds_its_length(
       - 6 * Int(is_linked(rows, k, 32 * word + 8 * byte))
 
   (start, windows) = (32 * word + 8 * byte, byte_in(rows, k, byte, word))
-  bits_of_byte(rows[word][k], byte)
-  prove every bit in 0..8 { is_on(windows, bit) == is_set(rows, k, start + bit) }
   prove every bit in 0..8 { is_on(windows, bit) == counts(piece, signal, start + bit) }
+
+  // Two windows in one byte overlap or touch, so every window between them is set too.
   prove every last in 0..8 {
     every first in 0..8 {
       if first + 1 < last and is_on(windows, first) and is_on(windows, last) {
         is_on(windows, first + 1)
       }
     }
-  } by {
-    windows_in_a_byte_join(piece, signal, start + first, start + last)
   }
 
   one_stretch(windows, counts(piece, signal, start - 1))
-  prove is_linked(rows, k, 8 * (4 * word + byte))
-    == (counts(piece, signal, start - 1) and is_on(windows, 0))
-  prove length_up_to(piece, signal, start + 8)
-      == length_up_to(piece, signal, start)
-        + length_of(windows)
-        - 6 * Int(is_linked(rows, k, start)) by {
-    unfold length_up_to(piece, signal, start + 8) 8
-  }
 }
 
 // The links of one byte of each of the first `words` words.
 spec fn links_up_to(rows: WindowRows, k: Int, byte: Int, words: Int) -> Int {
   if words <= 0 { return 0 }
   links_up_to(rows, k, byte, words - 1) + Int(is_linked(rows, k, 32 * (words - 1) + 8 * byte))
-}
-
-proof fn ones_in(byte: u8) {
-  claim byte.count_ones()
-    == Int(is_on(byte, 0))
-      + Int(is_on(byte, 1))
-      + Int(is_on(byte, 2))
-      + Int(is_on(byte, 3))
-      + Int(is_on(byte, 4))
-      + Int(is_on(byte, 5))
-      + Int(is_on(byte, 6))
-      + Int(is_on(byte, 7))
 }
 
 proof fn eight_words_share_a_byte(rows: WindowRows, k: Int, byte: Int, half: Int) {
@@ -191,11 +155,6 @@ proof fn eight_words_share_a_byte(rows: WindowRows, k: Int, byte: Int, half: Int
       + byte_in(rows, k, byte, piece_words + half).count_ones()
 
   links = byte_in(rows, k, byte, piece_words + half)
-  bits_of_byte(rows[piece_words + half][k], byte)
-  ones_in(links)
-  prove every word in 0..8 {
-    is_linked(rows, k, 32 * (8 * half + word) + 8 * byte) == is_on(links, 2 * (word % 4) + word / 4)
-  }
 
   prove every word in 0..8 {
     links_up_to(rows, k, byte, 8 * half + word + 1)

@@ -51,7 +51,6 @@ proof fn same_digits(a: Int, b: Int, width: Int) {
     }
 
     same_digits(a / 2, b / 2, width - 1)
-    prove digit(a, 0) == digit(b, 0)
   }
 }
 
@@ -67,11 +66,6 @@ proof fn reaches_a_source(family: Ancestry, sides: Sides, strand: Int) {
   }
 }
 
-proof fn numbers_rise(family: Ancestry, a: Int, b: Int) {
-  require 0 <= a < b <= family.origins.size, is_source(family.origins[a])
-  claim 0 <= number_of(family, a) < number_of(family, b)
-}
-
 proof fn labels_tell_sources_apart(family: Ancestry, sides: Sides, a: Int, b: Int, width: Int) {
   require family.knows(a), family.knows(b), numbers_fit(family, width)
   require every bit in 0..width {
@@ -84,8 +78,5 @@ proof fn labels_tell_sources_apart(family: Ancestry, sides: Sides, a: Int, b: In
   reaches_a_source(family, sides, a)
   reaches_a_source(family, sides, b)
   (mine, theirs) = (family.source(sides, a), family.source(sides, b))
-  numbers_rise(family, mine, family.origins.size)
-  numbers_rise(family, theirs, family.origins.size)
-  if mine != theirs { numbers_rise(family, min(mine, theirs), max(mine, theirs)) }
   same_digits(number_of(family, mine), number_of(family, theirs), width)
 }

@@ -53,7 +53,6 @@ proof fn draws_agree(trial: model.Trial, strand: Size, word: Int) {
     == trial.draw(strand, word)
 
   (hashed, salt) = (model.hash(trial.number), model.salt(trial.seed, strand, word))
-  prove stir(fold(trial.number)) == hashed
   prove fold(hashed) ^ fold(salt) == fold(hashed ^ salt)
 }
 
@@ -88,7 +87,6 @@ proof fn place_is_in_word(word: Int) {
   claim layout.place_of(word).1 == 32 * (word - model.first_word(layout.place_of(word).0))
     and layout.place_of(word).1 >= 0
 
-  layout.is_right()
   first_words_agree(layout.chromosomes[word])
 }
 

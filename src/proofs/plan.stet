@@ -74,12 +74,6 @@ proof fn renamed_climb_is_right(goal: Goal, windows: Renumbering, stages: [Stage
   claim goal.is_climb(stages, windows.needed)
   claim every pair: Int { times_in_climb(stages, pair) == times_in_climb(was, pair) }
 
-  prove every height: Int {
-    every spot: Spot {
-      windows.needed.reaches(stages, height, spot) == windows.drafted.reaches(was, height, spot)
-    }
-  }
-
   prove every pair: Int {
     every at, stage in stages { times_in_stage(stage, pair) == times_in_stage(was[at], pair) }
   }
@@ -170,12 +164,6 @@ proof fn climb_stays_right(goal: Goal, stages: [Stage], before: Bank, after: Ban
   claim every spot: Spot {
     after.reaches(stages, stages.size, spot) == before.reaches(stages, stages.size, spot)
   }
-
-  prove every height: Int {
-    every spot: Spot {
-      after.reaches(stages, height, spot) == before.reaches(stages, height, spot)
-    }
-  }
 }
 
 proof fn climb_goes_on(goal: Goal, stages: [Stage], next: Stage, windows: Bank) {
@@ -184,12 +172,6 @@ proof fn climb_goes_on(goal: Goal, stages: [Stage], next: Stage, windows: Bank) 
   claim every spot: Spot {
     windows.reaches(stages + [next], stages.size + 1, spot)
       == (windows.reaches(stages, stages.size, spot) and windows.bit(next.leg, spot))
-  }
-
-  prove every height in 0..=stages.size {
-    every spot: Spot {
-      windows.reaches(stages + [next], height, spot) == windows.reaches(stages, height, spot)
-    }
   }
 }
 

@@ -135,8 +135,6 @@ proof fn windows_stay(
     if now.has(track) and track != made {
       track < after.size and are_windows(after[track], lane.k, lane.bits(now, track))
     }
-  } by {
-    prove lane.bits(now, track) == lane.bits(was, track)
   }
 }
 
@@ -351,11 +349,8 @@ proof fn both_is_right(
   } by {
     (had, made) = (lane.plan.contents[at].windows, lane.plan.contents[at + 1].windows)
     if made.has(track) {
-      prove are_windows(before[a], lane.k, lane.bits(had, a))
-        and are_windows(before[b], lane.k, lane.bits(had, b))
       common_bits(after[track], before[a], before[b], lane.k)
       common_windows(lane.bits(made, track), lane.bits(had, a), lane.bits(had, b))
-      prove are_windows(after[track], lane.k, lane.bits(made, track))
     }
 
     makes_windows(lane, at, track, signals, before, after)
@@ -442,8 +437,6 @@ proof fn inside_counts_everything(mine: WindowRows, k: Int, piece: Piece, signal
     every bit in signal { bit }
   require every word in 0..window_words { mine[word][k] == piece.inside[word] }
   claim are_counted(mine, k, piece, signal)
-
-  prove every at in -1..512 { counts(piece, signal, at) == layout.has_window(piece, at) }
 }
 
 proof fn climb_starts(stages: [Stage], piece: Piece, tracks: [WindowRows], mine: WindowRows) {
@@ -479,7 +472,6 @@ proof fn narrows(
   claim are_counted(rows, k, piece, signal)
 
   common_bits(rows, a, b, k)
-  common_windows(signal, first, second)
 }
 
 proof fn count_is_right(

@@ -19,12 +19,7 @@ proof fn spot_follows(gates: [circuit.Gate], sides: inheritance.Sides, count: In
   decreases count
   claim spot_for(gates, sides, count).follows(gates[..count])
 
-  if count > 0 {
-    spot_follows(gates, sides, count - 1)
-    (before, spot) = (spot_for(gates, sides, count - 1), spot_for(gates, sides, count))
-    prove every signal in 0..count - 1 { spot.bit(signal) == before.bit(signal) }
-    prove every signal in 0..count { spot.output(gates[signal]) == before.output(gates[signal]) }
-  }
+  if count > 0 { spot_follows(gates, sides, count - 1) }
 }
 
 spec fn sides_in(piece: Piece, trial: model.Trial, at: Int) -> inheritance.Sides {
@@ -73,22 +68,12 @@ spec fn gained(shared: [Bool], end: Int) -> Int {
   gained(shared, end - 1) + gain(is_window(shared, end - 1), is_window(shared, end - 2))
 }
 
-proof fn window_ends_a_stretch(shared: [Bool], at: Int) {
-  claim is_window(shared, at) == (model.stretch_before(shared, at + 1) >= 7) by {
-    unfold model.stretch_before(shared, at + 1) 8
-  }
-}
-
 proof fn gained_is_length(shared: [Bool], end: Int) {
   require end >= 0
   decreases end
   claim gained(shared, end) == model.length_before(shared, min(end, shared.size))
 
-  if end > 0 {
-    gained_is_length(shared, end - 1)
-    window_ends_a_stretch(shared, end - 1)
-    window_ends_a_stretch(shared, end - 2)
-  }
+  if end > 0 { gained_is_length(shared, end - 1) }
 }
 
 // What one of the genome's words adds to a pair's total.
@@ -166,12 +151,6 @@ proof fn counts_in_chromosome(lane: Lane, at: Int) {
   if 6 <= position < model.length_of(chromosome) {
     prove every back in 0..7 {
       back <= at and lane.shared()[at - back] == lane.shared_on(chromosome)[position - back]
-    } by {
-      places_go_back(lane.piece, at, back)
-    }
-
-    prove every own in at - 6..at + 1 {
-      lane.shared()[own] == lane.shared_on(chromosome)[position - (at - own)]
     }
   }
 }
@@ -216,7 +195,6 @@ proof fn piece_adds_its_words(lane: Lane, index: Int, words: Int) {
     == lane.gain_up_to(piece_words * index) + length_up_to(lane.piece, lane.shared(), 32 * words)
 
   if words > 0 {
-    layout.is_right()
     piece_adds_its_words(lane, index, words - 1)
     bits_add_their_gain(lane, words - 1, 32)
     prove layout.order[piece_words * index + (words - 1)] == lane.piece.words[words - 1]
@@ -259,7 +237,6 @@ proof fn walks_next_piece(
 
   claim simulator.has_walked(sums, trials, index + 1)
 
-  layout.is_right()
   prove every pair in 0..before.size {
     every k, trial in trials {
       0 <= sums[pair][k] <= 7 * piece_length * (index + 1)

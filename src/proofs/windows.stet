@@ -133,8 +133,6 @@ proof fn runs_of_two(words: Words, signal: [Bool], at: Int) {
 
   claim has_bit32(words.run2(at / 32), at % 32) == (signal[at] and signal[at - 1])
 
-  prove every word in 0..piece_words { words.run1(word) == words.signal[word] }
-
   joins_bits(words.run1(at / 32), words.run1(at / 32 - 1), 1, at % 32)
 }
 
@@ -203,14 +201,6 @@ spec fn Runs.follows(self, before: Runs, k: Int, word: Int, raw: u32, is_inverte
     }
 }
 
-spec fn Runs.is_unchanged(self, before: Runs, k: Int) -> Bool {
-  require 0 <= k < lanes
-
-  (@run1[k], @run2[k], @run4[k], @run7[k])
-      == (before.run1[k], before.run2[k], before.run4[k], before.run7[k])
-    and every row in 0..4 { @edges[row][k] == before.edges[row][k] }
-}
-
 // Whether the first `done` words have been added, and their windows stored.
 spec fn Runs.has_reached(self, words: [Words], done: Int, track: WindowRows) -> Bool {
   opaque
@@ -241,16 +231,6 @@ proof fn reaches_next_word(
 
   require track[word] == runs.run7, every earlier in 0..word { track[earlier] == stored[earlier] }
   claim runs.has_reached(words, word + 1, track)
-
-  prove every k in 0..lanes { words[k].run2(word) == runs.run2[k] }
-  prove every k in 0..lanes { words[k].run4(word) == runs.run4[k] }
-  prove every k in 0..lanes { words[k].run7(word) == runs.run7[k] }
-  prove every k in 0..lanes {
-    every earlier in 0..word {
-      in_slot(runs.edges[earlier / 4][k], earlier % 4)
-        == in_slot(before.edges[earlier / 4][k], earlier % 4)
-    }
-  }
 
   prove every k in 0..lanes {
     every earlier in 0..word { words[k].has_edges(runs.edges[earlier / 4][k], earlier) }
