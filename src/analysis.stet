@@ -188,6 +188,16 @@ pub fn analyze(given: Puzzle, seed: Int, trials: TrialCount) -> Analysis {
     last Puzzle.with_matches returned made and identical(made.0, simulated)
   }
 
+  // The fits that are ranked were measured at those placements' positions, in the same order.
+  claim before standings_of(ranked, fits) {
+    (last fit.measure returned measured and identical(measured, fits))
+      and last Puzzle.with_matches(_, positions) returned _
+      and positions.size == ranked.size
+      and every at, placement in ranked {
+        given.placements.get(placement) is some(own) and own.position == positions[at]
+      }
+  }
+
   (rejections, possible) = split_by_years(given)
   if possible.is_empty() { return Analysis { rejections, standings: [] } }
 
