@@ -80,6 +80,7 @@ The tree is first turned into a circuit that says where each pair shares DNA (sr
 Most pairs split into a line of descent on each side and the place where the lines meet, and other
 pairs have the same parts (src/routes.stet). So the lanes find each part's runs of 7 cM once, and a
 pair only has to count the runs that its parts have in common (src/plan.stet and src/walk.stet).
+src/contents.stet says what makes a plan right, and src/proofs/ has the lemmas.
 
 These times are from four shared cores with AVX-512. With only AVX2, the second takes about four
 times as long.
@@ -92,22 +93,42 @@ times as long.
 
 ## What's proved, and what's tested
 
+Each proof is about calls that return. That the program doesn't panic or run forever is only tested.
+
 Proved:
-- The general step that follows a child's copy up to a parent takes each position from exactly one
-  of the parent's two copies. Feeding that step the right parents is only tested, and so are the
-  shortcuts that replace it for a single generation or for two children of one parent.
-- A set of limits on birth years is found impossible just when no years could meet them. Working out
-  those limits from the tree, and rejecting placements before the trials, are only tested.
-- Two placements are tied just when their margins overlap. Otherwise the better one ranks higher.
-  Estimating the margins, and printing the ranks, are only tested.
-- A relative who is suggested is marked as living and hasn't tested. That it's the best one to ask
-  is only tested.
+- **Inheritance and totals.** For any tree, pairs, seed and trial, each lane's total is the same as
+  the plain version's (src/plain.stet). Both are proved to equal one model, in which a child takes
+  exactly one of each parent's two copies at every position (src/inheritance.stet), and stretches
+  count from 7 cM (src/model.stet). That covers the circuit and its shortcuts, the routes, the reuse
+  of tracks, the crossovers, the windows and the counting, whose sums never wrap. The proof ends at
+  the totals of one round of up to 1,024 trials. Cutting a run into rounds, and handing each
+  placement its totals, are only tested.
+- **Birth years.** A placement is rejected just when no birth years could meet the limits in NOTES.md
+  for the whole tree with the match in it. Every other placement is ranked, and a rejected one isn't.
+  The family that's handed to the trials has each remaining match at its placement, and none for a
+  rejected one. Reading the years from the file, and the wording of a reason, are only tested.
+- **Ties.** With the margins rounded to millionths, two placements are tied just when their margins
+  overlap. Otherwise the better one ranks higher and is listed first, and a placement ranks first
+  unless another is clearly better. The printed table gets a row for each, with its rank, its letter
+  and its ties. Estimating and rounding the margins, spelling the letters, and putting the table
+  into the report are only tested.
+- **The next test.** A relative who is suggested is marked as living and hasn't tested. That the
+  test would help, and is the best one to ask for, is only tested.
+
+Checked as it runs, with a panic if it's ever false: a gate only reads earlier gates, and a plan
+never reads a track before it's made. The build checks how the genome is cut into pieces
+(src/layout.stet).
 
 Only tested:
-- The lanes' totals match the plain version's (src/plain.tests) for the same seed, on generated trees
-  and on the tree of 150 people.
-- Average amounts are the textbook ones, and placements with the same relationships come out tied.
-- The file format, the expected ranges and the report, which is the same on one core as on several.
+- The model's crossovers give the textbook averages and spreads. The model shares the chromosomes'
+  lengths and the random generator with the code.
+- Placements with the same relationships come out tied, even distant ones that few trials reach.
+- On two trees with 12 tested relatives, at 500 and 1,000 trials, the leading placements' margins
+  hold the true likelihood at least 9 times in 10. That's less than three standard errors would
+  suggest, and NOTES.md has more measurements. The true values are from 100,000,000 of the program's
+  own trials.
+- The file format, the chances, the expected ranges and the rest of the report, which is the same on
+  one core as on several.
 
 The model has no X chromosome, no difference between mothers' and fathers' crossovers, and no
 distant shared ancestors beyond those in the tree. It hasn't been compared with real families' tests.
