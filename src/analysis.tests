@@ -69,6 +69,14 @@ test "more trials separate placements that differ only a little" {
   expect ranking(text, 1, 8000) == [(1, 1), (0, 2)]
 }
 
+// A child of Zed can't share anything with Eve, however many other people don't match.
+test "people who share nothing don't put an unrelated placement first" {
+  var text = "woman Ada\nman Cy, child of Ada\nman Di, child of Cy\nman Zed\nmatch Robin\n"
+    + "woman Eve, child of Di, shares 15\nplace child of Zed\nplace great-grandchild of Ada\n"
+  for stranger in 0..each(0, 49) { text += "person S{stranger}, shares 0\n" }
+  expect ranking(text, 1, 4000) == [(1, 1), (0, 2)]
+}
+
 test "a match who was simulated at one placement is found there" {
   set_time_limit(120s)
   tree = "woman A\nman B\nman C, child of A and B\nman D, child of A and B\nman E, child of A\n"
