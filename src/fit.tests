@@ -71,6 +71,32 @@ test "relatives are judged together" {
   expect logs[2] < logs[0] + logs[1] - 1.0
 }
 
+// Each of the others is a stranger or a distant cousin. They're in both trees, so that both have
+// the same trials.
+test "sharing nothing never helps a placement, and a stranger's test changes nothing" (
+  amounts: [u8?; 8],
+  are_cousins: [Bool; 12],
+) {
+  are_all_strangers = each(true, false)
+  var tree = cousins + "\nman Far, child of Ada\nman Farther, child of Far\n"
+  for at, amount in amounts {
+    if amount is some(cm) { tree += "person T{at}, child of Eve, shares {cm}\n" }
+  }
+
+  [before, after] = ["", ", shares 0"].map(result => {
+    var text = copy tree
+    for at, is_cousin in are_cousins {
+      parent = if is_cousin and not are_all_strangers { ", child of Farther" } else { "" }
+      text += "person U{at}{parent}{result}\n"
+    }
+
+    fits_for(text, 1, 64).map(each => each.estimate.log)
+  }) else panic("there are two files")
+
+  for placement, log in after { expect log <= before[placement] }
+  if are_all_strangers { expect after == before }
+}
+
 const five_generations: [u8] = embed "../examples/five_generations.txt"
 
 // Returns the placements' estimates for each seed from 1 to `runs`.
