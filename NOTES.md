@@ -11,10 +11,10 @@
 - **How sure does a margin have to be?** Three standard errors would miss 3 times in 1,000 if the
   trials' weights were well behaved. With many tested relatives, few trials come close and the
   estimates run low, so the true likelihood is above the margin more often. For the best placement
-  in examples/five_generations.txt, that's 63% of runs at 32 trials, 18% at 500 and 2% at 4,000. For
-  a hopeless one it can be most runs, even at 32,000. All placements run low together: of a million
-  pairs that were ranked apart there, none was in the wrong order. So the margins, which only decide
-  ties and are never printed, haven't been widened.
+  in examples/five_generations.txt, that's 76% of runs at 32 trials, 33% at 500, 7% at 4,000 and 1%
+  at 32,000. For a hopeless one it can be over a quarter, even then. All placements run low together:
+  of a million pairs that were ranked apart there, none was in the wrong order. So the margins, which
+  only decide ties and are never printed, haven't been widened.
 
 ## Rules that must always hold
 1. Each child takes exactly one copy from each parent at every position.
@@ -37,8 +37,8 @@
   It also reaches down to the ninth best of 32 groups of trials, so that a few lucky trials can't
   break a tie.
 - A reported amount is allowed an error of about twice its square root, such as 30 cM in 225, and
-  more if over four relatives have tested. It gets a `*` if it's further than that first allowance
-  outside its range, and the report warns if every placement has a `*`.
+  more if over four relatives share DNA with the match. It gets a `*` if it's further than that first
+  allowance outside its range, and the report warns if every placement has a `*`.
 - The leaders are the placements that rank first, have a tenth of the best chance, or have half of
   the second best. No test is suggested if only one placement is left.
 - A relative's test is judged by what it adds to the known amounts, with the leaders taken as equally

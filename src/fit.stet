@@ -21,6 +21,7 @@ pub data Fit {
 const max_closest = 4000
 
 type Tally {
+  relatives: Size,  // how many of the testers share any DNA with the match
   closest: Closest,
   weights: Weights = Weights(),
   histograms: List<Histogram>,  // one for each tester
@@ -44,7 +45,7 @@ inline fn Tally.add_batch(edit self, first: Size, used: Size, totals: [Totals], 
     for k in 0..lanes { distances[k] += (roots[row[k]] - reported[tester]).powi(2) }
   }
 
-  for k in 0..lanes { logs[k] = likelihood.log_weight(distances[k], totals.size) }
+  for k in 0..lanes { logs[k] = likelihood.log_weight(distances[k], @relatives) }
   @weights.add(logs[..used])
   for k, distance in distances[..used] { @closest.add(Trial(first + k), distance) }
 }
@@ -73,7 +74,9 @@ pub fn measure(
   pairs: List<Pair> = matches.flat_map(id => testers.map(tester => (id, tester.id)))
   simulator = Simulator(family, pairs, seed)
 
+  relatives = testers.count(tester => tester.shares > 0.0)
   var tallies = matches.map(_ => Tally {
+    relatives,
     closest: Closest(min(trials / 8, max_closest)),
     histograms: List.filled(testers.size, Histogram()),
   })

@@ -125,10 +125,10 @@ test "with 12 tested cousins, the true likelihood is nearly always within the ma
 test "on the tree of 150 people, margins hold 9 in 10 true likelihoods, and none is out of order" {
   set_time_limit(120s)
   best_four = [
-    ("child of P35 and P55", -10.74),
-    ("child of P39", -14.84),
-    ("child of P30", -14.81),
-    ("grandchild of P12 and P22", -14.84),
+    ("child of P35 and P55", -11.61),
+    ("child of P39", -15.92),
+    ("child of P30", -15.87),
+    ("grandchild of P12 and P22", -15.93),
   ]
   text = five_generations.utf8_lossy().cut_text("\nplace ").0
     + best_four.map(((place, _)) => "\nplace {place}").join("")

@@ -17,6 +17,7 @@ pub fn miss(simulated: F64, reported: F64) -> F64 { simulated.sqrt() - reported.
 
 // The logarithm of a trial's weight, from the sum of its squared misses. With more relatives, fewer
 // trials come close to all of them, so the tolerance widens to keep enough trials in the average.
+// Someone who shares nothing doesn't count, since trials often match that exactly.
 pub fn log_weight(distance: F64, relatives: Size) -> F64 {
   -distance / (2.0 * max(1.0, F64(relatives) / 4.0))
 }

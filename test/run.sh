@@ -8,7 +8,6 @@ here=$(dirname "$0")
 "$PROGRAM" "$here/../examples/hales.txt" --trials 4001 > out
 diff "$here/hales.out" out
 
-# This report came from the program as it was before it was tuned.
 "$PROGRAM" "$here/../examples/five_generations.txt" --trials 50001 > out
 diff "$here/five_generations.out" out
 
