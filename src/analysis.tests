@@ -138,8 +138,22 @@ test "someone who has tested, or isn't known to be living, is never suggested" {
 
 // Taken alone, Kid would share twice as much with Eve's cousin as with her half cousin.
 test "a tested person's child adds nothing" {
-  text = family.replace("880", "620")
+  text = family.replace("880", each("620", "880", "1200", "0"))
     + "man Kid, child of Eve, living\nplace child of Dan\nplace grandchild of Ada"
+  expect advice_for(text) == "nobody_would_help"
+}
+
+// Eve shares nothing, so Kid can't either.
+test "the child of someone who doesn't match isn't suggested" {
+  text = family.replace("880", "0")
+    + "man Kid, child of Eve, living\nman Zed\nplace child of Zed\nplace great-grandchild of Ada"
+  expect advice_for(text) == "nobody_would_help"
+}
+
+// Either way, Cora would share about half of whatever Eve does.
+test "the family of a tested ancestor of both leaders adds nothing" {
+  text = "woman Cora, living\nwoman Eve, child of Cora, shares 1750\nmatch Robin\n"
+    + "place grandchild of Eve\nplace great-grandchild of Eve"
   expect advice_for(text) == "nobody_would_help"
 }
 
