@@ -157,6 +157,49 @@ test "the family of a tested ancestor of both leaders adds nothing" {
   expect advice_for(text) == "nobody_would_help"
 }
 
+// Every placement descends from Ada. So Gran, the uncle and the drawn people can only share what
+// Ada, Eve or Finn is already known to.
+test "relatives who can only repeat what's known never change the advice" (
+  amounts: [u16; 3],
+  placements: [u8; 3],
+  parents: [(u8, u8); 4],
+  is_dan_living: Bool,
+) {
+  [ada, eve, finn] = amounts.map(cm => cm % 2000) else panic("there are three")
+  var text = "person Stranger, living\nperson Gran?\nperson Uncle, child of Gran?\n"
+    + "person Ada, child of Gran, shares {ada}\nperson Bert\nperson Cora, child of Ada and Bert\n"
+    + "person Dan, child of Ada and Bert{if is_dan_living { ", living" } else { "" }}\n"
+    + "person Eve, child of Cora, shares {eve}\nperson Finn, child of Dan, shares {finn}\nmatch M\n"
+
+  var names: List<Text> = ["Eve", "Finn", "Ada", "Gran", "Uncle", "Stranger"]
+  for at, (first, second) in parents {
+    var both: List<Text> = [names[first % names.size], names[second % names.size]]
+    both.dedup()
+    text += "person R{at}, child of {both.join(" and ")}?\n"
+    names.push("R{at}")
+  }
+
+  places = ["child of Cora", "child of Dan", "grandchild of Ada", "grandchild of Ada and Bert"]
+  for at in placements { text += "place {places[at % 4]}\n" }
+  expect advice_for(text.replace("?", ", living")) == advice_for(text.replace("?", ""))
+}
+
+test "a tested person's child or parent is suggested if they can tell more" {
+  lines = each(
+    // Pat may be the match's father.
+    "woman A, shares 1750; man B, shares 1750; man Pat, child of A and B, living; "
+      + "man C, child of A and B; place child of Pat; place child of C",
+    // Pat's father may be the match's.
+    "woman A, shares 0; man B; man C; man Pat, child of A and B, living; "
+      + "place child of B; place child of C",
+    // The match descends from A in only one of these.
+    "woman Pat, living; man B; woman A, child of Pat and B, shares 1750; "
+      + "place grandchild of A; place child of B",
+  )
+
+  expect advice_for(lines.replace("; ", "\n") + "\nmatch M") == "Pat"
+}
+
 test "one placement needs no test" { expect advice_for(family + "place child of Dan") == "none" }
 
 test "the leaders rank first, or have a tenth of the best chance or half of the second best" {
