@@ -42,4 +42,7 @@
 - The leaders are the placements that rank first, have a tenth of the best chance, or have half of
   the second best. No test is suggested if only one placement is left.
 - A relative's test is judged by what it adds to the known amounts, with the leaders taken as equally
-  likely. It has to beat a guess by five standard errors.
+  likely. It has to beat a guess by five standard errors, so nobody is suggested at 100 trials or
+  fewer for two leaders.
+- Nobody is suggested whose only links to the leaders come down from a tested person, or go through a
+  tested ancestor of every leader.

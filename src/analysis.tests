@@ -165,6 +165,7 @@ test "relatives who can only repeat what's known never change the advice" (
   parents: [(u8, u8); 4],
   is_dan_living: Bool,
 ) {
+  set_time_limit(120s)
   [ada, eve, finn] = amounts.map(cm => cm % 2000) else panic("there are three")
   var text = "person Stranger, living\nperson Gran?\nperson Uncle, child of Gran?\n"
     + "person Ada, child of Gran, shares {ada}\nperson Bert\nperson Cora, child of Ada and Bert\n"

@@ -1,7 +1,8 @@
 // Finds the relative whose test would best separate the leading placements.
 //
-// It reruns only the trials that came closest to the amounts that are already known. So a relative
-// gets credit only for what their test would add, and a tested person's child usually gets none.
+// It reruns only the trials that came closest to the amounts that are already known, so that a
+// relative gets credit for what their test would add. But a poor leader's closest trials are still
+// far from those amounts, and anyone who just repeats one would seem to help. They're left out.
 import parallel
 import ./pedigree { Pair, Pedigree, PersonId }
 import ./puzzle { Person }
@@ -75,6 +76,39 @@ fn accuracies(family: Pedigree, leaders: [Leader], candidates: [PersonId], seed:
   List.filled_by(candidates.size, at => accuracy(by_leader.map(bins => bins[at])))
 }
 
+// Says who is one of the people in `from` or an ancestor, without going past anyone who `is_end`.
+fn going_up(family: Pedigree, from: [PersonId], is_end: fn(PersonId) -> Bool) -> List<Bool> {
+  var is_reached = List.filled(family.size(), false)
+  for id in from { is_reached[id] = true }
+  for id in reverse 0..family.size() {
+    if not is_reached[id] or is_end(id) { continue }
+    for parent in family.parents[id] {
+      if parent is some(above) { is_reached[above] = true }
+    }
+  }
+
+  is_reached
+}
+
+// Says who has a link to a leader that no test has covered. A tested person's children only get a
+// part of what that person shares. If every leader descends from that person, so does the rest of
+// their family. Otherwise, the family can still say which side the DNA came from.
+fn could_tell_more(people: [Person], family: Pedigree, leaders: [Leader]) -> List<Bool> {
+  has_tested = List.filled_by(family.size(), id => people.get(id)?.shares is not none)
+  matches = leaders.map(leader => leader.newcomer)
+  lines = matches.map(id => going_up(family, [id], _ => false))
+  var is_linked = going_up(family, matches, id => has_tested[id] and lines.all(line => line[id]))
+  for id, person in people {
+    for parent in person.parents {
+      if parent is some(above) and is_linked[above] and not has_tested[above] {
+        is_linked[id] = true
+      }
+    }
+  }
+
+  is_linked
+}
+
 // The family begins with these people, and has to be the one that the leaders' trials were run on.
 pub fn advise(people: [Person], family: Pedigree, leaders: [Leader], seed: Int) -> Advice {
   require leaders.size >= 2
@@ -85,8 +119,12 @@ pub fn advise(people: [Person], family: Pedigree, leaders: [Leader], seed: Int) 
     if person.is_living and person.shares is none { candidates.push(id) }
   }
 
+  if candidates.is_empty() { return :nobody_to_ask }
+  is_linked = could_tell_more(people, family, leaders)
+  candidates.retain(id => is_linked[id])
+
   rates = accuracies(family, leaders, candidates, seed)
-  best = rates.find_max_by(rate => rate) else return :nobody_to_ask
+  best = rates.find_max_by(rate => rate) else return :nobody_would_help
   if not beats_a_guess(rates[best], leaders) { return :nobody_would_help }
   :ask(candidates[best], rates[best])
 }
