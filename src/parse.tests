@@ -66,6 +66,16 @@ test "a mistake is reported with its line" {
     and said == message
 }
 
+test "a detail without its comma isn't taken for a part of the name" {
+  lines = each(
+    "man A, born 1990, shares 3500\nmatch Robin born 1982",
+    "man A, shares 3500\nwoman Eve shares 880, child of A\nmatch Robin",
+    "man A\nwoman Eve child of A, shares 880\nmatch Robin",
+  )
+
+  expect puzzle_from(lines + "\nplace child of A") fails Mistake { line: some(2), .. }
+}
+
 test "a puzzle needs a match, a placement and an amount" {
   expect puzzle_from("") fails Mistake { line: none, message: "there's no 'match' line" }
   expect puzzle_from("match R") fails Mistake { line: none, message: "there's no 'place' line" }
