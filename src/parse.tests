@@ -76,6 +76,41 @@ test "a detail without its comma isn't taken for a part of the name" {
   expect puzzle_from(lines + "\nplace child of A") fails Mistake { line: some(2), .. }
 }
 
+// The details are put in a drawn order, and each gets a comma or a slip in place of one.
+test "a line is refused, or else all of its details are read" (
+  drawn: [(u8, u8)?; 4],
+  is_living: Bool,
+) {
+  details = [
+    "born 1950",
+    "child of Dot",
+    "shares 40",
+    if is_living { "living" } else { "died 2001" },
+  ]
+  slips = [", ", " ", "; ", ";", ". ", " - ", " (", "\t", "\u{a0}", "\u{ff0c}"]
+  var typed = "{sample}\nman Al", meant = copy typed
+  for at in List.filled_by(4, at => at).sorted_by(at => drawn[at]?.0 else 0) {
+    (_, slip) = drawn[at] else continue
+    typed += "{slips[slip % slips.size]}{details[at]}"
+    meant += ", {details[at]}"
+  }
+
+  wanted = puzzle_from(meant)
+  expect (puzzle_from(typed) catch _ { wanted }) == wanted
+}
+
+test "a name can resemble a detail, or repeat one that the line gives" {
+  (name, details) = each(
+    ("Max Born", ""),
+    ("Living Osborn", ""),
+    ("Dot's child", ""),
+    ("John (born 1850)", ", born 1850"),
+    ("Unknown child of Dot", ", child of Dot"),
+  )
+
+  expect puzzle_from("{sample}\nman {name}{details}").people[4].name == name
+}
+
 test "a puzzle needs a match, a placement and an amount" {
   expect puzzle_from("") fails Mistake { line: none, message: "there's no 'match' line" }
   expect puzzle_from("match R") fails Mistake { line: none, message: "there's no 'place' line" }
