@@ -57,7 +57,9 @@ place as Baby
 ```
 
 - Each person is a `woman`, a `man` or a `person`, with a name and any of the details above. List
-  parents before their children. A name can't have a comma, a `#` or the word "and" in it.
+  parents before their children. A name can't have a comma, a `#` or the word "and" in it. One that
+  has `born`, `died`, `child of`, `shares` or `living` in it is refused as a missing comma, unless
+  the line gives that detail too.
 - **A parent who isn't named is a stranger to everyone else.** So two people who are each just a
   `child of Cora` are half siblings. For full siblings, name both parents, even with a made-up name.
 - `shares` is the cM shared with the match, up to 4000. Give `shares 0` for someone who has tested

@@ -47,6 +47,22 @@ fn read_name(text: Str) -> Text {
   text
 }
 
+// Returns the start of a detail that the name seems to have in it, and that isn't one of the
+// `given`.
+fn lost_detail(name: Str, given: Set<Text>) -> Text? {
+  var words = " "
+  for c in name.chars {
+    words.push_char(if unicode.is_letter(c) { c } else { ' ' })
+  }
+
+  words += " "
+  for start in ["born", "died", "child of", "shares", "living"] {
+    if words.contains(" {start} ") and not given.has(start.cut(' ').0) { return start }
+  }
+
+  none
+}
+
 fn Draft.find(self, name: Str) -> PersonId {
   @ids.get(name) else fail bad("nobody named '{name}' is listed above this line")
 }
@@ -82,6 +98,10 @@ fn Draft.read_person(self, text: Str, allowed: [Str]) -> Person {
     }
 
     seen.add(word)
+  }
+
+  if lost_detail(person.name, seen) is some(start) {
+    fail bad("the name '{person.name}' has '{start}' in it, so a comma may be missing")
   }
 
   person

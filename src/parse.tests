@@ -39,6 +39,7 @@ test "a mistake is reported with its line" {
     ("aunt Eve", "a line has to begin with woman, man, person, match or place"),
     ("woman , born 1900", "a name is missing"),
     ("woman Eve and Fay", "a name can't have the word 'and' in it"),
+    ("woman Eve born 1950", "the name 'Eve born 1950' has 'born' in it, so a comma may be missing"),
     ("woman E\u{1b}ve", "there's a control character"),
     ("woman Dot", "Dot is listed twice"),
     ("woman Eve, born 19x0", "'19x0' isn't a year"),
