@@ -3,18 +3,36 @@
 ## Open questions about the spec
 - **Which birth years are impossible?** The spec doesn't say. Rejecting the true placement is worse
   than keeping an unlikely one, so the limits are wide: a parent is at least 12, a mother at most 60
-  and a father at most 90.
+  and a father at most 90. Three kinds of impossible placement are still ranked, and could be rejected:
+  - The match would be born in the future, as the great-grandchild of someone born in 2020. The
+    program never reads today's date, so that a file always gives the same report.
+  - The match is placed `as` someone who died in 1900, and so can't have tested.
+  - One parent has to be the mother, but no line says which. Two `person`s born in 1900 can have a
+    child in 1985, and one `person` can have children with both a woman and a man.
 - **Whose way of counting shared DNA?** Testing companies differ. This program counts a position
   once even if both copies match, leaves out the X chromosome, and drops stretches under 7 cM.
 - **Who could be asked to test?** Only people marked `living`, so that someone born in 1850 with no
-  recorded death is never suggested.
+  recorded death is never suggested. With `place as X`, a living X can be suggested, though X may be
+  the match.
+- **Should a test be suggested when one placement is far ahead?** One is, to separate it from the
+  runner-up. If the runner-up seldom gives the known amounts, a relative gets some credit for
+  repeating them, so the test's percentage is too high. The alternative is to say that none is needed.
+- **Should many tested relatives blur a small amount?** The allowance for each amount widens after
+  four relatives share DNA with the match, or else too few trials would come close to them all. Say
+  that Eve shares 15 cM, and only one of two placements is related to her. It has a chance of 99%.
+  Add 19 half siblings who fit both alike, and the unrelated one ranks first, at 59%, with just a `*`
+  to show it. A fixed allowance would keep that evidence, but would tie far more placements.
 - **How sure does a margin have to be?** Three standard errors would miss 3 times in 1,000 if the
   trials' weights were well behaved. With many tested relatives, few trials come close and the
   estimates run low, so the true likelihood is above the margin more often. For the best placement
   in examples/five_generations.txt, that's 76% of runs at 32 trials, 33% at 500, 7% at 4,000 and 1%
   at 32,000. For a hopeless one it can be over a quarter, even then. All placements run low together:
   of a million pairs that were ranked apart there, none was in the wrong order. So the margins, which
-  only decide ties and are never printed, haven't been widened.
+  only decide ties and are never printed, haven't been widened. But where a placement is so distant
+  that no trial shares anything, it has no margin, and can be ranked below a worse one with no tie.
+  That happened in 44% of runs at 32 trials for a relative 14 births away, and at 500 trials for one
+  18 away. It wasn't seen at 4,000 or more, and each such report warned that no placement explains
+  every amount. Refusing fewer than 4,000 trials would avoid those cases.
 
 ## Rules that must always hold
 1. Each child takes exactly one copy from each parent at every position.

@@ -70,6 +70,7 @@ place as Baby
   `place as` says that the match is an untested person in the tree, such as someone's unknown father.
 
 A chance assumes that one of the placements is right, and that all were equally likely beforehand.
+Between tied placements, a difference in chance may be only noise, however large it is.
 
 ## How it works
 
@@ -113,9 +114,10 @@ Proved:
   overlap. Otherwise the better one ranks higher and is listed first, and a placement ranks first
   unless another is clearly better. The printed table gets a row for each, with its rank, its letter
   and its ties. Estimating and rounding the margins, spelling the letters, and putting the table
-  into the report are only tested.
+  into the report are only tested. So it isn't proved that the likelier placement ranks higher, and
+  NOTES.md has cases where it doesn't.
 - **The next test.** A relative who is suggested is marked as living and hasn't tested. That the
-  test would help, and is the best one to ask for, is only tested.
+  test would help, and is the best one to ask for, is only tested. So is that anyone is suggested.
 
 Checked as it runs, with a panic if it's ever false: a gate only reads earlier gates, and a plan
 never reads a track before it's made. The build checks how the genome is cut into pieces
@@ -126,9 +128,12 @@ Only tested:
   lengths and the random generator with the code.
 - Placements with the same relationships come out tied, even distant ones that few trials reach.
 - On two trees with 12 tested relatives, at 500 and 1,000 trials, the leading placements' margins
-  hold the true likelihood at least 9 times in 10. That's less than three standard errors would
-  suggest, and NOTES.md has more measurements. The true values are from 100,000,000 of the program's
-  own trials.
+  hold the true likelihood at least 9 times in 10 overall, though one of them only does 3 times in 4.
+  That's less than three standard errors would suggest, and NOTES.md has more measurements. The true
+  values are from 100,000,000 of the program's own trials.
+- A result of 0 cM never makes a placement fit better, and a stranger's changes nothing.
+- A relative who could only repeat a known result isn't suggested, such as a tested person's child
+  who has no other link to the match.
 - The file format, the chances, the expected ranges and the rest of the report, which is the same on
   one core as on several.
 
