@@ -77,6 +77,15 @@ test "people who share nothing don't put an unrelated placement first" {
   expect ranking(text, 1, 4000) == [(1, 1), (0, 2)]
 }
 
+// The half siblings fit both placements alike, and only a child of Al can share anything with Eve.
+test "half siblings on the mother's side don't put an unrelated father first" {
+  var text = "woman Ada\nman Cy, child of Ada\nman Di, child of Cy\nman Bo, child of Ada\n"
+    + "man Al, child of Bo\nman Zed\nwoman Mum\nwoman Eve, child of Di, shares 15\n"
+  for at in 1..=each(0, 19) { text += "person H{at}, child of Mum, shares 1750\n" }
+  text += "match Robin\nplace child of Zed and Mum\nplace child of Al and Mum"
+  expect ranking(text, 1, 4000) == [(1, 1), (0, 2)]
+}
+
 test "a match who was simulated at one placement is found there" {
   set_time_limit(120s)
   tree = "woman A\nman B\nman C, child of A and B\nman D, child of A and B\nman E, child of A\n"
