@@ -1,4 +1,4 @@
-import ./helpers { first_trials, simulated }
+import ./helpers { family_of, first_trials, simulated }
 import ./parse
 import ./plain
 
@@ -95,6 +95,85 @@ test "sharing nothing never helps a placement, and a stranger's test changes not
 
   for placement, log in after { expect log <= before[placement] }
   if are_all_strangers { expect after == before }
+}
+
+// A family of 16, of whom four stand for placements and the rest have tested.
+data Drawn { parents: [(u8, u8); 16], amounts: [u8; 16], first_match: u8 }
+
+// About half of the parents are unknown, so that some people are related and some aren't.
+fn Drawn.family(self) -> Pedigree {
+  family_of(List.filled_by(16, id => {
+    (first, second) = (Size(@parents[id].0) % (2 * id + 1), Size(@parents[id].1) % (2 * id + 1))
+    [
+      if first < id { first } else { none },
+      if second < id and second != first { second } else { none },
+    ]
+  }))
+}
+
+fn Drawn.matches(self) -> List<PersonId> { List.filled_by(4, at => 4 * at + @first_match % 4) }
+
+fn Drawn.testers(self) -> List<Tester> {
+  all = List.filled_by(16, id => Tester { id, shares: F64((Int(@amounts[id]) + id) % 64) })
+  all.filter(tester => not @matches().has(tester.id))
+}
+
+fn self_and_ancestors(family: Pedigree, id: PersonId) -> Set<PersonId> {
+  var found = Set.of([id])
+  for parent in family.parents[id] {
+    if parent is some(above) { found.add_all(self_and_ancestors(family, above)) }
+  }
+
+  found
+}
+
+fn are_unrelated(family: Pedigree, a: PersonId, b: PersonId) -> Bool {
+  not self_and_ancestors(family, a).has_any(self_and_ancestors(family, b))
+}
+
+test "an unrelated relative's amount has the first allowance, and the others have the wider one" (
+  drawn: Drawn,
+) {
+  (family, matches, testers) = (drawn.family(), drawn.matches(), drawn.testers())
+  wider = max(1.0, F64(testers.count(tester => tester.shares > 0.0)) / 4.0)
+  for at, found in measure(family, matches, testers, 1, 32) {
+    pairs: List<Pair> = testers.map(tester => (matches[at], tester.id))
+    var logs = [0.0; 32]
+    for index, totals in simulated(family, pairs, 1, first_trials(32)) {
+      allowance = if are_unrelated(family, matches[at], testers[index].id) { 1.0 } else { wider }
+      for trial, cm in totals {
+        logs[trial] -= (F64(cm).sqrt() - testers[index].shares.sqrt()).powi(2) / (2.0 * allowance)
+      }
+    }
+
+    peak = logs.max() else panic("there are trials")
+    average = peak + (logs.sum(log => (log - peak).exp()) / 32.0).ln()
+    expect (found.estimate.log - average).abs() < 1e-6
+  }
+}
+
+test "other results never weaken what an unrelated relative's amount says" (
+  drawn: Drawn,
+  chosen: u8,
+) {
+  (family, matches, testers) = (drawn.family(), drawn.matches(), drawn.testers())
+  id = testers[chosen % testers.size].id
+
+  // How much worse each placement fits if that relative shares 40 cM, and not 10.
+  [alone, with_others] = [0, testers.size].map(count => {
+    others = testers[..count].filter(tester => tester.id != id)
+    [small, large] = [10.0, 40.0].map(shares => {
+      measure(family, matches, others + [Tester { id, shares }], 1, 32)
+    }) else panic("there are two amounts")
+
+    List.filled_by(matches.size, at => small[at].estimate.log - large[at].estimate.log)
+  }) else panic("there are two sets of results")
+
+  for at, newcomer in matches {
+    if are_unrelated(family, newcomer, id) {
+      expect alone[at] > 0.0 and with_others[at] > alone[at] - 1e-6
+    }
+  }
 }
 
 const five_generations: [u8] = embed "../examples/five_generations.txt"
