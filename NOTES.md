@@ -17,11 +17,6 @@
 - **Should a test be suggested when one placement is far ahead?** One is, to separate it from the
   runner-up. If the runner-up seldom gives the known amounts, a relative gets some credit for
   repeating them, so the test's percentage is too high. The alternative is to say that none is needed.
-- **Should many tested relatives blur a small amount?** The allowance for each amount widens after
-  four relatives share DNA with the match, or else too few trials would come close to them all. Say
-  that Eve shares 15 cM, and only one of two placements is related to her. It has a chance of 99%.
-  Add 19 half siblings who fit both alike, and the unrelated one ranks first, at 59%, with just a `*`
-  to show it. A fixed allowance would keep that evidence, but would tie far more placements.
 - **How sure does a margin have to be?** Three standard errors would miss 3 times in 1,000 if the
   trials' weights were well behaved. With many tested relatives, few trials come close and the
   estimates run low, so the true likelihood is above the margin more often. For the best placement
@@ -43,6 +38,7 @@
    that clearly fits worse.
 5. Only a living relative who hasn't tested is suggested, and only if the test would help.
 6. The same file, seed and number of trials give the same report on any number of cores.
+7. Other results never weaken what an unrelated relative's amount says against a placement.
 
 ## Other rules
 - A child can be born in the year of the mother's death, or up to the year after the father's.
@@ -57,6 +53,9 @@
 - A reported amount is allowed an error of about twice its square root, such as 30 cM in 225, and
   more if over four relatives share DNA with the match. It gets a `*` if it's further than that first
   allowance outside its range, and the report warns if every placement has a `*`.
+- An amount always has the first allowance against a placement that's unrelated to that relative.
+  They're unrelated if they have no ancestor in common, and neither is the other or descends from the
+  other. The relative still counts as one of those who share DNA, for the other amounts' allowance.
 - The leaders are the placements that rank first, have a tenth of the best chance, or have half of
   the second best. No test is suggested if only one placement is left.
 - A relative's test is judged by what it adds to the known amounts, with the leaders taken as equally

@@ -72,6 +72,11 @@ place as Baby
 A chance assumes that one of the placements is right, and that all were equally likely beforehand.
 Between tied placements, a difference in chance may be only noise, however large it is.
 
+Once more than four relatives share DNA with the match, each amount is allowed a larger error, or too
+few trials would come close to them all. So **amounts blur as more relatives share DNA,** and a small
+one says less about how closely a placement is related. The exception is a placement that the tree
+makes unrelated to a relative. That amount counts against it in full, however many others have tested.
+
 ## How it works
 
 The 22 autosomes are 3538 positions of 1 cM, with one crossover in 100 cM on average. Each of 16 SIMD
@@ -132,6 +137,7 @@ Only tested:
   That's less than three standard errors would suggest, and NOTES.md has more measurements. The true
   values are from 100,000,000 of the program's own trials.
 - A result of 0 cM never makes a placement fit better, and a stranger's changes nothing.
+- Other results never weaken what an unrelated relative's amount says against a placement.
 - A relative who could only repeat a known result isn't suggested, such as a tested person's child
   who has no other link to the match.
 - The file format, the chances, the expected ranges and the rest of the report, which is the same on

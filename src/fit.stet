@@ -22,6 +22,7 @@ const max_closest = 4000
 
 type Tally {
   relatives: Size,  // how many of the testers share any DNA with the match
+  unrelated: F64,   // the cM of those who aren't related to this placement, added up
   closest: Closest,
   weights: Weights = Weights(),
   histograms: List<Histogram>,  // one for each tester
@@ -45,7 +46,10 @@ inline fn Tally.add_batch(edit self, first: Size, used: Size, totals: [Totals], 
     for k in 0..lanes { distances[k] += (roots[row[k]] - reported[tester]).powi(2) }
   }
 
-  for k in 0..lanes { logs[k] = likelihood.log_weight(distances[k], @relatives) }
+  for k in 0..lanes {
+    logs[k] = likelihood.log_weight(distances[k], @unrelated, @relatives)
+  }
+
   @weights.add(logs[..used])
   for k, distance in distances[..used] { @closest.add(Trial(first + k), distance) }
 }
@@ -63,6 +67,12 @@ simd fn Tally.add(edit self, round: Round, placement: Size, reported: [F64]) {
   }
 }
 
+// An unrelated tester shares nothing in any trial, so their squared miss is just their amount.
+fn unrelated_total(family: Pedigree, newcomer: PersonId, testers: [Tester]) -> F64 {
+  is_related = family.related_to(newcomer)
+  testers.filter(tester => not is_related[tester.id]).sum(tester => tester.shares)
+}
+
 // Returns a fit for each of the matches, who stand for one placement each.
 pub fn measure(
   family: Pedigree,
@@ -75,8 +85,9 @@ pub fn measure(
   simulator = Simulator(family, pairs, seed)
 
   relatives = testers.count(tester => tester.shares > 0.0)
-  var tallies = matches.map(_ => Tally {
+  var tallies = matches.map(id => Tally {
     relatives,
+    unrelated: unrelated_total(family, id, testers),
     closest: Closest(min(trials / 8, max_closest)),
     histograms: List.filled(testers.size, Histogram()),
   })

@@ -18,8 +18,12 @@ pub fn miss(simulated: F64, reported: F64) -> F64 { simulated.sqrt() - reported.
 // The logarithm of a trial's weight, from the sum of its squared misses. With more relatives, fewer
 // trials come close to all of them, so the tolerance widens to keep enough trials in the average.
 // Someone who shares nothing doesn't count, since trials often match that exactly.
-pub fn log_weight(distance: F64, relatives: Size) -> F64 {
-  -distance / (2.0 * max(1.0, F64(relatives) / 4.0))
+//
+// `unrelated` is the part of the sum that's from testers who aren't related to the placement. Every
+// trial misses those alike, so widening would only lose evidence, and it's undone for that part.
+pub fn log_weight(distance: F64, unrelated: F64, relatives: Size) -> F64 {
+  widening = max(1.0, F64(relatives) / 4.0)
+  -(distance + (widening - 1.0) * unrelated) / (2.0 * widening)
 }
 
 // A group's sum of weights is `scaled` times e to the `peak`, so that tiny weights don't round

@@ -33,7 +33,11 @@ test "trials that all miss can't hide more than a few as good as the best of any
 }
 
 test "the tolerance widens after four relatives" {
-  expect log_weight(8.0, 1) == -4.0 and log_weight(8.0, 4) == -4.0 and log_weight(8.0, 16) == -1.0
+  expect [1, 4, 16].map(relatives => log_weight(8.0, 0.0, relatives)) == [-4.0, -4.0, -1.0]
+}
+
+test "the tolerance never widens for someone who's unrelated" {
+  expect [1, 4, 16].map(relatives => log_weight(8.0, 8.0, relatives)) == [-4.0, -4.0, -4.0]
 }
 
 // The plain version of one group's sum, which takes every ratio as it is.

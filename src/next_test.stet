@@ -76,28 +76,14 @@ fn accuracies(family: Pedigree, leaders: [Leader], candidates: [PersonId], seed:
   List.filled_by(candidates.size, at => accuracy(by_leader.map(bins => bins[at])))
 }
 
-// Says who is one of the people in `from` or an ancestor, without going past anyone who `is_end`.
-fn going_up(family: Pedigree, from: [PersonId], is_end: fn(PersonId) -> Bool) -> List<Bool> {
-  var is_reached = List.filled(family.size(), false)
-  for id in from { is_reached[id] = true }
-  for id in reverse 0..family.size() {
-    if not is_reached[id] or is_end(id) { continue }
-    for parent in family.parents[id] {
-      if parent is some(above) { is_reached[above] = true }
-    }
-  }
-
-  is_reached
-}
-
 // Says who has a link to a leader that no test has covered. A tested person's children only get a
 // part of what that person shares. If every leader descends from that person, so does the rest of
 // their family. Otherwise, the family can still say which side the DNA came from.
 fn could_tell_more(people: [Person], family: Pedigree, leaders: [Leader]) -> List<Bool> {
   has_tested = List.filled_by(family.size(), id => people.get(id)?.shares is not none)
   matches = leaders.map(leader => leader.newcomer)
-  lines = matches.map(id => going_up(family, [id], _ => false))
-  var is_linked = going_up(family, matches, id => has_tested[id] and lines.all(line => line[id]))
+  lines = matches.map(id => family.going_up([id], _ => false))
+  var is_linked = family.going_up(matches, id => has_tested[id] and lines.all(line => line[id]))
   for id, person in people {
     for parent in person.parents {
       if parent is some(above) and is_linked[above] and not has_tested[above] {

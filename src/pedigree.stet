@@ -28,3 +28,27 @@ pub fn Pedigree.add(edit self, parents: Parents) -> PersonId {
   @parents.push(parents)
   @parents.size - 1
 }
+
+// Says who is one of the people in `from` or an ancestor, without going past anyone who `is_end`.
+pub fn Pedigree.going_up(self, from: [PersonId], is_end: fn(PersonId) -> Bool) -> List<Bool> {
+  var is_reached = List.filled(@size(), false)
+  for id in from { is_reached[id] = true }
+  for id in reverse 0..@size() {
+    if not is_reached[id] or is_end(id) { continue }
+    for parent in @parents[id] {
+      if parent is some(above) { is_reached[above] = true }
+    }
+  }
+
+  is_reached
+}
+
+// Says who is this person or an ancestor, or descends from one of those.
+pub fn Pedigree.related_to(self, person: PersonId) -> List<Bool> {
+  var is_related = @going_up([person], _ => false)
+  for id, both in @parents {
+    if both.any(parent => parent is some(above) and is_related[above]) { is_related[id] = true }
+  }
+
+  is_related
+}
