@@ -57,6 +57,30 @@ test "says when every placement is rejected" with scenarios {
   })
 }
 
+const young_father = "woman Ada, born 1990; man Bo, born 2020, child of Ada, shares 1700; "
+  + "match Robin; place child of Ada; place grandchild of Bo"
+
+// The simulated clock starts in 2027.
+test "a match who isn't born yet is rejected" with scenarios {
+  with_tool(() => {
+    expect run_on(young_father).stdout.contains(
+      "Rejected by birth years\nB  grandchild of Bo\n"
+        + "   a child of Bo would be born in 2032 or later, but it's only 2027\n"
+    )
+  })
+}
+
+test "someone in the tree who isn't born yet is a mistake in the file" with scenarios {
+  with_tool(() => {
+    lines =
+      "woman Ada, born 9150; man Bo, child of Ada, shares 1700; match Robin; place child of Ada"
+    expect run_on(lines) == CommandResult {
+      exit_code: 1,
+      stderr: "cousin: the tree's own years are impossible: Ada was born in 9150, but it's only 2027\n",
+    }
+  })
+}
+
 test "a mistake in the file exits with 1" with scenarios {
   with_tool(() => {
     expect run_on("man A; man A")
