@@ -3,7 +3,7 @@ import ./births
 import ./fit { Fit, TrialCount }
 import ./likelihood { Estimate }
 import ./next_test { Advice, Leader }
-import ./puzzle { Position, Puzzle }
+import ./puzzle { Position, Puzzle, Year }
 import ./ranks { Score }
 
 // A placement is given by its position in the puzzle's list.
@@ -139,15 +139,15 @@ fn leaders_among(standings: [Standing]) -> List<Standing> {
 }
 
 // births.stet proves that this is true just when some birth years could work.
-fn is_possible(given: Puzzle, position: Position) -> Bool {
-  births.placement_conflict(given, position) is none
+fn is_possible(given: Puzzle, position: Position, this_year: Year) -> Bool {
+  births.placement_conflict(given, position, this_year) is none
 }
 
 // Returns the placements whose years are impossible, and the rest.
-fn split_by_years(given: Puzzle) -> (List<Rejection>, List<Size>) {
+fn split_by_years(given: Puzzle, this_year: Year) -> (List<Rejection>, List<Size>) {
   claim every at, placement in given.placements {
-    is_rejected(result.0, at) != is_possible(given, placement.position)
-      and result.1.has(at) == is_possible(given, placement.position)
+    is_rejected(result.0, at) != is_possible(given, placement.position, this_year)
+      and result.1.has(at) == is_possible(given, placement.position, this_year)
   }
 
   claim every i, at in result.1 { at < given.placements.size and not result.1[..i].has(at) }
@@ -157,7 +157,7 @@ fn split_by_years(given: Puzzle) -> (List<Rejection>, List<Size>) {
     invariant every i, at in possible { at < index and not possible[..i].has(at) }
     invariant every rejection in rejections { rejection.placement < index }
 
-    match births.placement_conflict(given, placement.position) {
+    match births.placement_conflict(given, placement.position, this_year) {
       some(reason) => rejections.push(Rejection { placement: index, reason })
       none => possible.push(index)
     }
@@ -166,18 +166,18 @@ fn split_by_years(given: Puzzle) -> (List<Rejection>, List<Size>) {
   (rejections, possible)
 }
 
-pub fn analyze(given: Puzzle, seed: Int, trials: TrialCount) -> Analysis {
+pub fn analyze(given: Puzzle, seed: Int, trials: TrialCount, this_year: Year) -> Analysis {
   // A placement is ranked if its years could work, and otherwise it's rejected.
   claim every at, placement in given.placements {
-    is_ranked(result.standings, at) == is_possible(given, placement.position)
-      and is_rejected(result.rejections, at) != is_possible(given, placement.position)
+    is_ranked(result.standings, at) == is_possible(given, placement.position, this_year)
+      and is_rejected(result.rejections, at) != is_possible(given, placement.position, this_year)
   }
 
   claim is_fair(result.standings) and is_by_rank(result.standings)
 
   // Trials only run on a family that has no match at an impossible position.
   claim before Puzzle.with_matches(_, positions) {
-    every position in positions { is_possible(given, position) }
+    every position in positions { is_possible(given, position, this_year) }
   }
 
   claim before fit.measure(simulated, newcomers, _, _, _) {
@@ -198,7 +198,7 @@ pub fn analyze(given: Puzzle, seed: Int, trials: TrialCount) -> Analysis {
       }
   }
 
-  (rejections, possible) = split_by_years(given)
+  (rejections, possible) = split_by_years(given, this_year)
   if possible.is_empty() { return Analysis { rejections, standings: [] } }
 
   (family, matches) = given.with_matches(possible.map(at => given.placements[at].position))

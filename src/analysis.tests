@@ -3,6 +3,8 @@ import ./parse
 import ./plain
 import ./report
 
+const this_year = 2027
+
 const family = """
   woman Ada, born 1900
   man Bert, born 1900
@@ -15,7 +17,7 @@ const family = """
 
 // Returns each placement and its rank, by rank and then in the puzzle's order.
 fn ranking(text: Str, seed: Int = 1, trials: TrialCount = 16_000) -> List<(Int, Int)> {
-  standings = analyze(parse.puzzle_from(text), seed, trials).standings
+  standings = analyze(parse.puzzle_from(text), seed, trials, this_year).standings
   standings.map(each => (Int(each.placement), each.rank)).sorted_by(((at, rank)) => (rank, at))
 }
 
@@ -32,14 +34,14 @@ test "a hopeless placement doesn't tie with the leader, even after few trials" {
 
 test "the best fit is still rejected if its years are impossible" {
   given = parse.puzzle_from(family + "place grandchild of Eve\nplace child of Cora")
-  analysis = analyze(given, 1, 100)
+  analysis = analyze(given, 1, 100, this_year)
   expect analysis.rejections.map(each => each.placement) == [0]
   expect analysis.standings.map(each => (each.placement, each.rank, each.chance)) == [(1, 1, 1.0)]
 }
 
 test "a tie names placements by their position in the file, counting rejected ones" {
   given = parse.puzzle_from(family + "place child of Eve\nplace child of Dan\nplace child of Dan")
-  ties = analyze(given, 1, 100).standings.map(each => (each.placement, each.tied_with))
+  ties = analyze(given, 1, 100, this_year).standings.map(each => (each.placement, each.tied_with))
   expect ties.sorted() == [(1, [2]), (2, [1])]
 }
 
@@ -97,7 +99,8 @@ test "a match who was simulated at one placement is found there" {
   cm = plain.totals(people, [(matches[0], 5), (matches[0], 6), (matches[0], 7)], 99, each(0, 1, 2))
 
   text = tree.replace("F_", "{cm[0]}").replace("G_", "{cm[1]}").replace("H_", "{cm[2]}")
-  [first, second, ..] = analyze(parse.puzzle_from(text), 1, 16_000).standings else panic("too few")
+  [first, second, ..] =
+    analyze(parse.puzzle_from(text), 1, 16_000, this_year).standings else panic("too few")
   expect first.placement == truth and first.chance > 0.99
 
   // After a freak inheritance, so few trials come close that a tie is the honest answer.
@@ -122,7 +125,7 @@ const two_uncles = """
 
 fn advice_for(text: Str, seed: Int = 1) -> Text {
   given = parse.puzzle_from(text)
-  next = analyze(given, seed, 4000).next_test else return "none"
+  next = analyze(given, seed, 4000, this_year).next_test else return "none"
   match next.advice {
     :ask(id, _) => given.people[id].name
     else => "{next.advice}"

@@ -1,6 +1,6 @@
 // The rules for birth years, and the words that say why a tree or a placement breaks them.
 import ./pedigree { PersonId }
-import ./puzzle { Person, Position, Puzzle, Sex, Span, any_year }
+import ./puzzle { Person, Position, Puzzle, Sex, Span, Year, any_year }
 import ./years { Gap }
 
 const youngest_parent = 12
@@ -9,9 +9,9 @@ const oldest_father = 90
 
 // The rules as NOTES.md gives them. They share nothing with the code below, so that a slip in one
 // can't change both.
-pub spec fn could_be_born(people: [Person], born: [Int]) -> Bool {
+pub spec fn could_be_born(people: [Person], born: [Int], this_year: Int) -> Bool {
   born.size == people.size and every id, person in people {
-    suits_own_life(person, born[id]) and every parent in person.parents {
+    born[id] <= this_year and suits_own_life(person, born[id]) and every parent in person.parents {
       if parent is some(above) {
         above < people.size and suits_parent(people, born, id, above)
       }
@@ -140,8 +140,8 @@ fn age_gaps(people: [Person]) -> List<Gap> {
 }
 
 // Says why nobody could choose birth years for these people, or returns none if they could.
-pub fn tree_conflict(people: [Person]) -> Text? {
-  claim (result is none) == any born: [Int] { could_be_born(people, born) }
+pub fn tree_conflict(people: [Person], this_year: Year) -> Text? {
+  claim (result is none) == any born: [Int] { could_be_born(people, born, this_year) }
 
   deadlines = people.map(person => deadline(people, person))
   var spans = List<Span>()
@@ -167,16 +167,23 @@ pub fn tree_conflict(people: [Person]) -> Text? {
 }
 
 // Whether everyone could have been born in these years, if the match is this one of the people.
-pub spec fn could_be_match(people: [Person], id: Int, newcomer: Person, born: [Int]) -> Bool {
-  could_be_born(people, born)
+pub spec fn could_be_match(
+  people: [Person],
+  id: Int,
+  newcomer: Person,
+  born: [Int],
+  this_year: Int,
+) -> Bool {
+  could_be_born(people, born, this_year)
     and 0 <= id < born.size
     and newcomer.born.earliest <= born[id] <= newcomer.born.latest
 }
 
 // Says why the match can't be at this position, or returns none if the years could work.
-pub fn placement_conflict(given: Puzzle, position: Position) -> Text? {
+pub fn placement_conflict(given: Puzzle, position: Position, this_year: Year) -> Text? {
   claim if given.with_match(position) returns (tree, id) {
-    (result is none) == any born: [Int] { could_be_match(tree, id, given.newcomer, born) }
+    (result is none)
+      == any born: [Int] { could_be_match(tree, id, given.newcomer, born, this_year) }
   }
 
   var (people, id) = given.with_match(position)
@@ -190,5 +197,5 @@ pub fn placement_conflict(given: Puzzle, position: Position) -> Text? {
 
   people[id].born = Span { earliest, latest }
 
-  tree_conflict(people)
+  tree_conflict(people, this_year)
 }

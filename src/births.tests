@@ -1,10 +1,10 @@
 import ./parse
 
 // The lines are separated by semicolons, and the last is the placement.
-fn conflict_in(lines: Str) -> Text? {
+fn conflict_in(lines: Str, this_year: Year = 9999) -> Text? {
   given = parse.puzzle_from("person Tester, shares 0\n" + lines.replace("; ", "\n"))
-  expect tree_conflict(given.people) is none
-  placement_conflict(given, given.placements[0].position)
+  expect tree_conflict(given.people, this_year) is none
+  placement_conflict(given, given.placements[0].position, this_year)
 }
 
 test "each limit allows its last year, and not the next" {
@@ -76,6 +76,7 @@ test "a placement is refused just when no year works for the person in between" 
   grandmother_lived: u8,
   father_died: u8,
   match_born: u8,
+  years_passed: u8,
 ) {
   (born, died) = (1800 + Int(grandmother_born), 1800 + Int(grandmother_born) + grandmother_lived)
   (last, child) = (1850 + Int(father_died), 1850 + Int(match_born))
@@ -91,5 +92,20 @@ test "a placement is refused just when no year works for the person in between" 
       and child <= last + 1
   })
 
-  expect (placement_conflict(given, given.placements[0].position) is none) == works
+  for this_year in [Year(9999), Year(1850 + Int(years_passed))] {
+    conflict = placement_conflict(given, given.placements[0].position, this_year)
+    expect (conflict is none) == (works and child <= this_year)
+  }
+}
+
+// The match's birth year is unknown, so only this year can rule a placement out.
+test "a descendant is possible just when there's been time for each generation" (
+  born: u8,
+  greats: u8,
+  years_passed: u8,
+) {
+  (ancestor, births) = (1800 + Int(born), 2 + Int(greats % 12))
+  lines = "woman A, born {ancestor}; match M; place {"great-".repeat(births - 2)}grandchild of A"
+  expect (conflict_in(lines, Year(ancestor + years_passed)) is none)
+    == (years_passed >= 12 * births)
 }

@@ -1,29 +1,38 @@
 import cli
 import io
 import system
+import time
 import ./analysis
 import ./births
 import ./fit { TrialCount }
 import ./parse { Mistake }
+import ./puzzle { Year }
 import ./report
 
 // Ranks where an unplaced DNA match could belong in a family tree.
 data Options {
-  file: cli.FileOrDash,          // the tree, the shared amounts and the placements
+  file: cli.FileOrDash,  // the tree, the shared amounts and the placements
   trials: TrialCount = 200_000,  // how many inheritances to simulate
-  seed: Int = 1,                 // the same seed gives the same report
+  seed: Int = 1,  // the same seed gives the same report
+  year: Year?,  // nobody was born after this year, which is otherwise the clock's, in UTC
 }
 
-Options is cli.Cli { file as "FILE", trials as "--trials N", seed as "--seed N" }
+Options is cli.Cli {
+  file as "FILE", trials as "--trials N", seed as "--seed N", year as "--year N"
+}
 
-fn answer(input: [u8], seed: Int, trials: TrialCount) -> Text {
+fn answer(input: [u8], seed: Int, trials: TrialCount, this_year: Year) -> Text {
   text = input.utf8() else fail Mistake { line: none, message: "the file isn't UTF-8 text" }
   given = parse.puzzle_from(text)
-  if births.tree_conflict(given.people) is some(reason) {
+  if births.tree_conflict(given.people, this_year) is some(reason) {
     fail Mistake { line: none, message: "the tree's own years are impossible: {reason}" }
   }
 
-  report.text_of(given, analysis.analyze(given, seed, trials), seed, trials)
+  report.text_of(given, analysis.analyze(given, seed, trials, this_year), seed, trials)
+}
+
+fn clock_year() -> Year {
+  Year.of(time.date(Clock.now()).year) else panic("the clock is past the year 0")
 }
 
 fn report_error(exit_code: u8, message: Str) -> u8 {
@@ -36,7 +45,12 @@ fn main() -> u8 {
     return report_error(2, "{e}")
   }
 
-  output = answer(input, options.seed, options.trials) catch mistake {
+  output = answer(
+    input,
+    options.seed,
+    options.trials,
+    options.year else clock_year(),
+  ) catch mistake {
     prefix = if mistake.line is some(line) { "line {line}: " } else { "" }
     return report_error(1, prefix + mistake.message)
   }

@@ -92,7 +92,10 @@ test "a mistake in the file exits with 1" with scenarios {
       }
   })
 
-  expect answer([0xff], 1, 32) fails Mistake { line: none, message: "the file isn't UTF-8 text" }
+  expect answer([0xff], 1, 32, 2027) fails Mistake {
+    line: none,
+    message: "the file isn't UTF-8 text",
+  }
 }
 
 test "a missing file or a bad option exits with 2" with scenarios {

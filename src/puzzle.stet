@@ -1,7 +1,7 @@
 // What the volunteer knows: a tree, the amounts shared with the match, and the placements to try.
 import ./pedigree { Parents, Pedigree, PersonId }
 
-pub type Year = Int where 1 <= it <= 9999
+pub type Year = Int where 1 <= it <= 9999, "has to be from 1 to 9999"
 
 // The years in which someone may have been born, including both ends.
 pub data Span { earliest: Year, latest: Year } where earliest <= latest
