@@ -1,14 +1,6 @@
 # Notes
 
 ## Open questions about the spec
-- **Which birth years are impossible?** The spec doesn't say. Rejecting the true placement is worse
-  than keeping an unlikely one, so the limits are wide: a parent is at least 12, a mother at most 60
-  and a father at most 90. Three kinds of impossible placement are still ranked, and could be rejected:
-  - The match would be born in the future, as the great-grandchild of someone born in 2020. The
-    program never reads today's date, so that a file always gives the same report.
-  - The match is placed `as` someone who died in 1900, and so can't have tested.
-  - One parent has to be the mother, but no line says which. Two `person`s born in 1900 can have a
-    child in 1985, and one `person` can have children with both a woman and a man.
 - **Whose way of counting shared DNA?** Testing companies differ. This program counts a position
   once even if both copies match, leaves out the X chromosome, and drops stretches under 7 cM.
 - **Who could be asked to test?** Only people marked `living`, so that someone born in 1850 with no
@@ -32,18 +24,26 @@
 ## Rules that must always hold
 1. Each child takes exactly one copy from each parent at every position.
 2. The shared totals match the plain version's for the same seed.
-3. A placement with impossible birth years is rejected before any trial, and a placement whose years
-   could work is never rejected.
+3. A placement is rejected, before any trial, just when no birth years up to this year could work.
 4. Placements that the trials can't separate are shown as tied, and no placement is ranked below one
    that clearly fits worse.
 5. Only a living relative who hasn't tested is suggested, and only if the test would help.
-6. The same file, seed and number of trials give the same report on any number of cores.
+6. The same file, seed, number of trials and year give the same report on any number of cores.
 7. Other results never weaken what an unrelated relative's amount says against a placement.
 
 ## Other rules
+- A parent is at least 12, a mother at most 60 and a father at most 90. The limits are wide, since
+  rejecting the true placement is worse than keeping an unlikely one.
 - A child can be born in the year of the mother's death, or up to the year after the father's.
-- A parent whose sex isn't given has a father's limits, unless the child's other parent is a man.
+- A parent whose sex isn't given has a father's limits, unless the child's other parent is a man. So
+  two `person`s born in 1900 can have a child in 1985, and one `person` can have children with both a
+  woman and a man.
+- The match may be someone long dead, since remains are tested too.
+- A birth can be in this year, and a range can run past it, but not start after it. Years of death
+  aren't checked against it. A reason ends "but it's only 2043" only if neither the person's own
+  dates nor a parent's death sets the same limit.
 - Years run from 1 to 9999. If the tree's own years are impossible, that's a mistake in the file.
+  The match isn't part of the tree, so a match born after this year has every placement rejected.
 - If every placement is rejected, the report says so and the exit code is 0.
 - Placements are lettered in the file's order, and listed by rank and then by chance.
 - A rank is 1 more than the number of placements that are clearly better. A tie isn't passed along,

@@ -38,6 +38,10 @@ Max          205  202 (35-471)   95 (0-273)     95 (0-273)      860 (454-1332) *
 picks other random numbers, and `-` reads the tree from standard input. The exit code is 1 for a
 mistake in the file, 2 for a bad option or a file that can't be read, and 3 if output was lost.
 
+Nobody can have been born after this year: not the match, anyone in the tree or anyone in between.
+The year is the clock's, in UTC. `--year N` sets it, from 1 to 9999, so that a report can be made
+again later.
+
 ## The file
 
 ```text
@@ -111,10 +115,11 @@ Proved:
   of tracks, the crossovers, the windows and the counting, whose sums never wrap. The proof ends at
   the totals of one round of up to 1,024 trials. Cutting a run into rounds, and handing each
   placement its totals, are only tested.
-- **Birth years.** A placement is rejected just when no birth years could meet the limits in NOTES.md
-  for the whole tree with the match in it. Every other placement is ranked, and a rejected one isn't.
-  The family that's handed to the trials has each remaining match at its placement, and none for a
-  rejected one. Reading the years from the file, and the wording of a reason, are only tested.
+- **Birth years.** A placement is rejected just when no birth years up to this year could meet the
+  limits in NOTES.md for the whole tree with the match in it. Every other placement is ranked, and a
+  rejected one isn't. The family that's handed to the trials has each remaining match at its
+  placement, and none for a rejected one. Reading the years from the file, taking this year from the
+  clock or `--year`, and the wording of a reason, are only tested.
 - **Ties.** With the margins rounded to millionths, two placements are tied just when their margins
   overlap. Otherwise the better one ranks higher and is listed first, and a placement ranks first
   unless another is clearly better. The printed table gets a row for each, with its rank, its letter

@@ -62,15 +62,15 @@ fn is_mother(people: [Person], child: Person, parent: PersonId) -> Bool {
 
 fn birth_text(person: Person) -> Text {
   Span { earliest, latest } = person.born
-  if person.born == any_year { return "years end at {latest}" }
   if earliest == latest { return "{person.name} was born in {latest}" }
   "{person.name} was born in {earliest}-{latest}"
 }
 
-// Whether a birth in this year is no later than the person's own dates and the parents' deaths
-// allow.
-spec fn is_in_time(people: [Person], person: Person, year: Int) -> Bool {
-  year <= person.born.latest
+// Whether a birth in `year` is no later than this year, the person's own dates and the parents'
+// deaths allow.
+spec fn is_in_time(people: [Person], person: Person, year: Int, this_year: Int) -> Bool {
+  year <= this_year
+    and year <= person.born.latest
     and (if person.died is some(died) { year <= died })
     and every parent in person.parents {
       if parent is some(id) and id < people.size and people[id].died is some(died) {
@@ -79,23 +79,29 @@ spec fn is_in_time(people: [Person], person: Person, year: Int) -> Bool {
     }
 }
 
-fn deadline(people: [Person], person: Person) -> Deadline {
-  claim is_in_time(people, person, result.year) and not is_in_time(people, person, result.year + 1)
+// If several facts set the same limit, the last one here is given as the reason.
+fn deadline(people: [Person], person: Person, this_year: Year) -> Deadline {
+  claim is_in_time(people, person, result.year, this_year)
+  claim not is_in_time(people, person, result.year + 1, this_year)
 
-  var first = Deadline { year: person.born.latest, because: birth_text(person) }
-  if person.died is some(died) and died < first.year {
-    first = Deadline { year: died, because: "{person.name} died in {died}" }
-  }
-
-  for parent in person.parents {
+  var first = Deadline { year: this_year, because: "it's only {this_year}" }
+  for parent in reverse person.parents {
     id = parent else continue
     died = people[id].died else continue
 
     // A child can be born in the year after the father's death.
     year = if is_mother(people, person, id) { died } else { died + 1 }
-    if year < first.year {
+    if year <= first.year {
       first = Deadline { year, because: "{people[id].name} died in {died}" }
     }
+  }
+
+  if person.died is some(died) and died <= first.year {
+    first = Deadline { year: died, because: "{person.name} died in {died}" }
+  }
+
+  if person.born != any_year and person.born.latest <= first.year {
+    first = Deadline { year: person.born.latest, because: birth_text(person) }
   }
 
   first
@@ -143,7 +149,7 @@ fn age_gaps(people: [Person]) -> List<Gap> {
 pub fn tree_conflict(people: [Person], this_year: Year) -> Text? {
   claim (result is none) == any born: [Int] { could_be_born(people, born, this_year) }
 
-  deadlines = people.map(person => deadline(people, person))
+  deadlines = people.map(person => deadline(people, person, this_year))
   var spans = List<Span>()
   for id, person in people {
     invariant spans.size == id and every earlier, span in spans {

@@ -56,11 +56,67 @@ test "the reason names the facts that clash" {
     ),
     (
       "man A, born 9999; match M; place child of A",
-      "a child of A would be born in 10011 or later, but years end at 9999",
+      "a child of A would be born in 10011 or later, but it's only 9999",
     ),
   )
 
   expect conflict_in(lines) == reason
+}
+
+test "a birth can be in this year, and a range or a death can be after it" {
+  (lines, allowed) = each<(Str, Year)>(
+    ("man A; match M, born 2043; place child of A", 2043),
+    ("man A; match M, born 2040-2050; place child of A", 2040),
+    ("man A; match M, born 2040-2050; place as A", 2040),
+    ("man A, born 2020-2060, died 2100; match M; place child of A", 2032),
+    ("man A, born 2020; match M; place grandchild of A", 2044),
+  )
+
+  expect conflict_in(lines, allowed) is none
+  expect conflict_in(lines, allowed - 1) is some(reason)
+    and reason.ends_with(", but it's only {allowed - 1}")
+}
+
+test "this year is only the reason if no other fact sets the same limit" {
+  (lines, because) = each(
+    ("man A, born 2032; match M, born 2000-2044; place child of A", "it's only 2043"),
+    ("man A, born 2032; match M, born 2000-2043; place child of A", "M was born in 2000-2043"),
+    ("woman A, born 2032, died 2044; match M; place child of A", "it's only 2043"),
+    ("woman A, born 2032, died 2043; match M; place child of A", "A died in 2043"),
+    ("man A, born 2032, died 2043; match M; place child of A", "it's only 2043"),
+    ("man A, born 2032, died 2042; match M; place child of A", "A died in 2042"),
+    ("man A, died 2044; match M, born 2044; place as A", "it's only 2043"),
+    ("man A, died 2043; match M, born 2044; place as A", "A died in 2043"),
+  )
+
+  expect conflict_in(lines, 2043) is some(reason) and reason.ends_with(", but {because}")
+}
+
+test "of facts that set the same limit, the reason is a birth, a death, and then a parent's" {
+  parents = "woman A, born 1938, died 1949; man B, died 1948"
+  (lines, because) = each(
+    ("match M, born 1949; place child of A and B", "M was born in 1949"),
+    ("match M; place child of A and B", "A died in 1949"),
+    ("match M; place child of B and A", "B died in 1948"),
+    ("man C, died 1949, child of B; match M, born 1950; place as C", "C died in 1949"),
+  )
+
+  expect conflict_in("{parents}; {lines}", 1949) is some(reason)
+    and reason.ends_with(", but {because}")
+}
+
+test "the tree's own years can't be after this year, even those that aren't given" {
+  (lines, reason) = each(
+    ("man A, born 2044-2050", "A was born in 2044-2050, but it's only 2043"),
+    (
+      "man A, born 2032\nman B, child of A",
+      "a child of A would be born in 2044 or later, but it's only 2043",
+    ),
+  )
+
+  people = parse.puzzle_from("{lines}, shares 0\nmatch M\nplace child of A").people
+  expect tree_conflict(people, 2043) == reason
+  expect tree_conflict(people, 2044) is none
 }
 
 test "a loop of generations can be impossible with no years at all" {

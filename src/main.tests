@@ -1,5 +1,6 @@
 // These tests run the real main on a simulated machine.
-import server/scenarios { CommandResult, run_command }
+import time
+import server/scenarios { CommandResult, move_clock, run_command }
 
 const hales: [u8] = embed "../examples/hales.txt"
 
@@ -11,8 +12,8 @@ fn with_tool(scene: fn()) {
 }
 
 // The lines are separated by semicolons.
-fn run_on(lines: Str) -> CommandResult {
-  run_command("- --trials 500", input: lines.replace("; ", "\n"))
+fn run_on(lines: Str, options: Str = "") -> CommandResult {
+  run_command("- --trials 500 {options}", input: lines.replace("; ", "\n"))
 }
 
 test "prints the example's report" with scenarios {
@@ -67,6 +68,31 @@ test "a match who isn't born yet is rejected" with scenarios {
       "Rejected by birth years\nB  grandchild of Bo\n"
         + "   a child of Bo would be born in 2032 or later, but it's only 2027\n"
     )
+  })
+}
+
+test "this year is the clock's in UTC, unless --year sets it" with scenarios {
+  with_tool(() => {
+    (early, late) = (run_on(young_father, "--year 2043"), run_on(young_father, "--year 2044"))
+    expect early.stdout.contains("would be born in 2044 or later, but it's only 2043\n")
+    expect late.exit_code == 0 and not late.stdout.contains("Rejected")
+
+    new_year = time.Date { year: 2044, month: 1, day: 1 }.start_of_day()
+    move_clock(new_year - Clock.now() - 1m)
+    expect run_on(young_father) == early and run_on(young_father, "--year 2044") == late
+    move_clock(1m)
+    expect run_on(young_father) == late and run_on(young_father, "--year 2043") == early
+  })
+}
+
+test "--year takes 1 to 9999, and anything else is a bad option" with scenarios {
+  with_tool(() => {
+    lines = "man A, shares 0; man B; match M; place as B"
+    for year in ["1", "9999"] { expect run_on(lines, "--year {year}").exit_code == 0 }
+    for year in ["0", "10000", "-1", "2043.5", "next", "''", ""] {
+      refused = run_on(lines, "--year {year}")
+      expect refused.exit_code == 2 and refused.stdout == "" and refused.stderr.contains("--year")
+    }
   })
 }
 
