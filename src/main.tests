@@ -47,6 +47,55 @@ test "says why there's nobody to test" with scenarios {
   })
 }
 
+const cousin_or_distant = "woman Ada; man Bert; woman Cora, child of Ada and Bert; "
+  + "man Dan, child of Ada and Bert, living; woman Eve, child of Cora, shares 880; match Robin; "
+  + "place child of Dan; place great-great-grandchild of Ada"
+
+test "no test is suggested when one placement is far ahead" with scenarios {
+  with_tool(() => {
+    expect run_command("- --trials 4000", input: cousin_or_distant.replace("; ", "\n")).stdout
+      == """
+        Where Robin fits (4,000 trials, seed 1)
+
+        Rank  Chance     Placement
+           1    >99%  A  child of Dan
+           2     <1%  B  great-great-grandchild of Ada
+
+        A is far ahead of the other placements, so no test is suggested.
+
+        Expected cM: the median, and the range of 99% of the trials
+        Relative  Shares  A               B
+        Eve          880  849 (519-1254)  96 (0-285) *
+        * The shared amount is well outside this range.
+
+        """
+  })
+}
+
+test "a test is still suggested when the placement with >99% is tied" with scenarios {
+  with_tool(() => {
+    lines = cousin_or_distant.replace("880", "1700").replace("great-", "")
+    expect run_command("- --trials 4000", input: lines.replace("; ", "\n")).stdout == """
+      Where Robin fits (4,000 trials, seed 1)
+
+      Rank  Chance     Placement
+         1    >99%  A  child of Dan       tied with B
+         1     <1%  B  grandchild of Ada  tied with A
+      The trials can't separate placements that are tied.
+      No placement explains every amount, so the right one may not be listed.
+
+      Test Dan next, to separate A and B.
+      That result would point to the right one >99% of the time, against 50% for a guess.
+
+      Expected cM: the median, and the range of 99% of the trials
+      Relative  Shares  A                 B
+      Eve         1700  849 (519-1254) *  419 (141-769) *
+      * The shared amount is well outside this range.
+
+      """
+  })
+}
+
 test "says when every placement is rejected" with scenarios {
   with_tool(() => {
     expect run_on("man A, born 2000, shares 90; match M, born 1990; place child of A")
