@@ -213,6 +213,34 @@ test "a tested person's child or parent is suggested if they can tell more" {
   expect advice_for(lines.replace("; ", "\n") + "\nmatch M") == "Pat"
 }
 
+// The first placement is rejected, so that a letter isn't just a position among the standings.
+test "a report has the one line just when it shows >99% with no tie, and otherwise has advice" (
+  amount: u8,
+  placements: [u8?; 3],
+) {
+  places = ["child of Dan", "child of Cora", "grandchild of Ada", "great-great-grandchild of Ada"]
+  var text = family.replace("880", "{(880 + 37 * Int(amount)) % 2000}") + "place child of Eve\n"
+  text += "man Son, child of Dan{each("", ", living")}\n"
+  for at, drawn in placements {
+    if drawn is some(shift) { text += "place {places[(at + shift) % 4]}\n" }
+  }
+
+  given = parse.puzzle_from(text)
+  printed = report.text_of(given, analyze(given, 1, 1000, this_year), 1, 1000)
+  parts = printed.split_text("\n\n").list()
+  rows = parts[2].lines().filter(line => line.starts_with(" "))
+  settled = rows.first_where(row => row.contains(">99%") and not row.contains("tied"))
+  if rows.size < 2 {
+    expect not printed.contains("test")
+  } else if settled is some(row) {
+    letter = row.words().list()[2]
+    expect parts[3] == "{letter} is far ahead of the other placements, so no test is suggested."
+    expect parts[4].starts_with("Expected cM")
+  } else {
+    expect parts[3].contains(" separate ") and not printed.contains("far ahead")
+  }
+}
+
 test "one placement needs no test" { expect advice_for(family + "place child of Dan") == "none" }
 
 test "the leaders rank first, or have a tenth of the best chance or half of the second best" {
