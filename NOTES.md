@@ -6,9 +6,6 @@
 - **Who could be asked to test?** Only people marked `living`, so that someone born in 1850 with no
   recorded death is never suggested. With `place as X`, a living X can be suggested, though X may be
   the match.
-- **Should a test be suggested when one placement is far ahead?** One is, to separate it from the
-  runner-up. If the runner-up seldom gives the known amounts, a relative gets some credit for
-  repeating them, so the test's percentage is too high. The alternative is to say that none is needed.
 - **How sure does a margin have to be?** Three standard errors would miss 3 times in 1,000 if the
   trials' weights were well behaved. With many tested relatives, few trials come close and the
   estimates run low, so the true likelihood is above the margin more often. For the best placement
@@ -58,6 +55,9 @@
   other. The relative still counts as one of those who share DNA, for the other amounts' allowance.
 - The leaders are the placements that rank first, have a tenth of the best chance, or have half of
   the second best. No test is suggested if only one placement is left.
+- A placement with >99% and no tie of its own is far ahead, even if others are tied with each other.
+  Otherwise, if a leader seldom gives the known amounts, a relative gets some credit for repeating
+  them, so the test's percentage can be too high.
 - A relative's test is judged by what it adds to the known amounts, with the leaders taken as equally
   likely. It has to beat a guess by five standard errors, so nobody is suggested at 100 trials or
   fewer for two leaders.

@@ -75,6 +75,7 @@ place as Baby
 
 A chance assumes that one of the placements is right, and that all were equally likely beforehand.
 Between tied placements, a difference in chance may be only noise, however large it is.
+If one placement has >99% and no tie, the report says that it's far ahead, and suggests no test.
 
 Once more than four relatives share DNA with the match, each amount is allowed a larger error, or too
 few trials would come close to them all. So **amounts blur as more relatives share DNA,** and a small
@@ -128,6 +129,8 @@ Proved:
   NOTES.md has cases where it doesn't.
 - **The next test.** A relative who is suggested is marked as living and hasn't tested. That the
   test would help, and is the best one to ask for, is only tested. So is that anyone is suggested.
+  A placement is found to be far ahead just when several are ranked, and it has over 99% and no tie.
+  Working out that chance, and printing the line, are only tested.
 
 Checked as it runs, with a panic if it's ever false: a gate only reads earlier gates, and a plan
 never reads a track before it's made. The build checks how the genome is cut into pieces

@@ -3,6 +3,7 @@ import ./births
 import ./fit { Fit, TrialCount }
 import ./likelihood { Estimate }
 import ./next_test { Advice, Leader }
+import ./pedigree { Pedigree, PersonId }
 import ./puzzle { Position, Puzzle, Year }
 import ./ranks { Score }
 
@@ -17,7 +18,12 @@ pub data Standing {
   fit: Fit,
 }
 
-pub data NextTest { leaders: List<Size>, advice: Advice }
+// A chance above this is shown as ">99%".
+pub const nearly_certain = 0.99
+
+pub type NextTest =
+  | far_ahead(Size)  // this placement is, so no test is needed
+  | separate(leaders: List<Size>, advice: Advice)
 
 pub data Analysis {
   rejections: List<Rejection>,
@@ -57,6 +63,10 @@ spec fn is_by_rank(standings: [Standing]) -> Bool {
   every at, standing in standings {
     every earlier in standings[..at] { earlier.rank <= standing.rank }
   }
+}
+
+spec fn is_settled(standing: Standing) -> Bool {
+  standing.chance > 0.99 and standing.tied_with.size == 0
 }
 
 // Scores are in millionths, and are rounded outward so that rounding never breaks a tie.
@@ -138,6 +148,32 @@ fn leaders_among(standings: [Standing]) -> List<Standing> {
   standings.filter(each => each.rank == 1 or each.fit.estimate.log >= lowest)
 }
 
+// Returns the placement that's nearly certain and has no tie, if there is one.
+fn far_ahead_among(standings: [Standing]) -> Size? {
+  standings.first_where(
+    each => each.chance > nearly_certain and each.tied_with.is_empty()
+  )?.placement
+}
+
+// Finds whose test would separate the leaders. The family has a match for each possible placement.
+fn test_to_separate(
+  given: Puzzle,
+  family: Pedigree,
+  possible: [Size],
+  matches: [PersonId],
+  standings: [Standing],
+  seed: Int,
+) -> NextTest {
+  leading = leaders_among(standings)
+  leaders = leading.map(standing => {
+    at = possible.find(standing.placement) else panic("only possible placements are ranked")
+    Leader { newcomer: matches[at], trials: standing.fit.closest }
+  })
+
+  advice = next_test.advise(given.people, family, leaders, seed)
+  :separate(leading.map(standing => standing.placement), advice)
+}
+
 // births.stet proves that this is true just when some birth years could work.
 fn is_possible(given: Puzzle, position: Position, this_year: Year) -> Bool {
   births.placement_conflict(given, position, this_year) is none
@@ -175,6 +211,14 @@ pub fn analyze(given: Puzzle, seed: Int, trials: TrialCount, this_year: Year) ->
 
   claim is_fair(result.standings) and is_by_rank(result.standings)
 
+  // The advice is left out just when one of several placements has over 99% and no tie.
+  claim (result.next_test is some(:far_ahead(_)))
+    == (result.standings.size >= 2 and any standing in result.standings { is_settled(standing) })
+
+  claim if result.next_test is some(:far_ahead(placement)) {
+    any standing in result.standings { standing.placement == placement and is_settled(standing) }
+  }
+
   // Trials only run on a family that has no match at an impossible position.
   claim before Puzzle.with_matches(_, positions) {
     every position in positions { is_possible(given, position, this_year) }
@@ -205,15 +249,9 @@ pub fn analyze(given: Puzzle, seed: Int, trials: TrialCount, this_year: Year) ->
   standings = standings_of(possible, fit.measure(family, matches, given.testers(), seed, trials))
   if standings.size < 2 { return Analysis { rejections, standings } }
 
-  leading = leaders_among(standings)
-  leaders = leading.map(standing => {
-    at = possible.find(standing.placement) else panic("only possible placements are ranked")
-    Leader { newcomer: matches[at], trials: standing.fit.closest }
-  })
-
-  next = NextTest {
-    leaders: leading.map(standing => standing.placement),
-    advice: next_test.advise(given.people, family, leaders, seed),
+  next: NextTest = match far_ahead_among(standings) {
+    some(placement) => :far_ahead(placement)
+    none => test_to_separate(given, family, possible, matches, standings, seed)
   }
 
   Analysis { rejections, standings, next_test: next }

@@ -123,12 +123,20 @@ const two_uncles = """
 
   """
 
+// Asks even if one placement is far ahead, so that no test of whom to suggest passes for nothing.
 fn advice_for(text: Str, seed: Int = 1) -> Text {
   given = parse.puzzle_from(text)
-  next = analyze(given, seed, 4000, this_year).next_test else return "none"
-  match next.advice {
+  found = analyze(given, seed, 4000, this_year)
+  reported = found.next_test else return "none"
+  (_, possible) = split_by_years(given, this_year)
+  (family_tree, matches) = given.with_matches(possible.map(at => given.placements[at].position))
+  next = test_to_separate(given, family_tree, possible, matches, found.standings, seed)
+  expect reported is :far_ahead(_) or reported == next
+
+  :separate(_, advice) = next else panic("there are leaders to separate")
+  match advice {
     :ask(id, _) => given.people[id].name
-    else => "{next.advice}"
+    else => "{advice}"
   }
 }
 
@@ -258,6 +266,26 @@ test "the leaders rank first, or have a tenth of the best chance or half of the 
   })
 
   expect leaders_among(standings) == standings[..expected]
+}
+
+test "a placement is far ahead if it's above 99% and has no tie, whatever ties the others have" {
+  (chance, ties, expected) = each<(F64, [List<Size>; 3], Size?)>(
+    (0.9901, [[], [], []], 5),
+    (0.99, [[], [], []], none),
+    (0.9901, [[], [7], [6]], 5),
+    (1.0, [[7], [], [5]], none),
+  )
+
+  fit = Fit { estimate: Estimate { low: 0.0, log: 0.0, high: 0.0 }, ranges: [], closest: [] }
+  standings = List.filled_by(3, at => Standing {
+    placement: 5 + at,
+    rank: 1 + at,
+    tied_with: ties[at],
+    chance: if at == 0 { chance } else { (1.0 - chance) / 2.0 },
+    fit,
+  })
+
+  expect far_ahead_among(standings) == expected
 }
 
 test "a score is its margin, rounded outward to millionths" (millionths: i32, fraction: u8) {

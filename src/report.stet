@@ -1,8 +1,9 @@
 // Turns an analysis into the text that the command prints.
 import unicode
-import ./analysis { Analysis, NextTest, Standing }
+import ./analysis { Analysis, NextTest, Standing, nearly_certain }
 import ./histogram { Range }
 import ./likelihood
+import ./next_test { Advice }
 import ./puzzle { Puzzle }
 
 const placements_per_table = 4
@@ -22,7 +23,7 @@ fn labels(placements: [Size]) -> Text {
 // A simulation can't show that anything is certain or impossible, so this never says 0% or 100%.
 fn percent(chance: F64) -> Text {
   if chance < 0.01 { return "<1%" }
-  if chance > 0.99 { return ">99%" }
+  if chance > nearly_certain { return ">99%" }
   "{(100.0 * chance).to_fixed(0)}%"
 }
 
@@ -97,15 +98,23 @@ fn ranking_text(given: Puzzle, found: Analysis) -> Text {
   text
 }
 
-fn next_test_text(given: Puzzle, next: NextTest) -> Text {
-  leaders = labels(next.leaders)
-  match next.advice {
+fn advice_text(given: Puzzle, leading: [Size], advice: Advice) -> Text {
+  leaders = labels(leading)
+  match advice {
     :ask(id, accuracy) => "Test {given.people[id].name} next, to separate {leaders}.\n"
       + "That result would point to the right one {percent(accuracy)} of the time, "
-      + "against {percent(1.0 / F64(next.leaders.size))} for a guess.\n"
+      + "against {percent(1.0 / F64(leading.size))} for a guess.\n"
     :nobody_to_ask =>
       "To see whose test would separate {leaders}, mark untested relatives as 'living'.\n"
     :nobody_would_help => "No living relative's test would clearly separate {leaders}.\n"
+  }
+}
+
+fn next_test_text(given: Puzzle, next: NextTest) -> Text {
+  match next {
+    :far_ahead(placement) =>
+      "{label(placement)} is far ahead of the other placements, so no test is suggested.\n"
+    :separate(leading, advice) => advice_text(given, leading, advice)
   }
 }
 
@@ -155,6 +164,7 @@ pub fn text_of(given: Puzzle, found: Analysis, seed: Int, trials: Int) -> Text {
 
 expect [0, 25, 26, 701, 702].map(at => label(at)) == ["A", "Z", "AA", "ZZ", "AAA"]
 expect labels([2, 0, 1]) == "A, B and C" and labels([3]) == "D"
+expect percent(0.9901) == ">99%"
 expect [0.0, 0.01, 0.456, 0.99, 1.0].map(x => percent(x)) == ["<1%", "1%", "46%", "99%", ">99%"]
 
 test "an amount is marked only if it's well outside its range" {

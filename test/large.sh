@@ -18,3 +18,9 @@ awk 'BEGIN {
 # P3001 is a child of P1000, so the match is a half sibling there, and only there.
 "$PROGRAM" tree.txt --trials 20000 > out
 grep -Eq '^ +1 +>99% +AY +child of P1000$' out
+grep -q '^AY is far ahead of the other placements' out
+
+# A tie makes it look through the living relatives, though none can separate the same placement.
+echo 'place child of P1000' >> tree.txt
+"$PROGRAM" tree.txt --trials 4000 > out
+grep -q "^No living relative's test would clearly separate AY and CW\.$" out
