@@ -173,6 +173,27 @@ test "a mistake in the file exits with 1" with scenarios {
   }
 }
 
+// A is this many births from Eve, and fits far better than B, who is unrelated to her. But few of
+// A's trials share anything with her.
+fn distant_descendant(births: Size) -> Text {
+  "woman Eve, shares 40\nwoman Fay, shares 8\nmatch Robin\n"
+    + "place {"great-".repeat(births - 2)}grandchild of Eve\n"
+    + "place {"great-".repeat(6)}grandchild of Fay\n"
+}
+
+test "fewer than 4,000 trials are a bad option, and the message has the limits" with scenarios {
+  with_tool(() => {
+    for trials in [500, 3999, 31, 0, (1 << 32) + 1] {
+      refused = run_command("- --trials {trials}", input: distant_descendant(18))
+      expect refused.exit_code == 2 and refused.stdout == ""
+      expect refused.stderr.contains("has to be from 4000 to 4294967296")
+    }
+
+    accepted = run_command("- --trials 4000", input: distant_descendant(18))
+    expect accepted.stdout.contains("\n   1    >99%  A  great-")
+  })
+}
+
 test "a missing file or a bad option exits with 2" with scenarios {
   with_tool(() => {
     expect run_command("x")
