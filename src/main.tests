@@ -194,6 +194,23 @@ test "fewer than 4,000 trials are a bad option, and the message has the limits" 
   })
 }
 
+// README.md says how distant a placement has to be for even 4,000 trials to miss it.
+test "no accepted number of trials ranks a placement up to 17 births away below a worse one" (
+  nearer: u8,
+  seed: u16,
+) with scenarios {
+  set_time_limit(120s)
+  with_tool(() => {
+    tree = distant_descendant(17 - Int(nearer % 8))
+    for trials in [32, 100, 500, 4000] {
+      ran = run_command("- --trials {trials} --seed {seed}", input: tree)
+      if trials < 4000 and ran.exit_code == 2 { continue }
+      rows = ran.stdout.lines()[3..5].map(line => line.words().list())
+      expect rows.any(row => row[0] == "1" and row[2] == "A")
+    }
+  })
+}
+
 test "a missing file or a bad option exits with 2" with scenarios {
   with_tool(() => {
     expect run_command("x")
