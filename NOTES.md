@@ -6,24 +6,13 @@
 - **Who could be asked to test?** Only people marked `living`, so that someone born in 1850 with no
   recorded death is never suggested. With `place as X`, a living X can be suggested, though X may be
   the match.
-- **How sure does a margin have to be?** Three standard errors would miss 3 times in 1,000 if the
-  trials' weights were well behaved. With many tested relatives, few trials come close and the
-  estimates run low, so the true likelihood is above the margin more often. For the best placement
-  in examples/five_generations.txt, that's 76% of runs at 32 trials, 33% at 500, 7% at 4,000 and 1%
-  at 32,000. For a hopeless one it can be over a quarter, even then. All placements run low together:
-  of a million pairs that were ranked apart there, none was in the wrong order. So the margins, which
-  only decide ties and are never printed, haven't been widened. But where a placement is so distant
-  that no trial shares anything, it has no margin, and can be ranked below a worse one with no tie.
-  That happened in 44% of runs at 32 trials for a relative 14 births away, and at 500 trials for one
-  18 away. It wasn't seen at 4,000 or more, and each such report warned that no placement explains
-  every amount. Refusing fewer than 4,000 trials would avoid those cases.
 
 ## Rules that must always hold
 1. Each child takes exactly one copy from each parent at every position.
 2. The shared totals match the plain version's for the same seed.
 3. A placement is rejected, before any trial, just when no birth years up to this year could work.
 4. Placements that the trials can't separate are shown as tied, and no placement is ranked below one
-   that clearly fits worse.
+   that clearly fits worse. README.md gives the limit, for placements too distant for the trials.
 5. Only a living relative who hasn't tested is suggested, and only if the test would help.
 6. The same file, seed, number of trials and year give the same report on any number of cores.
 7. Other results never weaken what an unrelated relative's amount says against a placement.
@@ -47,6 +36,11 @@
   so two tied placements can have different ranks. A margin is three standard errors each way.
   It also reaches down to the ninth best of 32 groups of trials, so that a few lucky trials can't
   break a tie.
+- With many tested relatives, few trials come close and the estimates run low, so the true likelihood
+  is above the margin more often than 3 times in 1,000. For the best placement in
+  examples/five_generations.txt, that's 7% of runs at 4,000 trials and 1% at 32,000. For a hopeless one
+  it can be over a quarter, even then. All placements run low together, and the margins only decide
+  ties, so they aren't widened.
 - A reported amount is allowed an error of about twice its square root, such as 30 cM in 225, and
   more if over four relatives share DNA with the match. It gets a `*` if it's further than that first
   allowance outside its range, and the report warns if every placement has a `*`.
@@ -59,7 +53,6 @@
   Otherwise, if a leader seldom gives the known amounts, a relative gets some credit for repeating
   them, so the test's percentage can be too high.
 - A relative's test is judged by what it adds to the known amounts, with the leaders taken as equally
-  likely. It has to beat a guess by five standard errors, so nobody is suggested at 100 trials or
-  fewer for two leaders.
+  likely. It has to beat a guess by five standard errors.
 - Nobody is suggested whose only links to the leaders come down from a tested person, or go through a
   tested ancestor of every leader.

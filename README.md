@@ -34,9 +34,9 @@ Max          205  202 (35-471)   95 (0-273)     95 (0-273)      860 (454-1332) *
 * The shared amount is well outside this range.
 ```
 
-`--trials N` sets the number of trials, from 32 to 2^32, and more of them can break a tie. `--seed N`
-picks other random numbers, and `-` reads the tree from standard input. The exit code is 1 for a
-mistake in the file, 2 for a bad option or a file that can't be read, and 3 if output was lost.
+`--trials N` sets the number of trials, from 4,000 to 2^32, and more of them can break a tie.
+`--seed N` picks other random numbers, and `-` reads the tree from standard input. The exit code is 1
+for a mistake in the file, 2 for a bad option or a file that can't be read, and 3 if output was lost.
 
 Nobody can have been born after this year: not the match, anyone in the tree or anyone in between.
 The year is the clock's, in UTC. `--year N` sets it, from 1 to 9999, so that a report can be made
@@ -82,6 +82,12 @@ few trials would come close to them all. So **amounts blur as more relatives sha
 one says less about how closely a placement is related. The exception is a placement that the tree
 makes unrelated to a relative. That amount counts against it in full, however many others have tested.
 
+**A very distant placement can be ranked too low.** If none of its trials shares anything with a
+relative who matches, it can come below a worse placement, with no tie. At 4,000 trials, that happened
+in 65% of runs for a placement 22 births from the relative, in 4% for one 19 away, and in none of 200
+for one 18 away. Each such report warned that no placement explains every amount. More trials reach
+further: at 32,000, it was 10% of runs for 22 births.
+
 ## How it works
 
 The 22 autosomes are 3538 positions of 1 cM, with one crossover in 100 cM on average. Each of 16 SIMD
@@ -126,7 +132,7 @@ Proved:
   unless another is clearly better. The printed table gets a row for each, with its rank, its letter
   and its ties. Estimating and rounding the margins, spelling the letters, and putting the table
   into the report are only tested. So it isn't proved that the likelier placement ranks higher, and
-  NOTES.md has cases where it doesn't.
+  a very distant one may not, as above.
 - **The next test.** A relative who is suggested is marked as living and hasn't tested. That the
   test would help, and is the best one to ask for, is only tested. So is that anyone is suggested.
   A placement is found to be far ahead just when several are ranked, and it has over 99% and no tie.
@@ -140,10 +146,13 @@ Only tested:
 - The model's crossovers give the textbook averages and spreads. The model shares the chromosomes'
   lengths and the random generator with the code.
 - Placements with the same relationships come out tied, even distant ones that few trials reach.
-- On two trees with 12 tested relatives, at 500 and 1,000 trials, the leading placements' margins
-  hold the true likelihood at least 9 times in 10 overall, though one of them only does 3 times in 4.
-  That's less than three standard errors would suggest, and NOTES.md has more measurements. The true
-  values are from 100,000,000 of the program's own trials.
+- On one small tree, a placement up to 17 births from a relative isn't ranked below a worse one at
+  4,000 trials.
+- On two trees with 12 tested relatives, the leading placements' margins hold the true likelihood at
+  least 9 times in 10 overall, though one of them only does 3 times in 4. That's at 500 and 1,000
+  trials, which is fewer than the command allows. It's less often than three standard errors would
+  suggest, and NOTES.md has more measurements. The true values are from 100,000,000 of the program's
+  own trials.
 - A result of 0 cM never makes a placement fit better, and a stranger's changes nothing.
 - Other results never weaken what an unrelated relative's amount says against a placement.
 - A relative who could only repeat a known result isn't suggested, such as a tested person's child

@@ -8,8 +8,7 @@ import ./puzzle { Tester }
 import ./walk { Round, Simulator, Totals, Trial, lanes }
 
 // Each of the likelihood's groups needs a trial, and a trial's number has 32 bits.
-pub type TrialCount = Int
-  where likelihood.group_count <= it <= 1 << 32, "has to be from 32 to 4294967296"
+pub type TrialCount = Int where likelihood.group_count <= it <= 1 << 32
 
 pub data Fit {
   estimate: Estimate,

@@ -9,10 +9,13 @@ import ./parse { Mistake }
 import ./puzzle { Year }
 import ./report
 
+// With fewer, a distant placement may share nothing in any trial, and rank below a worse one.
+type EnoughTrials = Int where 4000 <= it <= 1 << 32, "has to be from 4000 to 4294967296"
+
 // Ranks where an unplaced DNA match could belong in a family tree.
 data Options {
   file: cli.FileOrDash,  // the tree, the shared amounts and the placements
-  trials: TrialCount = 200_000,  // how many inheritances to simulate
+  trials: EnoughTrials = 200_000,  // how many inheritances to simulate
   seed: Int = 1,  // the same seed gives the same report
   year: Year?,  // nobody was born after this year, which is otherwise the clock's, in UTC
 }

@@ -13,7 +13,7 @@ fn with_tool(scene: fn()) {
 
 // The lines are separated by semicolons.
 fn run_on(lines: Str, options: Str = "") -> CommandResult {
-  run_command("- --trials 500 {options}", input: lines.replace("; ", "\n"))
+  run_command("- --trials 4000 {options}", input: lines.replace("; ", "\n"))
 }
 
 test "prints the example's report" with scenarios {
@@ -53,29 +53,28 @@ const cousin_or_distant = "woman Ada; man Bert; woman Cora, child of Ada and Ber
 
 test "no test is suggested when one placement is far ahead" with scenarios {
   with_tool(() => {
-    expect run_command("- --trials 4000", input: cousin_or_distant.replace("; ", "\n")).stdout
-      == """
-        Where Robin fits (4,000 trials, seed 1)
+    expect run_on(cousin_or_distant).stdout == """
+      Where Robin fits (4,000 trials, seed 1)
 
-        Rank  Chance     Placement
-           1    >99%  A  child of Dan
-           2     <1%  B  great-great-grandchild of Ada
+      Rank  Chance     Placement
+         1    >99%  A  child of Dan
+         2     <1%  B  great-great-grandchild of Ada
 
-        A is far ahead of the other placements, so no test is suggested.
+      A is far ahead of the other placements, so no test is suggested.
 
-        Expected cM: the median, and the range of 99% of the trials
-        Relative  Shares  A               B
-        Eve          880  849 (519-1254)  96 (0-285) *
-        * The shared amount is well outside this range.
+      Expected cM: the median, and the range of 99% of the trials
+      Relative  Shares  A               B
+      Eve          880  849 (519-1254)  96 (0-285) *
+      * The shared amount is well outside this range.
 
-        """
+      """
   })
 }
 
 test "a test is still suggested when the placement with >99% is tied" with scenarios {
   with_tool(() => {
     lines = cousin_or_distant.replace("880", "1700").replace("great-", "")
-    expect run_command("- --trials 4000", input: lines.replace("; ", "\n")).stdout == """
+    expect run_on(lines).stdout == """
       Where Robin fits (4,000 trials, seed 1)
 
       Rank  Chance     Placement
@@ -100,7 +99,7 @@ test "says when every placement is rejected" with scenarios {
   with_tool(() => {
     expect run_on("man A, born 2000, shares 90; match M, born 1990; place child of A")
       == CommandResult {
-        stdout: "Where M fits (500 trials, seed 1)\n\nRejected by birth years\nA  child of A\n"
+        stdout: "Where M fits (4,000 trials, seed 1)\n\nRejected by birth years\nA  child of A\n"
           + "   a child of A would be born in 2012 or later, but M was born in 1990\n\n"
           + "No placement is left to rank.\n",
       }
