@@ -1,0 +1,114 @@
+#!/bin/sh
+# Whole reports at the default number of trials, which would be slow in a test.
+set -eu
+
+# A small match, alone and then with 19 half siblings who fit both placements alike.
+unknown_father() {
+  cat <<END
+woman Ada
+man Cy, child of Ada
+man Di, child of Cy
+man Bo, child of Ada
+man Al, child of Bo
+man Zed
+woman Mum
+woman Eve, child of Di, shares 15
+END
+  awk -v n="$1" 'BEGIN { for (i = 1; i <= n; i++) print "person H" i ", child of Mum, shares 1750" }'
+  cat <<END
+match Robin
+place child of Zed and Mum
+place child of Al and Mum
+END
+}
+
+unknown_father 0 | "$PROGRAM" - > out
+diff - out <<'END'
+Where Robin fits (200,000 trials, seed 1)
+
+Rank  Chance     Placement
+   1     99%  B  child of Al and Mum
+   2      1%  A  child of Zed and Mum
+
+To see whose test would separate A and B, mark untested relatives as 'living'.
+
+Expected cM: the median, and the range of 99% of the trials
+Relative  Shares  B           A
+Eve           15  96 (0-290)  0 *
+* The shared amount is well outside this range.
+END
+
+unknown_father 19 | "$PROGRAM" - > out
+diff - out <<'END'
+Where Robin fits (200,000 trials, seed 1)
+
+Rank  Chance     Placement
+   1    >99%  B  child of Al and Mum
+   2     <1%  A  child of Zed and Mum
+
+B is far ahead of the other placements, so no test is suggested.
+
+Expected cM: the median, and the range of 99% of the trials
+Relative  Shares  B                 A
+Eve           15  96 (0-291)        0 *
+H1          1750  1750 (1270-2224)  1750 (1274-2227)
+H2          1750  1750 (1270-2227)  1750 (1272-2231)
+H3          1750  1750 (1270-2228)  1749 (1269-2227)
+H4          1750  1750 (1270-2229)  1750 (1273-2230)
+H5          1750  1750 (1273-2227)  1751 (1273-2228)
+H6          1750  1750 (1270-2230)  1749 (1269-2228)
+H7          1750  1749 (1273-2228)  1749 (1270-2228)
+H8          1750  1749 (1275-2226)  1750 (1274-2229)
+H9          1750  1750 (1273-2231)  1750 (1269-2229)
+H10         1750  1749 (1269-2228)  1750 (1272-2227)
+H11         1750  1751 (1273-2228)  1750 (1271-2227)
+H12         1750  1749 (1271-2230)  1750 (1268-2226)
+H13         1750  1750 (1273-2230)  1750 (1273-2228)
+H14         1750  1749 (1273-2229)  1750 (1270-2228)
+H15         1750  1751 (1272-2225)  1748 (1272-2229)
+H16         1750  1751 (1268-2224)  1750 (1273-2230)
+H17         1750  1749 (1271-2228)  1749 (1276-2224)
+H18         1750  1749 (1270-2228)  1751 (1271-2229)
+H19         1750  1750 (1272-2225)  1750 (1269-2229)
+* The shared amount is well outside this range.
+END
+
+# Bo's grandchild can't be born before 2044.
+cat > young.txt <<END
+woman Ada, born 1990
+man Bo, born 2020, child of Ada, shares 1700
+match Robin
+place child of Ada
+place grandchild of Bo
+END
+
+"$PROGRAM" young.txt --year 2043 > out
+diff - out <<'END'
+Where Robin fits (200,000 trials, seed 1)
+
+Rejected by birth years
+B  grandchild of Bo
+   a child of Robin's parent would be born in 2044 or later, but it's only 2043
+
+Rank  Chance     Placement
+   1    >99%  A  child of Ada
+
+Expected cM: the median, and the range of 99% of the trials
+Relative  Shares  A
+Bo          1700  1750 (1271-2230)
+END
+
+"$PROGRAM" young.txt --year 2044 > out
+diff - out <<'END'
+Where Robin fits (200,000 trials, seed 1)
+
+Rank  Chance     Placement
+   1     56%  A  child of Ada
+   2     44%  B  grandchild of Bo
+
+To see whose test would separate A and B, mark untested relatives as 'living'.
+
+Expected cM: the median, and the range of 99% of the trials
+Relative  Shares  A                 B
+Bo          1700  1750 (1271-2230)  1763 (1149-2379)
+END
