@@ -1,11 +1,7 @@
 # Notes
 
 ## Open questions about the spec
-- **Whose way of counting shared DNA?** Testing companies differ. This program counts a position
-  once even if both copies match, leaves out the X chromosome, and drops stretches under 7 cM.
-- **Who could be asked to test?** Only people marked `living`, so that someone born in 1850 with no
-  recorded death is never suggested. With `place as X`, a living X can be suggested, though X may be
-  the match.
+None.
 
 ## Rules that must always hold
 1. Each child takes exactly one copy from each parent at every position.
@@ -41,6 +37,8 @@
   examples/five_generations.txt, that's 7% of runs at 4,000 trials and 1% at 32,000. For a hopeless one
   it can be over a quarter, even then. All placements run low together, and the margins only decide
   ties, so they aren't widened.
+- Shared DNA is counted one way, though testing companies differ. A position counts once even if both
+  copies match, the X chromosome is left out, and stretches under 7 cM are dropped.
 - A reported amount is allowed an error of about twice its square root, such as 30 cM in 225, and
   more if over four relatives share DNA with the match. It gets a `*` if it's further than that first
   allowance outside its range, and the report warns if every placement has a `*`.
@@ -52,6 +50,8 @@
 - A placement with >99% and no tie of its own is far ahead, even if others are tied with each other.
   Otherwise, if a leader seldom gives the known amounts, a relative gets some credit for repeating
   them, so the test's percentage can be too high.
+- Only someone marked `living` is suggested, so never someone born in 1850 with no recorded death.
+  That may be the X of `place as X`, though X may be the match.
 - A relative's test is judged by what it adds to the known amounts, with the leaders taken as equally
   likely. It has to beat a guess by five standard errors.
 - Nobody is suggested whose only links to the leaders come down from a tested person, or go through a
