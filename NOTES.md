@@ -1,7 +1,11 @@
 # Notes
 
 ## Open questions about the spec
-None.
+- With `place anywhere`, is "No placement explains every amount" one of the notes on `*`, which cover
+  only the rows shown? It's taken to be. So it's printed if every row has a `*`, even if a group with
+  no row would have none.
+- With `place anywhere`, is a placement that's written twice "already listed"? It's taken to be, and
+  is left out the second time, so that it doesn't count double.
 
 ## Rules that must always hold
 1. Each child takes exactly one copy from each parent at every position.
@@ -12,6 +16,11 @@ None.
 5. Only a living relative who hasn't tested is suggested, and only if the test would help.
 6. The same file, seed, number of trials and year give the same report on any number of cores.
 7. Other results never weaken what an unrelated relative's amount says against a placement.
+8. Placements share a group only if no amounts from the tested relatives could tell them apart.
+9. Every placement in the list that the years allow is in exactly one group, and none that they rule
+   out is in any.
+10. The groups' ranks, ties and ranges are just those of a file that writes out the first placement
+    of each, in the list's order.
 
 ## Other rules
 - A parent is at least 12, a mother at most 60 and a father at most 90. The limits are wide, since
@@ -27,7 +36,21 @@ None.
 - Years run from 1 to 9999. If the tree's own years are impossible, that's a mistake in the file.
   The match isn't part of the tree, so a match born after this year has every placement rejected.
 - If every placement is rejected, the report says so and the exit code is 0.
-- Placements are lettered in the file's order, and listed by rank and then by chance.
+- Placements are listed by rank and then by chance. They're lettered in the file's order, or with
+  `place anywhere` in the order printed, starting with the rejected ones.
+- `place anywhere` can be on any line, and covers the people below it too. A second one is a mistake.
+  The list has the other `place` lines, then the child to the great-great-grandchild of each person,
+  and then of each couple, in the order of their first child and named as on that child's line.
+- The list leaves out repeats, whichever way round a couple is named, and proposals that are unrelated
+  to everyone who shares over 0 cM. So it can be empty, and then no placement is left to rank.
+- With `place anywhere`, placements are grouped if they'd be written the same using only the names of
+  tested people and their ancestors, ignoring a parent who is unrelated to every tested person.
+  Someone who shares 0 cM has tested. A placement stands alone if it's unrelated to all of them, or
+  related through two separate lines, even if another is just like it.
+- A group's chance is for all of its placements. It gets a row if it has 1% or more before rounding,
+  is one of the two likeliest, or holds a written placement. Of groups with exactly the same chance,
+  the likelier is the one with the better rank, and then the one that's earlier in the list.
+- Groups with no row still count in the ranks, ties and chances. Rejected proposals are only counted.
 - A rank is 1 more than the number of placements that are clearly better. A tie isn't passed along,
   so two tied placements can have different ranks. A margin is three standard errors each way.
   It also reaches down to the ninth best of 32 groups of trials, so that a few lucky trials can't
@@ -45,14 +68,16 @@ None.
 - An amount always has the first allowance against a placement that's unrelated to that relative.
   They're unrelated if they have no ancestor in common, and neither is the other or descends from the
   other. The relative still counts as one of those who share DNA, for the other amounts' allowance.
-- The leaders are the placements that rank first, have a tenth of the best chance, or have half of
-  the second best. No test is suggested if only one placement is left.
-- A placement with >99% and no tie of its own is far ahead, even if others are tied with each other.
-  Otherwise, if a leader seldom gives the known amounts, a relative gets some credit for repeating
-  them, so the test's percentage can be too high.
+- The leaders are the rows that rank first, have a tenth of the best chance, or have half of the
+  second best. No test is suggested if only one placement is left.
+- A row with >99% and no tie of its own is far ahead, even if others are tied with each other. A tie
+  with a group that has no row counts. A group that's far ahead, or is the only one, is the only
+  leader, and a test is still chosen if it has several placements.
+- If a leader seldom gives the known amounts, a relative gets some credit for repeating them, so the
+  test's percentage can be too high.
 - Only someone marked `living` is suggested, so never someone born in 1850 with no recorded death.
   That may be the X of `place as X`, though X may be the match.
-- A relative's test is judged by what it adds to the known amounts, with the leaders taken as equally
-  likely. It has to beat a guess by five standard errors.
+- A relative's test is judged by what it adds to the known amounts, with all of the leaders'
+  placements taken as equally likely. It has to beat a guess by five standard errors.
 - Nobody is suggested whose only links to the leaders come down from a tested person, or go through a
   tested ancestor of every leader.
