@@ -68,7 +68,7 @@ simd fn Tally.add(edit self, round: Round, placement: Size, reported: [F64]) {
 
 // An unrelated tester shares nothing in any trial, so their squared miss is just their amount.
 fn unrelated_total(family: Pedigree, newcomer: PersonId, testers: [Tester]) -> F64 {
-  is_related = family.related_to(newcomer)
+  is_related = family.related_to([newcomer])
   testers.filter(tester => not is_related[tester.id]).sum(tester => tester.shares)
 }
 

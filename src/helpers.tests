@@ -19,6 +19,31 @@ pub fn intermarried() -> Pedigree {
   family
 }
 
+// For each person, two numbers that pick the parents, and one that picks whether they've tested.
+pub type DrawnTree = [(u8, u8, u8); 9]
+
+// Returns a file with no `place` lines, whose people are P0, P1 and so on. P4 always shares DNA.
+pub fn tree_text(drawn: DrawnTree) -> Text {
+  var text = "match M\n"
+  for id, (first, second, tested) in drawn {
+    var parents = [first % (id + 2), second % (2 * id + 1)].filter(parent => parent < id)
+    parents.dedup()
+    text += "person P{id}"
+    if not parents.is_empty() {
+      text += ", child of {parents.map(at => "P{at}").join(" and ")}"
+    }
+
+    text += match tested % 8 {
+      _ if id == 4 => ", shares {200 + 7 * Int(tested)}\n"
+      3 => ", shares {4 * Int(tested)}\n"
+      5 => ", shares 0\n"
+      else => "\n"
+    }
+  }
+
+  text
+}
+
 pub fn first_trials(count: Size) -> List<Trial> { List.filled_by(count, trial => Trial(trial)) }
 
 // Returns a list for each pair, with the cM that the lanes say it shared in each of the trials.

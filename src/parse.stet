@@ -1,6 +1,7 @@
 // Reads a puzzle from its text. README.md describes the format.
 import unicode
 import ./pedigree { Parents, PersonId }
+import ./proposals
 import ./puzzle { Person, Placement, Position, Puzzle, Sex, Span, Year }
 
 // There's no line if the mistake is in the file as a whole.
@@ -16,6 +17,7 @@ type Draft {
   ids: Map<Text, PersonId> = Map(),
   newcomer: Person? = none,
   placements: List<Placement> = [],
+  is_anywhere: Bool = false,  // whether there's a `place anywhere` line
 }
 
 fn bad(take message: Text) -> BadLine { BadLine { message } }
@@ -137,6 +139,14 @@ fn Draft.read_position(self, text: Str) -> Position {
   fail bad("expected 'child of', 'grandchild of', 'great-grandchild of' or 'as' after 'place'")
 }
 
+fn Draft.add_placement(edit self, text: Str) {
+  match text {
+    "anywhere" if @is_anywhere => fail bad("'place anywhere' is given twice")
+    "anywhere" => @is_anywhere = true
+    else => @placements.push(Placement { description: text, position: @read_position(text) })
+  }
+}
+
 fn Draft.add_line(edit self, line: Str) {
   text = unicode.trim(line.cut('#').0).words().list().join(" ")
   if text.is_empty() { return }
@@ -150,7 +160,7 @@ fn Draft.add_line(edit self, line: Str) {
     "person" => @add_person(rest, none)
     "match" if @newcomer is not none => fail bad("there can only be one match")
     "match" => @newcomer = @read_person(rest, ["born"])
-    "place" => @placements.push(Placement { description: rest, position: @read_position(rest) })
+    "place" => @add_placement(rest)
     else => fail bad("a line has to begin with woman, man, person, match or place")
   }
 }
@@ -162,7 +172,7 @@ pub fn puzzle_from(text: Str) -> Puzzle {
   }
 
   newcomer = draft.newcomer else fail Mistake { line: none, message: "there's no 'match' line" }
-  if draft.placements.is_empty() {
+  if draft.placements.is_empty() and not draft.is_anywhere {
     fail Mistake { line: none, message: "there's no 'place' line" }
   }
 
@@ -170,5 +180,6 @@ pub fn puzzle_from(text: Str) -> Puzzle {
     fail Mistake { line: none, message: "nobody has a 'shares' amount" }
   }
 
-  Puzzle { people: draft.people, newcomer, placements: draft.placements }
+  given = Puzzle { people: draft.people, newcomer, placements: draft.placements }
+  if draft.is_anywhere { proposals.added_to(given) } else { given }
 }

@@ -67,6 +67,12 @@ test "a mistake is reported with its line" {
     and said == message
 }
 
+test "a second 'place anywhere' is a mistake" {
+  expect puzzle_from(
+    "woman Ada, shares 900\nmatch Robin\nplace anywhere\nplace anywhere"
+  ) fails Mistake { line: some(4), message: "'place anywhere' is given twice" }
+}
+
 test "a detail without its comma isn't taken for a part of the name" {
   lines = each(
     "man A, born 1990, shares 3500\nmatch Robin born 1982",

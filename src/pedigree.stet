@@ -43,9 +43,9 @@ pub fn Pedigree.going_up(self, from: [PersonId], is_end: fn(PersonId) -> Bool) -
   is_reached
 }
 
-// Says who is this person or an ancestor, or descends from one of those.
-pub fn Pedigree.related_to(self, person: PersonId) -> List<Bool> {
-  var is_related = @going_up([person], _ => false)
+// Says who is one of these people or an ancestor, or descends from one of those.
+pub fn Pedigree.related_to(self, people: [PersonId]) -> List<Bool> {
+  var is_related = @going_up(people, _ => false)
   for id, both in @parents {
     if both.any(parent => parent is some(above) and is_related[above]) { is_related[id] = true }
   }

@@ -24,10 +24,35 @@ pub type Position =
   | below(Parents, Size)  // a descendant, with this many unknown people in between
   | same_as(PersonId)     // someone who is already in the tree
 
+// Returns the same position, with a couple named in the tree's order.
+pub fn Position.normalized(self) -> Position {
+  match self {
+    :below([some(a), some(b)], between) => :below([min(a, b), max(a, b)], between)
+    else => self
+  }
+}
+
 pub data Placement { description: Text, position: Position }
 
-// Parents come before their children in `people`.
-pub data Puzzle { people: List<Person>, newcomer: Person, placements: List<Placement> }
+pub data Puzzle {
+  people: List<Person>,  // parents come before their children
+  newcomer: Person,
+  placements: List<Placement>,
+  first_proposal: Size? = none,  // with `place anywhere`, the placements before this were written
+}
+
+pub fn pedigree_of(people: [Person]) -> Pedigree {
+  claim result.parents == people.map(person => person.parents)
+
+  var family = Pedigree()
+  for done, person in people {
+    invariant family.parents == people[..done].map(each => each.parents)
+
+    _ = family.add(person.parents)
+  }
+
+  family
+}
 
 spec fn is_unknown(person: Person) -> Bool {
   person.sex is none and person.born == any_year and person.died is none
@@ -113,7 +138,7 @@ pub fn Puzzle.with_matches(self, positions: [Position]) -> (Pedigree, List<Perso
   claim result.1.size == positions.size
   claim every at, id in result.1 { is_at(result.0.parents, id, positions[at]) }
 
-  var people = copy @people, matches = List<PersonId>(), family = Pedigree()
+  var people = copy @people, matches = List<PersonId>()
   for done, position in positions {
     invariant matches.size == done
     invariant every at, id in matches {
@@ -123,13 +148,7 @@ pub fn Puzzle.with_matches(self, positions: [Position]) -> (Pedigree, List<Perso
     matches.push(graft(edit people, @newcomer, position))
   }
 
-  for done, person in people {
-    invariant family.parents == people[..done].map(each => each.parents)
-
-    _ = family.add(person.parents)
-  }
-
-  (family, matches)
+  (pedigree_of(people), matches)
 }
 
 pub data Tester { id: PersonId, shares: F64 }

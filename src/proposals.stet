@@ -1,0 +1,50 @@
+// Makes the list of placements for a file that says `place anywhere`.
+import ./pedigree { Parents }
+import ./puzzle { Person, Placement, Position, Puzzle }
+
+// Each kind has one more person in between than the last.
+const kinds: List<Text> = ["child", "grandchild", "great-grandchild", "great-great-grandchild"]
+
+// Leaves out each placement that's already listed, whichever way round a couple is named.
+fn without_repeats(placements: [Placement]) -> List<Placement> {
+  var kept = List<Placement>(), listed = Set<Position>()
+  for placement in placements {
+    position = placement.position.normalized()
+    if not listed.has(position) { kept.push(placement) }
+    listed.add(position)
+  }
+
+  kept
+}
+
+// Returns each person, and then each couple once for each of their children.
+fn ancestors_in(people: [Person]) -> List<Parents> {
+  alone: List<Parents> = List.filled_by(people.size, id => [id, none])
+  alone + people.map(child => child.parents).filter(both => both.all(id => id is not none))
+}
+
+// Returns the descendants that would be related to someone who shares DNA with the match.
+fn proposals_for(given: Puzzle) -> List<Placement> {
+  sharing = given.testers().filter(tester => tester.shares > 0.0).map(tester => tester.id)
+  is_related = puzzle.pedigree_of(given.people).related_to(sharing)
+  var proposals = List<Placement>()
+  for ancestors in ancestors_in(given.people) {
+    ids = ancestors.filter_map(id => id)
+    if not ids.any(id => is_related[id]) { continue }
+
+    names = ids.map(id => given.people[id].name).join(" and ")
+    for between, kind in kinds {
+      position: Position = :below(ancestors, between)
+      proposals.push(Placement { description: "{kind} of {names}", position })
+    }
+  }
+
+  proposals
+}
+
+// Returns the puzzle with the proposals after the placements that were written.
+pub fn added_to(take given: Puzzle) -> Puzzle {
+  written = without_repeats(given.placements)
+  placements = without_repeats(written + proposals_for(given))
+  Puzzle { ..given, placements, first_proposal: written.size }
+}
