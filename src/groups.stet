@@ -1,0 +1,72 @@
+// Groups the placements that no amounts from the tested relatives could tell apart.
+//
+// The match's amounts only depend on where its line joins the tested people and their ancestors,
+// and on the number of births below there. Nobody in between passes DNA to a tested person, so it
+// makes no difference whether they're in the tree.
+import ./pedigree { Parents, Pedigree }
+import ./puzzle { Position, Puzzle }
+
+// A placement is given by its position in the puzzle's list, and a group keeps them in that order.
+pub data Group { first: Size, others: List<Size> = [] }
+
+pub fn Group.size(self) -> Int { 1 + @others.size }
+
+type Tree {
+  family: Pedigree,
+  is_named: List<Bool>,    // who has tested, or is an ancestor of someone who has
+  is_related: List<Bool>,  // who is related to someone who has tested
+}
+
+fn Tree.new(given: Puzzle) -> Tree {
+  family = puzzle.pedigree_of(given.people)
+  tested = given.testers().map(tester => tester.id)
+  Tree {
+    is_named: family.going_up(tested, _ => false),
+    is_related: family.related_to(tested),
+    family,
+  }
+}
+
+fn Tree.short_form_below(self, ancestors: Parents, people_between: Size) -> Position? {
+  var parents = ancestors, between = people_between
+  loop {
+    match parents.filter_map(id => id).filter(id => @is_related[id]).sorted() {
+      [a, b] if @is_named[a] and @is_named[b] => return :below([a, b], between)
+      [only] if @is_named[only] => return :below([only, none], between)
+      [only] => (parents, between) = (@family.parents[only], between + 1)
+      else => return none
+    }
+  }
+}
+
+// Writes a position using only the tested people and their ancestors. That can't be done if it's
+// unrelated to them, or if it's related through two separate lines.
+fn Tree.short_form(self, position: Position) -> Position? {
+  match position {
+    :same_as(id) if @is_named[id] => position
+    :same_as(id) => @short_form_below(@family.parents[id], 0)
+    :below(ancestors, between) => @short_form_below(ancestors, between)
+  }
+}
+
+// Groups these of the puzzle's placements. Without `place anywhere`, each stands alone.
+pub fn among(given: Puzzle, placements: [Size]) -> List<Group> {
+  if given.first_proposal is none { return placements.map(first => Group { first }) }
+
+  tree = Tree(given)
+  var groups = List<Group>(), group_with = Map<Position, Size>()
+  for placement in placements {
+    if tree.short_form(given.placements[placement].position) is some(form) {
+      if group_with.get(form) is some(at) {
+        groups[at].others.push(placement)
+        continue
+      }
+
+      group_with[form] = groups.size
+    }
+
+    groups.push(Group { first: placement })
+  }
+
+  groups
+}
