@@ -1,6 +1,7 @@
 // Answers a puzzle: rejects the impossible placements, and then simulates and ranks the rest.
 import ./births
 import ./fit { Fit, TrialCount }
+import ./groups { Group }
 import ./likelihood { Estimate }
 import ./next_test { Advice, Leader }
 import ./pedigree { Pedigree, PersonId }
@@ -10,10 +11,11 @@ import ./ranks { Score }
 // A placement is given by its position in the puzzle's list.
 pub data Rejection { placement: Size, reason: Text }
 
+// A group's rank, ties and fit are those of its first placement.
 pub data Standing {
-  placement: Size,
+  group: Group,
   rank: Int,
-  tied_with: List<Size>,
+  tied_with: List<Size>,  // the first placement of each group
   chance: F64,  // if one of the placements is right, and all were equally likely beforehand
   fit: Fit,
 }
@@ -32,7 +34,11 @@ pub data Analysis {
 }
 
 pub spec fn is_ranked(standings: [Standing], placement: Int) -> Bool {
-  any standing in standings { standing.placement == placement }
+  any standing in standings { standing.group.first == placement }
+}
+
+pub spec fn groups_holding(standings: [Standing], placement: Int) -> Int {
+  standings.count(standing => standing.group.holds(placement))
 }
 
 pub spec fn is_rejected(rejections: [Rejection], placement: Int) -> Bool {
@@ -55,7 +61,7 @@ spec fn is_fair(standings: [Standing]) -> Bool {
 
 spec fn compares_fairly(a: Standing, b: Standing) -> Bool {
   overlaps = not is_clearly_better(a, b) and not is_clearly_better(b, a)
-  a.tied_with.has(b.placement) == (overlaps and a.placement != b.placement)
+  a.tied_with.has(b.group.first) == (overlaps and a.group.first != b.group.first)
     and if is_clearly_better(a, b) { a.rank < b.rank }
 }
 
@@ -77,6 +83,10 @@ fn score_of(estimate: Estimate) -> Score {
   }
 }
 
+// The logarithm of the likelihoods of a group's placements, added up. Unlike a chance, this can't
+// round to 0.
+fn log_total(group: Group, fit: Fit) -> F64 { fit.estimate.log + F64(group.size()).ln() }
+
 // The ranks get a sort of their own, so that no float can put them out of order.
 fn sort_standings(edit standings: List<Standing>) {
   claim is_by_rank(standings)
@@ -88,33 +98,37 @@ fn sort_standings(edit standings: List<Standing>) {
     any standing in standings { identical(was, standing) }
   }
 
-  standings.sort_by(standing => -standing.fit.estimate.log)
+  standings.sort_by(standing => -log_total(standing.group, standing.fit))
   standings.sort_by(standing => standing.rank)
 }
 
-fn standings_of(placements: [Size], fits: [Fit]) -> List<Standing> {
-  require placements.size == fits.size
-  proved require every i, at in placements { not placements[..i].has(at) }
-  claim is_fair(result) and is_by_rank(result)
-  claim every standing in result {
-    any at, own in placements {
-      own == standing.placement and identical(fits[at], standing.fit)
-    }
+fn standings_of(ranked: [Group], fits: [Fit]) -> List<Standing> {
+  require ranked.size == fits.size
+  proved require every i, group in ranked {
+    every earlier in ranked[..i] { earlier.first != group.first }
   }
 
-  claim every placement: Size { is_ranked(result, placement) == placements.has(placement) }
+  claim is_fair(result) and is_by_rank(result)
+  claim every standing in result {
+    any at, own in ranked { own == standing.group and identical(fits[at], standing.fit) }
+  }
 
-  best = fits.map(each => each.estimate.log).max() else return []
-  odds = fits.map(each => (each.estimate.log - best).exp())
+  claim every placement: Size {
+    groups_holding(result, placement) == ranked.count(group => group.holds(placement))
+  }
+
+  logs = List.filled_by(fits.size, at => log_total(ranked[at], fits[at]))
+  best = logs.max() else return []
+  odds = logs.map(log => (log - best).exp())
   total = odds.sum()
   scores = fits.map(each => score_of(each.estimate))
   places = ranks.places_of(scores)
 
   var standings = List.filled_by(fits.size, at => {
     Standing {
-      placement: placements[at],
+      group: ranked[at],
       rank: places[at].rank,
-      tied_with: places[at].tied_with.map(other => placements[other]),
+      tied_with: places[at].tied_with.map(other => ranked[other].first),
       chance: odds[at] / total,
       fit: fits[at],
     }
@@ -122,7 +136,7 @@ fn standings_of(placements: [Size], fits: [Fit]) -> List<Standing> {
 
   prove every i, a in standings { score_of(a.fit.estimate) == scores[i] }
   prove every i, a in standings {
-    every j, b in standings { a.tied_with.has(b.placement) == places[i].tied_with.has(j) }
+    every j, b in standings { a.tied_with.has(b.group.first) == places[i].tied_with.has(j) }
   }
 
   prove every a in standings {
@@ -143,35 +157,35 @@ fn standings_of(placements: [Size], fits: [Fit]) -> List<Standing> {
 fn leaders_among(standings: [Standing]) -> List<Standing> {
   require standings.size >= 2
 
-  logs = standings.map(each => each.fit.estimate.log).sorted_by(log => -log)
+  logs = standings.map(each => log_total(each.group, each.fit)).sorted_by(log => -log)
   lowest = min(logs[0] - F64(10).ln(), logs[1] - F64(2).ln())
-  standings.filter(each => each.rank == 1 or each.fit.estimate.log >= lowest)
+  standings.filter(each => each.rank == 1 or log_total(each.group, each.fit) >= lowest)
 }
 
 // Returns the placement that's nearly certain and has no tie, if there is one.
 fn far_ahead_among(standings: [Standing]) -> Size? {
   standings.first_where(
     each => each.chance > nearly_certain and each.tied_with.is_empty()
-  )?.placement
+  )?.group.first
 }
 
-// Finds whose test would separate the leaders. The family has a match for each possible placement.
+// Finds whose test would separate the leaders. The family has a match for each group.
 fn test_to_separate(
   given: Puzzle,
   family: Pedigree,
-  possible: [Size],
+  ranked: [Group],
   matches: [PersonId],
   standings: [Standing],
   seed: Int,
 ) -> NextTest {
   leading = leaders_among(standings)
   leaders = leading.map(standing => {
-    at = possible.find(standing.placement) else panic("only possible placements are ranked")
+    at = ranked.find(standing.group) else panic("each standing is for one of the groups")
     Leader { newcomer: matches[at], trials: standing.fit.closest }
   })
 
   advice = next_test.advise(given.people, family, leaders, seed)
-  :separate(leading.map(standing => standing.placement), advice)
+  :separate(leading.map(standing => standing.group.first), advice)
 }
 
 // births.stet proves that this is true just when some birth years could work.
@@ -203,10 +217,15 @@ fn split_by_years(given: Puzzle, this_year: Year) -> (List<Rejection>, List<Size
 }
 
 pub fn analyze(given: Puzzle, seed: Int, trials: TrialCount, this_year: Year) -> Analysis {
-  // A placement is ranked if its years could work, and otherwise it's rejected.
+  // A placement is in just one ranked group if its years could work. Otherwise it's in none, and is
+  // rejected.
   claim every at, placement in given.placements {
-    is_ranked(result.standings, at) == is_possible(given, placement.position, this_year)
+    groups_holding(result.standings, at) == Int(is_possible(given, placement.position, this_year))
       and is_rejected(result.rejections, at) != is_possible(given, placement.position, this_year)
+  }
+
+  claim if given.first_proposal is none {
+    every standing in result.standings { standing.group.others.size == 0 }
   }
 
   claim is_fair(result.standings) and is_by_rank(result.standings)
@@ -216,7 +235,7 @@ pub fn analyze(given: Puzzle, seed: Int, trials: TrialCount, this_year: Year) ->
     == (result.standings.size >= 2 and any standing in result.standings { is_settled(standing) })
 
   claim if result.next_test is some(:far_ahead(placement)) {
-    any standing in result.standings { standing.placement == placement and is_settled(standing) }
+    any standing in result.standings { standing.group.first == placement and is_settled(standing) }
   }
 
   // Trials only run on a family that has no match at an impossible position.
@@ -232,26 +251,27 @@ pub fn analyze(given: Puzzle, seed: Int, trials: TrialCount, this_year: Year) ->
     last Puzzle.with_matches returned made and identical(made.0, simulated)
   }
 
-  // The fits that are ranked were measured at those placements' positions, in the same order.
+  // The fits that are ranked were measured at the groups' first placements, in the same order.
   claim before standings_of(ranked, fits) {
     (last fit.measure returned measured and identical(measured, fits))
       and last Puzzle.with_matches(_, positions) returned _
       and positions.size == ranked.size
-      and every at, placement in ranked {
-        given.placements.get(placement) is some(own) and own.position == positions[at]
+      and every at, group in ranked {
+        given.placements.get(group.first) is some(own) and own.position == positions[at]
       }
   }
 
   (rejections, possible) = split_by_years(given, this_year)
   if possible.is_empty() { return Analysis { rejections, standings: [] } }
 
-  (family, matches) = given.with_matches(possible.map(at => given.placements[at].position))
-  standings = standings_of(possible, fit.measure(family, matches, given.testers(), seed, trials))
+  ranked = groups.among(given, possible)
+  (family, matches) = given.with_matches(ranked.map(each => given.placements[each.first].position))
+  standings = standings_of(ranked, fit.measure(family, matches, given.testers(), seed, trials))
   if standings.size < 2 { return Analysis { rejections, standings } }
 
   next: NextTest = match far_ahead_among(standings) {
     some(placement) => :far_ahead(placement)
-    none => test_to_separate(given, family, possible, matches, standings, seed)
+    none => test_to_separate(given, family, ranked, matches, standings, seed)
   }
 
   Analysis { rejections, standings, next_test: next }

@@ -1,3 +1,4 @@
+import ./helpers { DrawnTree, tree_text }
 import ./histogram
 import ./parse
 import ./plain
@@ -18,7 +19,7 @@ const family = """
 // Returns each placement and its rank, by rank and then in the puzzle's order.
 fn ranking(text: Str, seed: Int = 1, trials: TrialCount = 16_000) -> List<(Int, Int)> {
   standings = analyze(parse.puzzle_from(text), seed, trials, this_year).standings
-  standings.map(each => (Int(each.placement), each.rank)).sorted_by(((at, rank)) => (rank, at))
+  standings.map(each => (Int(each.group.first), each.rank)).sorted_by(((at, rank)) => (rank, at))
 }
 
 test "880 cM is a first cousin, and then a half first cousin, and never a half sibling" {
@@ -36,12 +37,12 @@ test "the best fit is still rejected if its years are impossible" {
   given = parse.puzzle_from(family + "place grandchild of Eve\nplace child of Cora")
   analysis = analyze(given, 1, 100, this_year)
   expect analysis.rejections.map(each => each.placement) == [0]
-  expect analysis.standings.map(each => (each.placement, each.rank, each.chance)) == [(1, 1, 1.0)]
+  expect analysis.standings.map(each => (each.group.first, each.rank, each.chance)) == [(1, 1, 1.0)]
 }
 
 test "a tie names placements by their position in the file, counting rejected ones" {
   given = parse.puzzle_from(family + "place child of Eve\nplace child of Dan\nplace child of Dan")
-  ties = analyze(given, 1, 100, this_year).standings.map(each => (each.placement, each.tied_with))
+  ties = analyze(given, 1, 100, this_year).standings.map(each => (each.group.first, each.tied_with))
   expect ties.sorted() == [(1, [2]), (2, [1])]
 }
 
@@ -101,7 +102,7 @@ test "a match who was simulated at one placement is found there" {
   text = tree.replace("F_", "{cm[0]}").replace("G_", "{cm[1]}").replace("H_", "{cm[2]}")
   [first, second, ..] =
     analyze(parse.puzzle_from(text), 1, 16_000, this_year).standings else panic("too few")
-  expect first.placement == truth and first.chance > 0.99
+  expect first.group.first == truth and first.chance > 0.99
 
   // After a freak inheritance, so few trials come close that a tie is the honest answer.
   is_freak =
@@ -130,7 +131,8 @@ fn advice_for(text: Str, seed: Int = 1) -> Text {
   reported = found.next_test else return "none"
   (_, possible) = split_by_years(given, this_year)
   (family_tree, matches) = given.with_matches(possible.map(at => given.placements[at].position))
-  next = test_to_separate(given, family_tree, possible, matches, found.standings, seed)
+  ranked = groups.among(given, possible)
+  next = test_to_separate(given, family_tree, ranked, matches, found.standings, seed)
   expect reported is :far_ahead(_) or reported == next
 
   :separate(_, advice) = next else panic("there are leaders to separate")
@@ -262,7 +264,7 @@ test "the leaders rank first, or have a tenth of the best chance or half of the 
   standings = drawn.map(((rank, chance)) => {
     estimate = Estimate { low: chance.ln(), log: chance.ln(), high: chance.ln() }
     fit = Fit { estimate, ranges: [], closest: [] }
-    Standing { placement: 0, rank, tied_with: [], chance, fit }
+    Standing { group: Group { first: 0 }, rank, tied_with: [], chance, fit }
   })
 
   expect leaders_among(standings) == standings[..expected]
@@ -278,7 +280,7 @@ test "a placement is far ahead if it's above 99% and has no tie, whatever ties t
 
   fit = Fit { estimate: Estimate { low: 0.0, log: 0.0, high: 0.0 }, ranges: [], closest: [] }
   standings = List.filled_by(3, at => Standing {
-    placement: 5 + at,
+    group: Group { first: 5 + at },
     rank: 1 + at,
     tied_with: ties[at],
     chance: if at == 0 { chance } else { (1.0 - chance) / 2.0 },
@@ -306,7 +308,8 @@ test "the printed ranks and ties follow from the margins" (drawn: [(u8, u8); 5])
   })
 
   given = parse.puzzle_from(family + "place as Dan\n".repeat(27))
-  found = Analysis { rejections: [], standings: standings_of(placements, fits) }
+  standings = standings_of(placements.map(first => Group { first }), fits)
+  found = Analysis { rejections: [], standings }
   rows = report.text_of(given, found, 1, 32).lines()[3..8].map(line => line.words().list())
   expect rows.map(row => row[0]).is_sorted()
   for own, (low, high) in margins {
@@ -318,4 +321,55 @@ test "the printed ranks and ties follow from the margins" (drawn: [(u8, u8); 5])
       expect named.has(letters[at]) == (at != own and other.0 <= high and low <= other.1)
     }
   }
+}
+
+// Ada died too soon to be Robin's mother, but Robin can still be her grandchild.
+test "a placement that the years rule out isn't in its look-alikes' group" {
+  given = parse.puzzle_from(
+    "man Dan, shares 1750\nwoman Ada, died 1970, child of Dan\nman Gus, child of Dan\n"
+      + "match Robin, born 1982\nplace child of Ada\nplace anywhere"
+  )
+
+  found = analyze(given, 1, 100, this_year)
+  group = found.standings.first_where(each => each.group.first == 2)?.group else panic("it's first")
+  expect found.rejections.map(each => each.placement) == [0]
+  expect given.placements[2].description == "grandchild of Dan"
+  expect group.others.map(at => given.placements[at].description) == ["child of Gus"]
+}
+
+// P4's birth year, and the match's, rule some of the placements out.
+fn dated_tree(drawn: DrawnTree, born: u8) -> Text {
+  tree_text(drawn)
+    .replace("person P4", "person P4, born 1900")
+    .replace("match M", "match M, born {1880 + Int(born % 128)}")
+}
+
+test "groups rank as their first placements would alone, with a chance for each placement" (
+  drawn: DrawnTree,
+  born: u8,
+  seed: u8,
+) {
+  set_time_limit(120s)
+  tree = dated_tree(drawn, born)
+  given = parse.puzzle_from(tree + "place child of P8\nplace anywhere")
+  found = analyze(given, seed, 64, this_year).standings
+  firsts = found.map(each => each.group.first).sorted()
+  if firsts.is_empty() { return }
+
+  lines = firsts.map(at => "place {given.placements[at].description}\n").join("")
+  alone = analyze(parse.puzzle_from(tree + lines), seed, 64, this_year).standings
+  pairs = alone.map(own => {
+    (own, found.first_where(each => each.group.first == firsts[own.group.first]) else panic("lost"))
+  })
+
+  total = pairs.sum(((own, grouped)) => own.chance * F64(1 + grouped.group.others.size))
+  expect alone.size == found.size
+  for (own, grouped) in pairs {
+    expect grouped.rank == own.rank and grouped.fit == own.fit
+    expect grouped.tied_with == own.tied_with.map(at => firsts[at])
+    expect (grouped.chance - own.chance * F64(1 + grouped.group.others.size) / total).abs() < 1e-9
+  }
+
+  expect found.map(each => (each.rank, -each.chance))
+    == found.map(each => (each.rank, -each.chance)).sorted_by(order => order)
 }

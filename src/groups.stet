@@ -11,6 +11,10 @@ pub data Group { first: Size, others: List<Size> = [] }
 
 pub fn Group.size(self) -> Int { 1 + @others.size }
 
+pub spec fn Group.holds(self, placement: Int) -> Bool {
+  placement == @first or any other in @others { other == placement }
+}
+
 type Tree {
   family: Pedigree,
   is_named: List<Bool>,    // who has tested, or is an ancestor of someone who has

@@ -95,6 +95,13 @@ test "a test is still suggested when the placement with >99% is tied" with scena
   })
 }
 
+test "a group's other placements are under its first" with scenarios {
+  with_tool(() => {
+    output = run_on("man Dan, shares 1750; man Gus, child of Dan; match M; place anywhere").stdout
+    expect output.contains("  grandchild of Dan\n                 or child of Gus\n")
+  })
+}
+
 test "says when every placement is rejected" with scenarios {
   with_tool(() => {
     expect run_on("man A, born 2000, shares 90; match M, born 1990; place child of A")

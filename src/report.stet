@@ -55,7 +55,7 @@ fn rejections_text(given: Puzzle, found: Analysis) -> Text {
 spec fn shows(row: [Text], standing: Standing) -> Bool {
   row.size == (if standing.tied_with.is_empty() { 4 } else { 5 })
     and row[0] == "{standing.rank}"
-    and row[2] == label(standing.placement)
+    and row[2] == label(standing.group.first)
     and if row.size == 5 { row[4] == "tied with {labels(standing.tied_with)}" }
 }
 
@@ -65,26 +65,37 @@ fn ranking_row(given: Puzzle, standing: Standing) -> List<Text> {
   var row: List<Text> = [
     "{standing.rank}",
     percent(standing.chance),
-    label(standing.placement),
-    given.placements[standing.placement].description,
+    label(standing.group.first),
+    given.placements[standing.group.first].description,
   ]
 
   if not standing.tied_with.is_empty() { row.push("tied with {labels(standing.tied_with)}") }
   row
 }
 
+spec fn line_count(standings: [Standing]) -> Int {
+  standings.sum(standing => 1 + standing.group.others.size)
+}
+
 fn ranking_text(given: Puzzle, found: Analysis) -> Text {
-  // Below its heading, the table has a row for each standing, in order.
+  // Below its heading, the table has a row for each standing, in order, and a line under that for
+  // each of the group's other placements.
   claim before unicode.format_table(table, _) {
-    table.size == found.standings.size + 1
-      and every at, standing in found.standings { shows(table[at + 1], standing) }
+    table.size == 1 + line_count(found.standings) and every at, standing in found.standings {
+      table.get(1 + line_count(found.standings[..at])) is some(row) and shows(row, standing)
+    }
   }
 
   claim any unicode.format_table returned laid_out { result.starts_with(laid_out) }
 
   has_ties = found.standings.any(standing => not standing.tied_with.is_empty())
   var rows: List<List<Text>> = [["Rank", "Chance", "", "Placement"]]
-  for standing in found.standings { rows.push(ranking_row(given, standing)) }
+  for standing in found.standings {
+    rows.push(ranking_row(given, standing))
+    for other in standing.group.others {
+      rows.push(["", "", "", "or {given.placements[other].description}"])
+    }
+  }
 
   var text = unicode.format_table(rows, [:right, :right])
   if has_ties {
@@ -126,7 +137,7 @@ fn range_text(range: Range, shares: F64) -> Text {
 
 fn ranges_table(given: Puzzle, standings: [Standing]) -> Text {
   heading: List<Text> = ["Relative", "Shares"]
-  var rows: List<List<Text>> = [heading + standings.map(standing => label(standing.placement))]
+  var rows: List<List<Text>> = [heading + standings.map(standing => label(standing.group.first))]
   for index, tester in given.testers() {
     known: List<Text> = [given.people[tester.id].name, "{tester.shares}"]
     rows.push(known + standings.map(each => range_text(each.fit.ranges[index], tester.shares)))
