@@ -152,6 +152,27 @@ fn standings_of(ranked: [Group], fits: [Fit]) -> List<Standing> {
   standings
 }
 
+// Returns the standings that get a row in the report, and the rest. Written placements come first
+// in the list, so a group that holds one starts with one.
+pub fn split_by_row(given: Puzzle, standings: [Standing]) -> (List<Standing>, List<Standing>) {
+  likeliest = standings
+    .sorted_by(each => -log_total(each.group, each.fit))
+    .first_items(2)
+    .map(each => each.group.first)
+
+  var shown = List<Standing>(), hidden = List<Standing>()
+  for standing in standings {
+    first = standing.group.first
+    if standing.chance >= 0.01 or likeliest.has(first) or given.is_written(first) {
+      shown.push(standing)
+    } else {
+      hidden.push(standing)
+    }
+  }
+
+  (shown, hidden)
+}
+
 // The leaders are all that rank first, have a tenth of the best chance, or have half of the second
 // best. So there are at least two.
 fn leaders_among(standings: [Standing]) -> List<Standing> {
@@ -178,7 +199,7 @@ fn test_to_separate(
   standings: [Standing],
   seed: Int,
 ) -> NextTest {
-  leading = leaders_among(standings)
+  leading = leaders_among(split_by_row(given, standings).0)
   leaders = leading.map(standing => {
     at = ranked.find(standing.group) else panic("each standing is for one of the groups")
     Leader { newcomer: matches[at], trials: standing.fit.closest }

@@ -373,3 +373,81 @@ test "groups rank as their first placements would alone, with a chance for each 
   expect found.map(each => (each.rank, -each.chance))
     == found.map(each => (each.rank, -each.chance)).sorted_by(order => order)
 }
+
+// A standing for a group of this size, whose placements are each as likely as the others.
+fn standing_of(first: Size, size: Size, rank: Int, chance: F64) -> Standing {
+  log = (chance / F64(size)).ln()
+  Standing {
+    group: Group { first, others: List.filled_by(size - 1, at => 100 * first + at) },
+    rank,
+    tied_with: [],
+    chance,
+    fit: Fit { estimate: Estimate { low: log, log, high: log }, ranges: [], closest: [] },
+  }
+}
+
+// The placements are 3, 2, 1 and 0, which is the written one. Placement 1's group has five.
+test "a group gets a row if it has 1%, is one of the two likeliest or holds a written placement" {
+  (chances, expected) = each<([F64; 4], List<Size>)>(
+    ([0.9, 0.05, 0.01, 0.04], [3, 2, 1, 0]),
+    ([0.9, 0.09, 0.0099, 0.0001], [3, 2, 0]),
+    ([0.99, 0.004, 0.005, 0.001], [3, 1, 0]),
+    ([0.99, 0.001, 0.001, 0.008], [3, 0]),
+  )
+
+  given = parse.puzzle_from(family + "place anywhere\nplace as Dan")
+  standings = List.filled_by(4, at => standing_of(3 - at, [1, 1, 5, 1][at], 1 + at, chances[at]))
+  (shown, hidden) = split_by_row(given, standings)
+  expect shown.map(each => each.group.first) == expected
+  expect hidden == standings.filter(each => not expected.has(each.group.first))
+}
+
+// Returns the cells of each line of the ranking, below its heading.
+fn ranking_cells(printed: Str) -> List<List<Text>> {
+  table = printed.split_text("\n\n").first_where(part => part.starts_with("Rank")) else return []
+  table.lines().filter(line => line.starts_with(" ")).map(line => {
+    line.split_text("  ").filter(cell => not cell.is_blank()).map(cell => "{cell.trim()}")
+  })
+}
+
+fn letter_at(at: Int) -> Text {
+  if at < 26 { "{Char(u8(65 + at))}" } else { letter_at(at / 26 - 1) + letter_at(at % 26) }
+}
+
+test "the short report accounts for every placement, group and tie" (drawn: DrawnTree, born: u8) {
+  set_time_limit(120s)
+  places = "place child of P0\nplace anywhere\nplace child of P4"
+  given = parse.puzzle_from(dated_tree(drawn, born) + places)
+  names = given.placements.map(each => each.description)
+  found = analyze(given, 1, 64, this_year)
+  printed = report.text_of(given, found, 1, 64)
+  grouped = found.standings.sum(each => 1 + each.group.others.size)
+  expect printed.lines()[1]
+    == "Placements: {names.size}. "
+      + "Rejected by birth years: {names.size - grouped}. Groups: {found.standings.size}."
+
+  rejected = found.rejections.map(each => each.placement).filter(at => at < 2)
+  for at, placement in rejected {
+    expect printed.contains("\n{letter_at(at)}  {names[placement]}\n")
+  }
+
+  (rows, hidden) = split_by_row(given, found.standings)
+  letters = List.filled_by(rows.size, at => (letter_at(rejected.size + at), rows[at].group.first))
+  var cells = ranking_cells(printed).reversed()
+  for at, row in rows {
+    var ties = letters.filter(((_, first)) => row.tied_with.has(first)).map(each => each.0)
+    unseen = hidden.count(each => row.tied_with.has(each.group.first))
+    if unseen > 0 { ties.push("{unseen} not shown") }
+
+    own = cells.pop() else panic("each row is printed")
+    expect own[0] == "{row.rank}" and own[2] == letters[at].0 and own[3] == names[row.group.first]
+    expect own.get(4).map(cell => cell.replace(" and ", ", "))
+      == if ties.is_empty() { none } else { "tied with {ties.join(", ")}" }
+    for other in row.group.others { expect cells.pop() == ["or {names[other]}"] }
+  }
+
+  expect cells.is_empty()
+  expect printed.contains("\nGroups not shown: {hidden.size}, with ") == not hidden.is_empty()
+  expect printed.contains("are tied.") == rows.any(row => not row.tied_with.is_empty())
+  expect printed.contains("well outside") == printed.contains(" *")
+}

@@ -113,6 +113,19 @@ test "says when every placement is rejected" with scenarios {
   })
 }
 
+test "rejected proposals are only counted, and there may be no proposals" with scenarios {
+  with_tool(() => {
+    for (shares, count) in [(900, 4), (0, 0)] {
+      lines = "woman Ada, born 1975, shares {shares}; match Robin, born 1982; place anywhere"
+      expect run_on(lines) == CommandResult {
+        stdout: "Where Robin fits (4,000 trials, seed 1)\n"
+          + "Placements: {count}. Rejected by birth years: {count}. Groups: 0.\n\n"
+          + "No placement is left to rank.\n",
+      }
+    }
+  })
+}
+
 const young_father = "woman Ada, born 1990; man Bo, born 2020, child of Ada, shares 1700; "
   + "match Robin; place child of Ada; place grandchild of Bo"
 

@@ -41,6 +41,11 @@ pub data Puzzle {
   first_proposal: Size? = none,  // with `place anywhere`, the placements before this were written
 }
 
+// Whether the placement at this position in the list is from a `place` line of its own.
+pub fn Puzzle.is_written(self, placement: Size) -> Bool {
+  placement < (@first_proposal else @placements.size)
+}
+
 pub fn pedigree_of(people: [Person]) -> Pedigree {
   claim result.parents == people.map(person => person.parents)
 

@@ -1,6 +1,6 @@
 // Turns an analysis into the text that the command prints.
 import unicode
-import ./analysis { Analysis, NextTest, Standing, nearly_certain }
+import ./analysis { Analysis, NextTest, Rejection, Standing, nearly_certain }
 import ./histogram { Range }
 import ./likelihood
 import ./next_test { Advice }
@@ -8,14 +8,41 @@ import ./puzzle { Puzzle }
 
 const placements_per_table = 4
 
-// Names placements A to Z, and then AA, AB and so on.
-fn label(placement: Size) -> Text {
-  letter = "{Char(u8(65 + placement % 26))}"
-  if placement < 26 { letter } else { label(placement / 26 - 1) + letter }
+// What the report shows of an analysis.
+type Contents {
+  rejections: List<Rejection>,
+  rows: List<Standing>,
+  not_shown: List<Standing>,
+  letters: List<Size?>,  // for each placement that has a letter, where that is in the alphabet
 }
 
-fn labels(placements: [Size]) -> Text {
-  var all = placements.sorted().map(placement => label(placement))
+fn Contents.new(given: Puzzle, found: Analysis) -> Contents {
+  rejections = found.rejections.filter(rejection => given.is_written(rejection.placement))
+  (rows, not_shown) = analysis.split_by_row(given, found.standings)
+  printed = rejections.map(each => each.placement) + rows.map(each => each.group.first)
+
+  var letters = List<Size?>.filled(given.placements.size, none)
+  for at, placement in printed {
+    letters[placement] = if given.first_proposal is none { placement } else { at }
+  }
+
+  Contents { rejections, rows, not_shown, letters }
+}
+
+// Spells A to Z, and then AA, AB and so on.
+fn spelled(letter: Size) -> Text {
+  last = "{Char(u8(65 + letter % 26))}"
+  if letter < 26 { last } else { spelled(letter / 26 - 1) + last }
+}
+
+fn label(letters: [Size?], placement: Size) -> Text {
+  spelled(letters[placement] else panic("a placement that's printed has a letter"))
+}
+
+// Names the placements that have a letter, and counts the rest.
+fn labels(letters: [Size?], placements: [Size]) -> Text {
+  var all = placements.filter_map(at => letters[at]).sorted().map(letter => spelled(letter))
+  if all.size < placements.size { all.push("{placements.size - all.size} not shown") }
   last = all.pop() else return ""
   if all.is_empty() { last } else { all.join(", ") + " and " + last }
 }
@@ -40,10 +67,16 @@ fn explains_all(given: Puzzle, standing: Standing) -> Bool {
   true
 }
 
-fn rejections_text(given: Puzzle, found: Analysis) -> Text {
+fn counts_text(given: Puzzle, found: Analysis) -> Text {
+  "Placements: {given.placements.size}. Rejected by birth years: {found.rejections.size}. "
+    + "Groups: {found.standings.size}.\n"
+}
+
+fn rejections_text(given: Puzzle, shown: Contents) -> Text {
   var text = "Rejected by birth years\n"
-  for rejection in found.rejections {
-    text += "{label(rejection.placement)}  {given.placements[rejection.placement].description}\n"
+  for rejection in shown.rejections {
+    description = given.placements[rejection.placement].description
+    text += "{label(shown.letters, rejection.placement)}  {description}\n"
     text += "   {rejection.reason}\n"
   }
 
@@ -52,24 +85,27 @@ fn rejections_text(given: Puzzle, found: Analysis) -> Text {
 
 // Whether the row has the standing's rank and letter, and names just the placements that it ties
 // with.
-spec fn shows(row: [Text], standing: Standing) -> Bool {
+spec fn shows(row: [Text], letters: [Size?], standing: Standing) -> Bool {
   row.size == (if standing.tied_with.is_empty() { 4 } else { 5 })
     and row[0] == "{standing.rank}"
-    and row[2] == label(standing.group.first)
-    and if row.size == 5 { row[4] == "tied with {labels(standing.tied_with)}" }
+    and row[2] == label(letters, standing.group.first)
+    and if row.size == 5 { row[4] == "tied with {labels(letters, standing.tied_with)}" }
 }
 
-fn ranking_row(given: Puzzle, standing: Standing) -> List<Text> {
-  claim shows(result, standing)
+fn ranking_row(given: Puzzle, letters: [Size?], standing: Standing) -> List<Text> {
+  claim shows(result, letters, standing)
 
   var row: List<Text> = [
     "{standing.rank}",
     percent(standing.chance),
-    label(standing.group.first),
+    label(letters, standing.group.first),
     given.placements[standing.group.first].description,
   ]
 
-  if not standing.tied_with.is_empty() { row.push("tied with {labels(standing.tied_with)}") }
+  if not standing.tied_with.is_empty() {
+    row.push("tied with {labels(letters, standing.tied_with)}")
+  }
+
   row
 }
 
@@ -77,40 +113,46 @@ spec fn line_count(standings: [Standing]) -> Int {
   standings.sum(standing => 1 + standing.group.others.size)
 }
 
-fn ranking_text(given: Puzzle, found: Analysis) -> Text {
+fn ranking_text(given: Puzzle, shown: Contents) -> Text {
   // Below its heading, the table has a row for each standing, in order, and a line under that for
   // each of the group's other placements.
   claim before unicode.format_table(table, _) {
-    table.size == 1 + line_count(found.standings) and every at, standing in found.standings {
-      table.get(1 + line_count(found.standings[..at])) is some(row) and shows(row, standing)
+    table.size == 1 + line_count(shown.rows) and every at, standing in shown.rows {
+      table.get(1 + line_count(shown.rows[..at])) is some(row)
+        and shows(row, shown.letters, standing)
     }
   }
 
   claim any unicode.format_table returned laid_out { result.starts_with(laid_out) }
 
-  has_ties = found.standings.any(standing => not standing.tied_with.is_empty())
+  has_ties = shown.rows.any(standing => not standing.tied_with.is_empty())
   var rows: List<List<Text>> = [["Rank", "Chance", "", "Placement"]]
-  for standing in found.standings {
-    rows.push(ranking_row(given, standing))
+  for standing in shown.rows {
+    rows.push(ranking_row(given, shown.letters, standing))
     for other in standing.group.others {
       rows.push(["", "", "", "or {given.placements[other].description}"])
     }
   }
 
   var text = unicode.format_table(rows, [:right, :right])
+  if not shown.not_shown.is_empty() {
+    chance = percent(shown.not_shown.sum(standing => standing.chance))
+    text += "Groups not shown: {shown.not_shown.size}, with {chance} between them.\n"
+  }
+
   if has_ties {
     text += "The trials can't separate placements that are tied.\n"
   }
 
-  if not found.standings.any(standing => explains_all(given, standing)) {
+  if not shown.rows.any(standing => explains_all(given, standing)) {
     text += "No placement explains every amount, so the right one may not be listed.\n"
   }
 
   text
 }
 
-fn advice_text(given: Puzzle, leading: [Size], advice: Advice) -> Text {
-  leaders = labels(leading)
+fn advice_text(given: Puzzle, letters: [Size?], leading: [Size], advice: Advice) -> Text {
+  leaders = labels(letters, leading)
   match advice {
     :ask(id, accuracy) => "Test {given.people[id].name} next, to separate {leaders}.\n"
       + "That result would point to the right one {percent(accuracy)} of the time, "
@@ -121,11 +163,11 @@ fn advice_text(given: Puzzle, leading: [Size], advice: Advice) -> Text {
   }
 }
 
-fn next_test_text(given: Puzzle, next: NextTest) -> Text {
+fn next_test_text(given: Puzzle, letters: [Size?], next: NextTest) -> Text {
   match next {
     :far_ahead(placement) =>
-      "{label(placement)} is far ahead of the other placements, so no test is suggested.\n"
-    :separate(leading, advice) => advice_text(given, leading, advice)
+      "{label(letters, placement)} is far ahead of the other placements, so no test is suggested.\n"
+    :separate(leading, advice) => advice_text(given, letters, leading, advice)
   }
 }
 
@@ -135,9 +177,11 @@ fn range_text(range: Range, shares: F64) -> Text {
   "{range.median} ({range.low}-{range.high}){mark}"
 }
 
-fn ranges_table(given: Puzzle, standings: [Standing]) -> Text {
+fn ranges_table(given: Puzzle, letters: [Size?], standings: [Standing]) -> Text {
   heading: List<Text> = ["Relative", "Shares"]
-  var rows: List<List<Text>> = [heading + standings.map(standing => label(standing.group.first))]
+  var rows: List<List<Text>> = [
+    heading + standings.map(standing => label(letters, standing.group.first)),
+  ]
   for index, tester in given.testers() {
     known: List<Text> = [given.people[tester.id].name, "{tester.shares}"]
     rows.push(known + standings.map(each => range_text(each.fit.ranges[index], tester.shares)))
@@ -146,10 +190,11 @@ fn ranges_table(given: Puzzle, standings: [Standing]) -> Text {
   unicode.format_table(rows, [:left, :right])
 }
 
-fn ranges_text(given: Puzzle, found: Analysis) -> Text {
-  tables = found.standings.chunks(placements_per_table).map(part => ranges_table(given, part))
+fn ranges_text(given: Puzzle, shown: Contents) -> Text {
+  tables =
+    shown.rows.chunks(placements_per_table).map(part => ranges_table(given, shown.letters, part))
   var text = "Expected cM: the median, and the range of 99% of the trials\n" + tables.join("\n")
-  if not found.standings.all(standing => explains_all(given, standing)) {
+  if not shown.rows.all(standing => explains_all(given, standing)) {
     text += "* The shared amount is well outside this range.\n"
   }
 
@@ -157,24 +202,27 @@ fn ranges_text(given: Puzzle, found: Analysis) -> Text {
 }
 
 pub fn text_of(given: Puzzle, found: Analysis, seed: Int, trials: Int) -> Text {
-  var sections: List<Text> = [
-    "Where {given.newcomer.name} fits ({trials.with_commas()} trials, seed {seed})\n",
-  ]
+  var title = "Where {given.newcomer.name} fits ({trials.with_commas()} trials, seed {seed})\n"
+  if given.first_proposal is not none { title += counts_text(given, found) }
 
-  if not found.rejections.is_empty() { sections.push(rejections_text(given, found)) }
+  shown = Contents(given, found)
+  var sections: List<Text> = [title]
+  if not shown.rejections.is_empty() { sections.push(rejections_text(given, shown)) }
   if found.standings.is_empty() {
     sections.push("No placement is left to rank.\n")
   } else {
-    sections.push(ranking_text(given, found))
-    if found.next_test is some(next) { sections.push(next_test_text(given, next)) }
-    sections.push(ranges_text(given, found))
+    sections.push(ranking_text(given, shown))
+    if found.next_test is some(next) { sections.push(next_test_text(given, shown.letters, next)) }
+    sections.push(ranges_text(given, shown))
   }
 
   sections.join("\n")
 }
 
-expect [0, 25, 26, 701, 702].map(at => label(at)) == ["A", "Z", "AA", "ZZ", "AAA"]
-expect labels([2, 0, 1]) == "A, B and C" and labels([3]) == "D"
+expect [0, 25, 26, 701, 702].map(at => spelled(at)) == ["A", "Z", "AA", "ZZ", "AAA"]
+expect labels([0, 1, 2], [2, 0, 1]) == "A, B and C" and labels([3], [0]) == "D"
+expect labels([none, 2, 1, none], [0, 1, 2, 3]) == "B, C and 2 not shown"
+expect labels([none], [0]) == "1 not shown"
 expect percent(0.9901) == ">99%"
 expect [0.0, 0.01, 0.456, 0.99, 1.0].map(x => percent(x)) == ["<1%", "1%", "46%", "99%", ">99%"]
 
