@@ -4,7 +4,6 @@ import ./fit { Fit, TrialCount }
 import ./groups { Group }
 import ./likelihood { Estimate }
 import ./next_test { Advice, Leader }
-import ./pedigree { Pedigree, PersonId }
 import ./puzzle { Position, Puzzle, Year }
 import ./ranks { Score }
 
@@ -25,12 +24,12 @@ pub const nearly_certain = 0.99
 
 pub type NextTest =
   | far_ahead(Size)  // this placement is, so no test is needed
-  | separate(leaders: List<Size>, advice: Advice)
+  | separate(leaders: List<Group>, advice: Advice)
 
 pub data Analysis {
   rejections: List<Rejection>,
   standings: List<Standing>,    // by rank, and then by chance
-  next_test: NextTest? = none,  // if there are at least two standings
+  next_test: NextTest? = none,  // if at least two placements are left
 }
 
 pub spec fn is_ranked(standings: [Standing], placement: Int) -> Bool {
@@ -72,7 +71,7 @@ spec fn is_by_rank(standings: [Standing]) -> Bool {
 }
 
 spec fn is_settled(standing: Standing) -> Bool {
-  standing.chance > 0.99 and standing.tied_with.size == 0
+  standing.chance > 0.99 and standing.tied_with.size == 0 and standing.group.others.size == 0
 }
 
 // Scores are in millionths, and are rounded outward so that rounding never breaks a tie.
@@ -183,30 +182,45 @@ fn leaders_among(standings: [Standing]) -> List<Standing> {
   standings.filter(each => each.rank == 1 or log_total(each.group, each.fit) >= lowest)
 }
 
-// Returns the placement that's nearly certain and has no tie, if there is one.
-fn far_ahead_among(standings: [Standing]) -> Size? {
-  standings.first_where(
-    each => each.chance > nearly_certain and each.tied_with.is_empty()
-  )?.group.first
+fn is_far_ahead(standing: Standing) -> Bool {
+  standing.chance > nearly_certain and standing.tied_with.is_empty()
 }
 
-// Finds whose test would separate the leaders. The family has a match for each group.
+// Returns the placement that's far ahead in a group of its own, if there is one.
+fn far_ahead_among(standings: [Standing]) -> Size? {
+  standings.first_where(each => is_far_ahead(each) and each.group.others.is_empty())?.group.first
+}
+
+// A group that's far ahead is the only leader. Otherwise they're among the rows that are shown.
+fn groups_to_separate(given: Puzzle, standings: [Standing]) -> List<Standing> {
+  if standings.first_where(each => is_far_ahead(each)) is some(only) { return [only] }
+  leaders_among(split_by_row(given, standings).0)
+}
+
+// Finds whose test would separate all of the placements in the leading groups.
 fn test_to_separate(
   given: Puzzle,
-  family: Pedigree,
   ranked: [Group],
-  matches: [PersonId],
-  standings: [Standing],
+  leading: [Standing],
   seed: Int,
+  trials: TrialCount,
 ) -> NextTest {
-  leading = leaders_among(split_by_row(given, standings).0)
-  leaders = leading.map(standing => {
+  // The first placements keep their places in the family, so their closest trials still hold.
+  placements = ranked.map(group => group.first) + leading.flat_map(each => each.group.others)
+  (family, matches) = given.with_matches(placements.map(at => given.placements[at].position))
+  var leaders = leading.map(standing => {
     at = ranked.find(standing.group) else panic("each standing is for one of the groups")
     Leader { newcomer: matches[at], trials: standing.fit.closest }
   })
 
+  // The others have the same odds, but come close in different trials.
+  others = matches[ranked.size..]
+  for at, own in fit.measure(family, others, given.testers(), seed, trials) {
+    leaders.push(Leader { newcomer: others[at], trials: own.closest })
+  }
+
   advice = next_test.advise(given.people, family, leaders, seed)
-  :separate(leading.map(standing => standing.group.first), advice)
+  :separate(leading.map(standing => standing.group), advice)
 }
 
 // births.stet proves that this is true just when some birth years could work.
@@ -251,7 +265,7 @@ pub fn analyze(given: Puzzle, seed: Int, trials: TrialCount, this_year: Year) ->
 
   claim is_fair(result.standings) and is_by_rank(result.standings)
 
-  // The advice is left out just when one of several placements has over 99% and no tie.
+  // The advice is left out just when one of several groups has over 99%, no tie and one placement.
   claim (result.next_test is some(:far_ahead(_)))
     == (result.standings.size >= 2 and any standing in result.standings { is_settled(standing) })
 
@@ -288,11 +302,13 @@ pub fn analyze(given: Puzzle, seed: Int, trials: TrialCount, this_year: Year) ->
   ranked = groups.among(given, possible)
   (family, matches) = given.with_matches(ranked.map(each => given.placements[each.first].position))
   standings = standings_of(ranked, fit.measure(family, matches, given.testers(), seed, trials))
-  if standings.size < 2 { return Analysis { rejections, standings } }
+  if standings is [only] and only.group.others.is_empty() {
+    return Analysis { rejections, standings }
+  }
 
   next: NextTest = match far_ahead_among(standings) {
     some(placement) => :far_ahead(placement)
-    none => test_to_separate(given, family, ranked, matches, standings, seed)
+    none => test_to_separate(given, ranked, groups_to_separate(given, standings), seed, trials)
   }
 
   Analysis { rejections, standings, next_test: next }

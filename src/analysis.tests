@@ -130,9 +130,14 @@ fn advice_for(text: Str, seed: Int = 1) -> Text {
   found = analyze(given, seed, 4000, this_year)
   reported = found.next_test else return "none"
   (_, possible) = split_by_years(given, this_year)
-  (family_tree, matches) = given.with_matches(possible.map(at => given.placements[at].position))
   ranked = groups.among(given, possible)
-  next = test_to_separate(given, family_tree, ranked, matches, found.standings, seed)
+  leading = if reported is :far_ahead(_) {
+    leaders_among(found.standings)
+  } else {
+    groups_to_separate(given, found.standings)
+  }
+
+  next = test_to_separate(given, ranked, leading, seed, 4000)
   expect reported is :far_ahead(_) or reported == next
 
   :separate(_, advice) = next else panic("there are leaders to separate")
@@ -450,4 +455,58 @@ test "the short report accounts for every placement, group and tie" (drawn: Draw
   expect printed.contains("\nGroups not shown: {hidden.size}, with ") == not hidden.is_empty()
   expect printed.contains("are tied.") == rows.any(row => not row.tied_with.is_empty())
   expect printed.contains("well outside") == printed.contains(" *")
+}
+
+test "the leaders are rows, by their groups' chances, and one that's far ahead leads alone" {
+  (drawn, expected) = each<(List<(Size, Int, F64)>, List<Size>)>(
+    // Each of the third group's placements has under a tenth of the best chance.
+    ([(1, 1, 0.6), (1, 2, 0.28), (7, 3, 0.07), (1, 3, 0.05)], [0, 1, 2]),
+    // And here the first group's have less than ten times the third's.
+    ([(9, 1, 0.72), (1, 2, 0.22), (1, 3, 0.06)], [0, 1]),
+    ([(1, 1, 0.5), (1, 1, 0.495), (1, 1, 0.005)], [0, 1]),
+    ([(2, 1, 0.995), (1, 2, 0.005)], [0]),
+    ([(2, 1, 1.0)], [0]),
+  )
+
+  given = parse.puzzle_from(family + "place anywhere")
+  standings =
+    List.filled_by(drawn.size, at => standing_of(at, drawn[at].0, drawn[at].1, drawn[at].2))
+  expect groups_to_separate(given, standings).map(each => each.group.first) == expected
+  expect far_ahead_among(standings) is none
+}
+
+// Robin is Eve's half nephew or niece, through Gus, Hal or someone who isn't in the tree. The years
+// rule out all the other proposals.
+const one_group = """
+  woman Ada, born 1918, died 1935
+  man Gus, born 1930, child of Ada
+  man Hal, born 1930, child of Ada
+  woman Eve, born 1935, child of Ada, shares 880
+  match Robin, born 1942
+  place anywhere
+
+  """
+
+test "a test can split a group, even if it's the only one" {
+  expect ranking(one_group, 1, 32).size == 1
+  expect advice_for(one_group) == "nobody_to_ask"
+  expect advice_for(one_group + "man Son, child of Hal, living") == "Son"
+}
+
+// Sis is Eve's half sister, and her amount would follow Eve's unusual one. That's alike for all of
+// the placements, but only if each is judged on its own closest trials.
+test "a relative who is related to all of a group in the same way can't split it" {
+  text =
+    one_group.replace("880", each("500", "1250")) + "woman Sis, born 1935, child of Ada, living"
+  expect advice_for(text, each(0..3)) == "nobody_would_help"
+}
+
+// Hal's result would show whether he's the father, and leave a guess between the other two.
+test "a test's worth is for all of the leaders' placements, taken as equally likely" {
+  given = parse.puzzle_from(one_group.replace("man Hal,", "man Hal, living,"))
+  printed = report.text_of(given, analyze(given, 1, 16_000, this_year), 1, 16_000)
+  advice = printed.split_text("\n\n").list()[2].lines()
+  expect advice[0] == "Test Hal next, to separate the 3 placements in A."
+  expect advice[1].ends_with("% of the time, against 33% for a guess.")
+  expect advice[1].words().list()[8].trim_suffix("%").to_int() is some(right) and 64 <= right <= 69
 }

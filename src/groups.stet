@@ -11,6 +11,8 @@ pub data Group { first: Size, others: List<Size> = [] }
 
 pub fn Group.size(self) -> Int { 1 + @others.size }
 
+pub fn Group.placements(self) -> List<Size> { List.filled(1, @first) + @others }
+
 pub spec fn Group.holds(self, placement: Int) -> Bool {
   placement == @first or any other in @others { other == placement }
 }

@@ -3,8 +3,7 @@ import ./parse
 import ./pedigree { Pair }
 
 fn all_grouped(given: Puzzle) -> List<List<Size>> {
-  among(given, List.filled_by(given.placements.size, at => Size(at)))
-    .map(group => List.filled(1, group.first) + group.others)
+  among(given, List.filled_by(given.placements.size, at => Size(at))).map(each => each.placements())
 }
 
 // The lines are separated by semicolons. Returns the group that the first `place` line starts.

@@ -1,6 +1,7 @@
 // Turns an analysis into the text that the command prints.
 import unicode
 import ./analysis { Analysis, NextTest, Rejection, Standing, nearly_certain }
+import ./groups { Group }
 import ./histogram { Range }
 import ./likelihood
 import ./next_test { Advice }
@@ -151,12 +152,14 @@ fn ranking_text(given: Puzzle, shown: Contents) -> Text {
   text
 }
 
-fn advice_text(given: Puzzle, letters: [Size?], leading: [Size], advice: Advice) -> Text {
-  leaders = labels(letters, leading)
+fn advice_text(given: Puzzle, letters: [Size?], leading: [Group], advice: Advice) -> Text {
+  count = leading.sum(group => group.size())
+  named = labels(letters, leading.map(group => group.first))
+  leaders = if count > leading.size { "the {count} placements in {named}" } else { named }
   match advice {
     :ask(id, accuracy) => "Test {given.people[id].name} next, to separate {leaders}.\n"
       + "That result would point to the right one {percent(accuracy)} of the time, "
-      + "against {percent(1.0 / F64(leading.size))} for a guess.\n"
+      + "against {percent(1.0 / F64(count))} for a guess.\n"
     :nobody_to_ask =>
       "To see whose test would separate {leaders}, mark untested relatives as 'living'.\n"
     :nobody_would_help => "No living relative's test would clearly separate {leaders}.\n"
