@@ -205,8 +205,13 @@ fn test_to_separate(
   seed: Int,
   trials: TrialCount,
 ) -> NextTest {
+  separated = leading.map(standing => standing.group)
+  if not given.people.any(person => next_test.can_be_asked(person)) {
+    return :separate(separated, :nobody_to_ask)
+  }
+
   // The first placements keep their places in the family, so their closest trials still hold.
-  placements = ranked.map(group => group.first) + leading.flat_map(each => each.group.others)
+  placements = ranked.map(group => group.first) + separated.flat_map(group => group.others)
   (family, matches) = given.with_matches(placements.map(at => given.placements[at].position))
   var leaders = leading.map(standing => {
     at = ranked.find(standing.group) else panic("each standing is for one of the groups")
@@ -219,8 +224,7 @@ fn test_to_separate(
     leaders.push(Leader { newcomer: others[at], trials: own.closest })
   }
 
-  advice = next_test.advise(given.people, family, leaders, seed)
-  :separate(leading.map(standing => standing.group), advice)
+  :separate(separated, next_test.advise(given.people, family, leaders, seed))
 }
 
 // births.stet proves that this is true just when some birth years could work.

@@ -95,6 +95,8 @@ fn could_tell_more(people: [Person], family: Pedigree, leaders: [Leader]) -> Lis
   is_linked
 }
 
+pub fn can_be_asked(person: Person) -> Bool { person.is_living and person.shares is none }
+
 // The family begins with these people, and has to be the one that the leaders' trials were run on.
 pub fn advise(people: [Person], family: Pedigree, leaders: [Leader], seed: Int) -> Advice {
   require leaders.size >= 2
@@ -102,10 +104,9 @@ pub fn advise(people: [Person], family: Pedigree, leaders: [Leader], seed: Int) 
 
   var candidates = List<PersonId>()
   for id, person in people {
-    if person.is_living and person.shares is none { candidates.push(id) }
+    if can_be_asked(person) { candidates.push(id) }
   }
 
-  if candidates.is_empty() { return :nobody_to_ask }
   is_linked = could_tell_more(people, family, leaders)
   candidates.retain(id => is_linked[id])
 
