@@ -24,3 +24,11 @@ grep -q '^AY is far ahead of the other placements' out
 echo 'place child of P1000' >> tree.txt
 "$PROGRAM" tree.txt --trials 4000 > out
 grep -q "^No living relative's test would clearly separate AY and CW\.$" out
+
+# 150 people with 12 tested, and no placements written out.
+grep -v '^place' "$(dirname "$0")/../examples/five_generations.txt" > tree.txt
+echo 'place anywhere' >> tree.txt
+"$PROGRAM" tree.txt --year 2027 > out
+grep -q '^Placements: 680\. Rejected by birth years: 307\. Groups: 229\.$' out
+grep -Eq '^ +1 +80% +A +child of P35 +tied with B and 1 not shown$' out
+grep -q '^Test P70 next, to separate the 4 placements in A and B\.$' out
