@@ -36,8 +36,8 @@ pub spec fn is_ranked(standings: [Standing], placement: Int) -> Bool {
   any standing in standings { standing.group.first == placement }
 }
 
-pub spec fn groups_holding(standings: [Standing], placement: Int) -> Int {
-  standings.count(standing => standing.group.holds(placement))
+pub spec fn times_grouped(standings: [Standing], placement: Int) -> Int {
+  standings.sum(standing => standing.group.count_of(placement))
 }
 
 pub spec fn is_rejected(rejections: [Rejection], placement: Int) -> Bool {
@@ -97,6 +97,10 @@ fn sort_standings(edit standings: List<Standing>) {
     any standing in standings { identical(was, standing) }
   }
 
+  claim every placement: Size {
+    times_grouped(standings, placement) == times_grouped(old standings, placement)
+  }
+
   standings.sort_by(standing => -log_total(standing.group, standing.fit))
   standings.sort_by(standing => standing.rank)
 }
@@ -113,7 +117,7 @@ fn standings_of(ranked: [Group], fits: [Fit]) -> List<Standing> {
   }
 
   claim every placement: Size {
-    groups_holding(result, placement) == ranked.count(group => group.holds(placement))
+    times_grouped(result, placement) == ranked.sum(group => group.count_of(placement))
   }
 
   logs = List.filled_by(fits.size, at => log_total(ranked[at], fits[at]))
@@ -154,6 +158,24 @@ fn standings_of(ranked: [Group], fits: [Fit]) -> List<Standing> {
 // Returns the standings that get a row in the report, and the rest. Written placements come first
 // in the list, so a group that holds one starts with one.
 pub fn split_by_row(given: Puzzle, standings: [Standing]) -> (List<Standing>, List<Standing>) {
+  // Without `place anywhere`, every placement is written.
+  claim if every standing in standings { given.is_written(standing.group.first) } {
+    identical(result.0, standings)
+  }
+
+  claim every standing in standings {
+    if standing.chance >= 0.01 or given.is_written(standing.group.first) {
+      any row in result.0 { identical(row, standing) }
+    }
+  }
+
+  claim every row in result.0 {
+    any standing in standings { identical(row, standing) }
+  }
+
+  claim if is_by_rank(standings) { is_by_rank(result.0) }
+  claim result.0.size + result.1.size == standings.size
+
   likeliest = standings
     .sorted_by(each => -log_total(each.group, each.fit))
     .first_items(2)
@@ -210,12 +232,13 @@ fn test_to_separate(
     return :separate(separated, :nobody_to_ask)
   }
 
+  leading_at = separated.map(group => ranked.find(group) else panic("only these groups are ranked"))
+
   // The first placements keep their places in the family, so their closest trials still hold.
-  placements = ranked.map(group => group.first) + separated.flat_map(group => group.others)
+  placements = ranked.map(group => group.first) + leading_at.flat_map(at => ranked[at].others)
   (family, matches) = given.with_matches(placements.map(at => given.placements[at].position))
-  var leaders = leading.map(standing => {
-    at = ranked.find(standing.group) else panic("each standing is for one of the groups")
-    Leader { newcomer: matches[at], trials: standing.fit.closest }
+  var leaders = List.filled_by(leading.size, at => {
+    Leader { newcomer: matches[leading_at[at]], trials: leading[at].fit.closest }
   })
 
   // The others have the same odds, but come close in different trials.
@@ -259,7 +282,7 @@ pub fn analyze(given: Puzzle, seed: Int, trials: TrialCount, this_year: Year) ->
   // A placement is in just one ranked group if its years could work. Otherwise it's in none, and is
   // rejected.
   claim every at, placement in given.placements {
-    groups_holding(result.standings, at) == Int(is_possible(given, placement.position, this_year))
+    times_grouped(result.standings, at) == Int(is_possible(given, placement.position, this_year))
       and is_rejected(result.rejections, at) != is_possible(given, placement.position, this_year)
   }
 
@@ -283,7 +306,9 @@ pub fn analyze(given: Puzzle, seed: Int, trials: TrialCount, this_year: Year) ->
   }
 
   claim before fit.measure(simulated, newcomers, _, _, _) {
-    last Puzzle.with_matches returned made and identical(made.0, simulated) and made.1 == newcomers
+    last Puzzle.with_matches returned made
+      and identical(made.0, simulated)
+      and made.1.last_items(newcomers.size) == newcomers
   }
 
   claim before next_test.advise(_, simulated, _, _) {
@@ -292,7 +317,10 @@ pub fn analyze(given: Puzzle, seed: Int, trials: TrialCount, this_year: Year) ->
 
   // The fits that are ranked were measured at the groups' first placements, in the same order.
   claim before standings_of(ranked, fits) {
-    (last fit.measure returned measured and identical(measured, fits))
+    (last fit.measure(_, newcomers, _, _, _) returned measured
+        and identical(measured, fits)
+        and last Puzzle.with_matches returned made
+        and made.1 == newcomers)
       and last Puzzle.with_matches(_, positions) returned _
       and positions.size == ranked.size
       and every at, group in ranked {

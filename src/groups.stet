@@ -13,8 +13,8 @@ pub fn Group.size(self) -> Int { 1 + @others.size }
 
 pub fn Group.placements(self) -> List<Size> { List.filled(1, @first) + @others }
 
-pub spec fn Group.holds(self, placement: Int) -> Bool {
-  placement == @first or any other in @others { other == placement }
+pub spec fn Group.count_of(self, placement: Int) -> Int {
+  Int(@first == placement) + @others.count(other => other == placement)
 }
 
 type Tree {
@@ -57,11 +57,38 @@ fn Tree.short_form(self, position: Position) -> Position? {
 
 // Groups these of the puzzle's placements. Without `place anywhere`, each stands alone.
 pub fn among(given: Puzzle, placements: [Size]) -> List<Group> {
+  proved require every i, at in placements { not placements[..i].has(at) }
+
+  // Each of the placements is in just one group, once, and nothing else is in any.
+  claim every placement: Size {
+    result.sum(group => group.count_of(placement)) == Int(placements.has(placement))
+  }
+
+  claim every i, group in result {
+    placements.has(group.first)
+      and (every other in group.others { placements.has(other) })
+      and every earlier in result[..i] { earlier.first != group.first }
+  }
+
+  claim if given.first_proposal is none {
+    every group in result { group.others.size == 0 }
+  }
+
   if given.first_proposal is none { return placements.map(first => Group { first }) }
 
   tree = Tree(given)
   var groups = List<Group>(), group_with = Map<Position, Size>()
-  for placement in placements {
+  for done, placement in placements {
+    invariant every own: Size {
+      groups.sum(group => group.count_of(own)) == Int(placements[..done].has(own))
+    }
+
+    invariant every i, group in groups {
+      placements[..done].has(group.first)
+        and (every other in group.others { placements.has(other) })
+        and every earlier in groups[..i] { earlier.first != group.first }
+    }
+
     if tree.short_form(given.placements[placement].position) is some(form) {
       if group_with.get(form) is some(at) {
         groups[at].others.push(placement)

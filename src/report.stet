@@ -18,6 +18,17 @@ type Contents {
 }
 
 fn Contents.new(given: Puzzle, found: Analysis) -> Contents {
+  claim if analysis.split_by_row(given, found.standings) returns (rows, _) {
+    identical(result.rows, rows)
+  }
+
+  // Without `place anywhere`, placements are lettered in the file's order.
+  claim if given.first_proposal is none {
+    every row in result.rows {
+      result.letters.get(row.group.first) is some(some(letter)) and letter == row.group.first
+    }
+  }
+
   rejections = found.rejections.filter(rejection => given.is_written(rejection.placement))
   (rows, not_shown) = analysis.split_by_row(given, found.standings)
   printed = rejections.map(each => each.placement) + rows.map(each => each.group.first)
