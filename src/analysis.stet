@@ -219,6 +219,15 @@ fn groups_to_separate(given: Puzzle, standings: [Standing]) -> List<Standing> {
   leaders_among(split_by_row(given, standings).0)
 }
 
+// Returns the first placement of every group, and then the others of the chosen groups.
+fn firsts_and_others(ranked: [Group], chosen: [Int]) -> List<Size> {
+  claim every at in result {
+    any group in ranked { group.first == at or group.others.has(at) }
+  }
+
+  ranked.map(group => group.first) + chosen.flat_map(at => ranked[at].others)
+}
+
 // Finds whose test would separate all of the placements in the leading groups.
 fn test_to_separate(
   given: Puzzle,
@@ -235,7 +244,7 @@ fn test_to_separate(
   leading_at = separated.map(group => ranked.find(group) else panic("only these groups are ranked"))
 
   // The first placements keep their places in the family, so their closest trials still hold.
-  placements = ranked.map(group => group.first) + leading_at.flat_map(at => ranked[at].others)
+  placements = firsts_and_others(ranked, leading_at)
   (family, matches) = given.with_matches(placements.map(at => given.placements[at].position))
   var leaders = List.filled_by(leading.size, at => {
     Leader { newcomer: matches[leading_at[at]], trials: leading[at].fit.closest }

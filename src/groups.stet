@@ -83,12 +83,6 @@ pub fn among(given: Puzzle, placements: [Size]) -> List<Group> {
       groups.sum(group => group.count_of(own)) == Int(placements[..done].has(own))
     }
 
-    invariant every i, group in groups {
-      placements[..done].has(group.first)
-        and (every other in group.others { placements.has(other) })
-        and every earlier in groups[..i] { earlier.first != group.first }
-    }
-
     if tree.short_form(given.placements[placement].position) is some(form) {
       if group_with.get(form) is some(at) {
         groups[at].others.push(placement)

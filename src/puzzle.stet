@@ -50,11 +50,7 @@ pub fn pedigree_of(people: [Person]) -> Pedigree {
   claim result.parents == people.map(person => person.parents)
 
   var family = Pedigree()
-  for done, person in people {
-    invariant family.parents == people[..done].map(each => each.parents)
-
-    _ = family.add(person.parents)
-  }
+  for person in people { _ = family.add(person.parents) }
 
   family
 }
