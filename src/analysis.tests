@@ -407,6 +407,22 @@ test "a group gets a row if it has 1%, is one of the two likeliest or holds a wr
   expect hidden == standings.filter(each => not expected.has(each.group.first))
 }
 
+test "the notes on `*` and on ties cover only the rows shown" {
+  (shown_cm, hidden_cm) = each((880, 0), (0, 880))
+  var standings = List.filled_by(4, at => standing_of(at, 1, 1 + at, [0.9, 0.09, 0.005, 0.005][at]))
+  for at, edit standing in standings {
+    cm = if at < 2 { shown_cm } else { hidden_cm }
+    standing.fit.ranges = [histogram.Range { low: cm, median: cm, high: cm }]
+  }
+
+  (standings[2].tied_with, standings[3].tied_with) = ([3], [2])
+  given = parse.puzzle_from(family + "place anywhere")
+  printed = report.text_of(given, Analysis { rejections: [], standings }, 1, 32)
+  expect printed.contains("\nGroups not shown: 2, with 1% between them.\n")
+  expect printed.contains("No placement explains every amount") == (shown_cm == 0)
+  expect printed.contains("well outside") == (shown_cm == 0) and not printed.contains("tied")
+}
+
 // Returns the cells of each line of the ranking, below its heading.
 fn ranking_cells(printed: Str) -> List<List<Text>> {
   table = printed.split_text("\n\n").first_where(part => part.starts_with("Rank")) else return []
