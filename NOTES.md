@@ -64,7 +64,7 @@
   copies match, the X chromosome is left out, and stretches under 7 cM are dropped.
 - A reported amount is allowed an error of about twice its square root, such as 30 cM in 225, and
   more if over four relatives share DNA with the match. It gets a `*` if it's further than that first
-  allowance outside its range, and the report warns if every placement has a `*`.
+  allowance outside its range, and the report warns if every row has a `*`.
 - An amount always has the first allowance against a placement that's unrelated to that relative.
   They're unrelated if they have no ancestor in common, and neither is the other or descends from the
   other. The relative still counts as one of those who share DNA, for the other amounts' allowance.

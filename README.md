@@ -71,7 +71,8 @@ place as Baby
   2600 cM.
 - `place` takes `child of`, `grandchild of`, `great-grandchild of`, `great-great-grandchild of` and
   so on, with one ancestor or a couple. Anyone in between is a new person who isn't in the tree.
-  `place as` says that the match is an untested person in the tree, such as someone's unknown father.
+  `place as` says that the match is an untested person in the tree, such as someone's unknown
+  father. `place anywhere` proposes the placements for you, as below.
 
 A chance assumes that one of the placements is right, and that all were equally likely beforehand.
 Between tied placements, a difference in chance may be only noise, however large it is.
@@ -87,6 +88,56 @@ relative who matches, it can come below a worse placement, with no tie. At 4,000
 in 65% of runs for a placement 22 births from the relative, in 4% for one 19 away, and in none of 200
 for one 18 away. Each such report warned that no placement explains every amount. More trials reach
 further: at 32,000, it was 10% of runs for 22 births.
+
+## Letting it propose the placements
+
+With `place anywhere` instead of its `place` lines, examples/hales.txt gives a report that begins:
+
+```text
+Where Robin fits (200,000 trials, seed 1)
+Placements: 56. Rejected by birth years: 27. Groups: 27.
+
+Rank  Chance     Placement
+   1     68%  A  grandchild of Dan
+                 or child of Gus
+   2     10%  B  great-grandchild of Ada Hale and Bert Hale  tied with C and D
+   2     10%  C  grandchild of Ada Hale                      tied with B and D
+   2      9%  D  grandchild of Bert Hale                     tied with B and C
+   5      1%  E  great-grandchild of Dan
+                 or grandchild of Gus
+Groups not shown: 22, with <1% between them.
+The trials can't separate placements that are tied.
+
+Test Gus next, to separate the 5 placements in A, B, C and D.
+That result would point to the right one 58% of the time, against 20% for a guess.
+```
+
+It proposes the child, grandchild, great-grandchild and great-great-grandchild of each person, and
+of each couple who have a child in the tree. Any other `place` lines come first, and nothing is
+listed twice. **These are never proposed,** so write them yourself if they could be right:
+- `as` someone who is already in the tree. So the match is never proposed as anyone's ancestor.
+- A descendant further down than a great-great-grandchild.
+- A descendant of two people who have no child together in the tree.
+- A placement that's unrelated to everyone who shares over 0 cM.
+- A descendant of someone who isn't in the file. For a sibling or a cousin of someone at the top of
+  the tree, add their parents or grandparents, even with made-up names.
+
+Placements are grouped if they'd be written the same using only the names of tested people and their
+ancestors, since no amounts could then tell them apart. Above, nobody in Gus's line has tested, so
+his child is just a grandchild of Dan. A parent who is unrelated to every tested person is ignored.
+A placement that can't be written so, such as one that's related through two separate lines, stands
+alone.
+
+A group takes its rank, ties and ranges from its first placement. Its chance is for all of its
+placements together, each as likely beforehand as any other in the list. So **a worse rank can have
+a higher chance:** the rank says how well one placement fits, and five that fit fairly well can add
+up to more than one that fits best. Naming more untested people, or their partners, can make a group
+larger and so raise its chance.
+
+A group gets a row if it has 1% or more, is one of the two likeliest, or holds a placement that you
+wrote. The others are only counted, and so are rejected proposals. The ranges and the notes below
+the tables cover only the rows. A new test can split a group, so it's chosen to separate all of the
+leaders' placements, even when one group is far ahead.
 
 ## How it works
 
@@ -110,6 +161,17 @@ times as long.
 | examples/five_generations.txt, with 150 people, 12 tested and 40 placements | 1,000,000 | 7 s | 9 MB |
 | 5,000 people, with 50 tested and 100 placements | 200,000 | 8 s | 38 MB |
 
+With `place anywhere`, only the first placement of each group is simulated, and then the leaders'
+others if there's a relative to ask. So the time depends on the number of groups. These are from a
+machine that runs the second tree above in 2 s, and are for 200,000 trials.
+
+| Tree | Placements | Groups | Time | Memory |
+|-|-|-|-|-|
+| examples/five_generations.txt | 680 | 229 | 2 s | 30 MB |
+| 150 people in five generations who marry each other at random, with 12 tested | 1,044 | 937 | 21 s | 130 MB |
+| 150 people in eight generations who all descend from one couple on both sides, with 12 tested | 1,068 | 1,059 | 107 s | 230 MB |
+| 5,000 people, with 50 tested | 20,000 | 1,487 | 37 s | 300 MB |
+
 ## What's proved, and what's tested
 
 Each proof is about calls that return. That the program doesn't panic or run forever is only tested.
@@ -123,20 +185,23 @@ Proved:
   the totals of one round of up to 1,024 trials. Cutting a run into rounds, and handing each
   placement its totals, are only tested.
 - **Birth years.** A placement is rejected just when no birth years up to this year could meet the
-  limits in NOTES.md for the whole tree with the match in it. Every other placement is ranked, and a
-  rejected one isn't. The family that's handed to the trials has each remaining match at its
-  placement, and none for a rejected one. Reading the years from the file, taking this year from the
-  clock or `--year`, and the wording of a reason, are only tested.
-- **Ties.** With the margins rounded to millionths, two placements are tied just when their margins
-  overlap. Otherwise the better one ranks higher and is listed first, and a placement ranks first
-  unless another is clearly better. The printed table gets a row for each, with its rank, its letter
-  and its ties. Estimating and rounding the margins, spelling the letters, and putting the table
-  into the report are only tested. So it isn't proved that the likelier placement ranks higher, and
-  a very distant one may not, as above.
+  limits in NOTES.md for the whole tree with the match in it. Every other placement is in exactly
+  one ranked group, and a rejected one is in none. Without `place anywhere`, each is a group of its
+  own. The family whose trials are ranked has a match at the first placement of each group, and no
+  family that's simulated has one at a rejected placement. Reading the years from the file, taking
+  this year from the clock or `--year`, and the wording of a reason, are only tested.
+- **Ties.** With the margins rounded to millionths, two groups are tied just when their margins
+  overlap. Otherwise the better one ranks higher and is listed first, and a group ranks first unless
+  another is clearly better. The printed table gets a row for each that has 1% or more or starts
+  with a written placement, with its rank, its letter and its ties. Which placements count as
+  written, the rows for the two likeliest, the "or" lines, the counts and the order of the letters
+  are only tested. So are estimating and rounding the margins, spelling the letters, and putting the
+  table into the report. So it isn't proved that the likelier placement ranks higher, and a very
+  distant one may not, as above.
 - **The next test.** A relative who is suggested is marked as living and hasn't tested. That the
   test would help, and is the best one to ask for, is only tested. So is that anyone is suggested.
-  A placement is found to be far ahead just when several are ranked, and it has over 99% and no tie.
-  Working out that chance, and printing the line, are only tested.
+  The advice is left out for a group that's far ahead just when several are ranked, and it has over
+  99%, no tie and one placement. Working out that chance, and printing the line, are only tested.
 
 Checked as it runs, with a panic if it's ever false: a gate only reads earlier gates, and a plan
 never reads a track before it's made. The build checks how the genome is cut into pieces
@@ -157,6 +222,10 @@ Only tested:
 - Other results never weaken what an unrelated relative's amount says against a placement.
 - A relative who could only repeat a known result isn't suggested, such as a tested person's child
   who has no other link to the match.
+- The list of proposals and the groups match plain models, on drawn trees of nine people. On such
+  trees, a group's placements also give the same averages and spreads in simulated trials.
+- The groups' ranks, ties and ranges are those of a file that writes out the first placement of
+  each.
 - The file format, the chances, the expected ranges and the rest of the report, which is the same on
   one core as on several.
 
