@@ -1,11 +1,10 @@
 # Notes
 
 ## Open questions about the spec
-- With `place anywhere`, is "No placement explains every amount" one of the notes on `*`, which cover
-  only the rows shown? It's taken to be. So it's printed if every row has a `*`, even if a group with
-  no row would have none.
-- With `place anywhere`, is a placement that's written twice "already listed"? It's taken to be, and
-  is left out the second time, so that it doesn't count double.
+- Can someone `living` whose amount is left out be suggested for the next test? They would be if their
+  line had no `shares`, but they've tested, so rule 5 is taken to come first. Just where the report
+  would have suggested them, it names the best of the others who would help, or says that none would,
+  or asks for untested relatives to be marked `living` if there are none.
 
 ## Rules that must always hold
 1. Each child takes exactly one copy from each parent at every position.
@@ -13,14 +12,18 @@
 3. A placement is rejected, before any trial, just when no birth years up to this year could work.
 4. Placements that the trials can't separate are shown as tied, and no placement is ranked below one
    that clearly fits worse. README.md gives the limit, for placements too distant for the trials.
-5. Only a living relative who hasn't tested is suggested, and only if the test would help.
-6. The same file, seed, number of trials and year give the same report on any number of cores.
+5. Only a living relative who hasn't tested is suggested, and only if the test would help. Someone
+   whose amount is left out has still tested.
+6. The same file, options and year give the same report on any number of cores.
 7. Other results never weaken what an unrelated relative's amount says against a placement.
-8. Placements share a group only if no amounts from the tested relatives could tell them apart.
+8. Placements share a group only if no amounts from the tested relatives could tell them apart,
+   other than those that are left out.
 9. Every placement in the list that the years allow is in exactly one group, and none that they rule
    out is in any.
 10. The groups' ranks, ties and ranges are just those of a file that writes out the first placement
     of each, in the list's order.
+11. Changing an amount that's left out changes nothing in the report.
+12. Leaving an amount out never changes whether the birth years allow a placement.
 
 ## Other rules
 - A parent is at least 12, a mother at most 60 and a father at most 90. The limits are wide, since
@@ -41,8 +44,9 @@
 - `place anywhere` can be on any line, and covers the people below it too. A second one is a mistake.
   The list has the other `place` lines, then the child to the great-great-grandchild of each person,
   and then of each couple, in the order of their first child and named as on that child's line.
-- The list leaves out repeats, whichever way round a couple is named, and proposals that are unrelated
-  to everyone who shares over 0 cM. So it can be empty, and then no placement is left to rank.
+- The list leaves out repeats, even written ones and whichever way round a couple is named, and
+  proposals that are unrelated to everyone who shares over 0 cM. So it can be empty, and then no
+  placement is left to rank.
 - With `place anywhere`, placements are grouped if they'd be written the same using only the names of
   tested people and their ancestors, ignoring a parent who is unrelated to every tested person.
   Someone who shares 0 cM has tested. A placement stands alone if it's unrelated to all of them, or
@@ -64,7 +68,7 @@
   copies match, the X chromosome is left out, and stretches under 7 cM are dropped.
 - A reported amount is allowed an error of about twice its square root, such as 30 cM in 225, and
   more if over four relatives share DNA with the match. It gets a `*` if it's further than that first
-  allowance outside its range, and the report warns if every row has a `*`.
+  allowance outside its range, and the report warns if every row that's shown has a `*`.
 - An amount always has the first allowance against a placement that's unrelated to that relative.
   They're unrelated if they have no ancestor in common, and neither is the other or descends from the
   other. The relative still counts as one of those who share DNA, for the other amounts' allowance.
@@ -81,3 +85,8 @@
   placements taken as equally likely. It has to beat a guess by five standard errors.
 - Nobody is suggested whose only links to the leaders come down from a tested person, or go through a
   tested ancestor of every leader.
+- In these other rules, someone whose amount is left out counts as untested. So their child can be
+  suggested, and with `place anywhere` the list can be shorter, with fewer rejected proposals to count.
+- `place as X` is a mistake in the file if X has an amount, even one that's left out.
+- If `--without` has several wrong names, the message gives them all, sorted. A wrong name is reported
+  before it's checked that an amount is left.
