@@ -16,7 +16,8 @@ pub data Person {
   born: Span = any_year,
   died: Year? = none,
   parents: Parents = [none, none],
-  shares: F64? = none,  // cM shared with the match, if this person has tested
+  shares: F64? = none,        // cM shared with the match, if this person has tested
+  is_left_out: Bool = false,  // whether they've tested, but their amount was taken out of `shares`
   is_living: Bool = false,
 }
 
