@@ -237,7 +237,7 @@ fn test_to_separate(
   trials: TrialCount,
 ) -> NextTest {
   separated = leading.map(standing => standing.group)
-  if not given.people.any(person => next_test.can_be_asked(person)) {
+  if not given.people.any(person => next_test.is_candidate(person)) {
     return :separate(separated, :nobody_to_ask)
   }
 

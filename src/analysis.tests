@@ -1,5 +1,6 @@
 import ./helpers { DrawnTree, tree_text }
 import ./histogram
+import ./leave_out
 import ./parse
 import ./plain
 import ./report
@@ -125,8 +126,8 @@ const two_uncles = """
   """
 
 // Asks even if one placement is far ahead, so that no test of whom to suggest passes for nothing.
-fn advice_for(text: Str, seed: Int = 1) -> Text {
-  given = parse.puzzle_from(text)
+fn advice_for(text: Str, seed: Int = 1, without: [Text] = []) -> Text {
+  given = leave_out.amounts_of(without, parse.puzzle_from(text))
   found = analyze(given, seed, 4000, this_year)
   reported = found.next_test else return "none"
   (_, possible) = split_by_years(given, this_year)
@@ -161,6 +162,25 @@ test "nobody is suggested who is related to the leaders in the same way" {
 
 test "someone who has tested, or isn't known to be living, is never suggested" {
   expect advice_for(two_uncles) == "nobody_to_ask"
+}
+
+test "someone whose amount is left out has still tested, and isn't suggested" {
+  (others, expected) = each(
+    ("", "nobody_to_ask"),
+    ("man Stranger, living", "nobody_would_help"),
+    ("man Grandson, child of Son, living", "Grandson"),
+  )
+
+  text = two_uncles + "man Son, child of Dan, living, shares 1750\n" + others
+  expect advice_for(text.replace(", shares 1750", "")) == "Son"
+  expect advice_for(text, without: ["Son"]) == expected
+}
+
+test "if someone who is left out wouldn't be suggested, the advice is as if they had no amount" {
+  (others, expected) = each(("", "nobody_would_help"), ("man Son, child of Dan, living", "Son"))
+  text = two_uncles + "man Cousin, child of Cora, living, shares 900\n" + others
+  expect advice_for(text.replace(", shares 900", "")) == expected
+  expect advice_for(text, without: ["Cousin"]) == expected
 }
 
 // Taken alone, Kid would share twice as much with Eve's cousin as with her half cousin.

@@ -95,23 +95,37 @@ fn could_tell_more(people: [Person], family: Pedigree, leaders: [Leader]) -> Lis
   is_linked
 }
 
-pub fn can_be_asked(person: Person) -> Bool { person.is_living and person.shares is none }
+pub fn is_candidate(person: Person) -> Bool { person.is_living and person.shares is none }
+
+// Someone whose amount is left out is weighed like anyone else with no amount, but has tested.
+fn can_be_asked(person: Person) -> Bool { is_candidate(person) and not person.is_left_out }
 
 // The family begins with these people, and has to be the one that the leaders' trials were run on.
 pub fn advise(people: [Person], family: Pedigree, leaders: [Leader], seed: Int) -> Advice {
   require leaders.size >= 2
-  claim if result is :ask(id, _) { people[id].is_living and people[id].shares is none }
+  claim if result is :ask(id, _) {
+    people[id].is_living and people[id].shares is none and not people[id].is_left_out
+  }
 
   var candidates = List<PersonId>()
   for id, person in people {
-    if can_be_asked(person) { candidates.push(id) }
+    if is_candidate(person) { candidates.push(id) }
   }
 
   is_linked = could_tell_more(people, family, leaders)
   candidates.retain(id => is_linked[id])
 
   rates = accuracies(family, leaders, candidates, seed)
-  best = rates.find_max_by(rate => rate) else return :nobody_would_help
-  if not beats_a_guess(rates[best], leaders) { return :nobody_would_help }
+  helpful = List.filled_by(rates.size, at => at).filter(at => beats_a_guess(rates[at], leaders))
+  if helpful.is_empty() { return :nobody_would_help }
+
+  best = helpful.filter(at => can_be_asked(people[candidates[at]])).max_by(at => rates[at]) else {
+    return if people.any(person => can_be_asked(person)) {
+      :nobody_would_help
+    } else {
+      :nobody_to_ask
+    }
+  }
+
   :ask(candidates[best], rates[best])
 }
