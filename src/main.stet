@@ -5,6 +5,7 @@ import time
 import ./analysis
 import ./births
 import ./fit { TrialCount }
+import ./leave_out { Refusal }
 import ./parse { Mistake }
 import ./puzzle { Year }
 import ./report
@@ -18,20 +19,38 @@ data Options {
   trials: EnoughTrials = 200_000,  // how many inheritances to simulate
   seed: Int = 1,  // the same seed gives the same report
   year: Year?,  // nobody was born after this year, which is otherwise the clock's, in UTC
+  without: List<Text>,  // leave out this person's amount
 }
 
 Options is cli.Cli {
-  file as "FILE", trials as "--trials N", seed as "--seed N", year as "--year N"
+  file as "FILE",
+  trials as "--trials N",
+  seed as "--seed N",
+  year as "--year N",
+  without as "--without NAME"
 }
 
-fn answer(input: [u8], seed: Int, trials: TrialCount, this_year: Year) -> Text {
+fn answer(input: [u8], without: [Text], seed: Int, trials: TrialCount, this_year: Year) -> Text {
   text = input.utf8() else fail Mistake { line: none, message: "the file isn't UTF-8 text" }
-  given = parse.puzzle_from(text)
-  if births.tree_conflict(given.people, this_year) is some(reason) {
+  written = parse.puzzle_from(text)
+  if births.tree_conflict(written.people, this_year) is some(reason) {
     fail Mistake { line: none, message: "the tree's own years are impossible: {reason}" }
   }
 
+  given = leave_out.amounts_of(without, written)
   report.text_of(given, analysis.analyze(given, seed, trials, this_year), seed, trials)
+}
+
+fn mistake_text(mistake: Mistake) -> Text {
+  if mistake.line is some(line) { "line {line}: {mistake.message}" } else { mistake.message }
+}
+
+fn refusal_text(refusal: Refusal) -> Text {
+  match refusal {
+    :no_amount_for(names) =>
+      "--without: nobody in the tree named '{names.join("' or '")}' has a 'shares' amount"
+    :none_left => "--without can't leave out every amount"
+  }
 }
 
 fn clock_year() -> Year {
@@ -50,12 +69,15 @@ fn main() -> u8 {
 
   output = answer(
     input,
+    options.without,
     options.seed,
     options.trials,
     options.year else clock_year(),
-  ) catch mistake {
-    prefix = if mistake.line is some(line) { "line {line}: " } else { "" }
-    return report_error(1, prefix + mistake.message)
+  ) catch e {
+    return match e {
+      Mistake(mistake) => report_error(1, mistake_text(mistake))
+      Refusal(refusal) => report_error(2, refusal_text(refusal))
+    }
   }
 
   io.with_stdout(add => add(output)) catch e { return report_error(3, "output was lost: {e}") }

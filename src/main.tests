@@ -186,7 +186,7 @@ test "a mistake in the file exits with 1" with scenarios {
       }
   })
 
-  expect answer([0xff], 1, 32, 2027) fails Mistake {
+  expect answer([0xff], [], 1, 32, 2027) fails Mistake {
     line: none,
     message: "the file isn't UTF-8 text",
   }
@@ -236,5 +236,65 @@ test "a missing file or a bad option exits with 2" with scenarios {
       == CommandResult { exit_code: 2, stderr: "cousin: \"x\": no such file or folder\n" }
     expect run_command("hales.txt --trials 31").exit_code == 2
     expect run_command("hales.txt --trials 4294967297").exit_code == 2
+  })
+}
+
+const abes = "man Abe; man Ben, child of Abe, shares 840; woman Cat, child of Abe; "
+  + "woman Flo, child of Cat, shares 0; man Eli, child of Cat, shares 420; "
+  + "woman Dot Ross, child of Abe, shares 905; match Robin; place grandchild of Abe"
+
+test "the line under the title names those left out, in the file's order" with scenarios {
+  with_tool(() => {
+    for (options, line) in [
+      ("--without Eli", "Left out: Eli."),
+      ("--without Eli --without Flo --without Eli", "Left out: Flo and Eli."),
+      ("--without 'Dot Ross' --without Flo --without Eli", "Left out: Flo, Eli and Dot Ross."),
+    ] {
+      expect run_on(abes, options).stdout.lines()[1..3] == [line, ""]
+    }
+
+    lines = run_on("{abes}; place anywhere", "--without Eli").stdout.lines().map(line => "{line}")
+    expect lines[1] == "Left out: Eli." and lines[2].starts_with("Placements: ")
+  })
+}
+
+test "a name with no amount, or leaving out every amount, is a bad option" with scenarios {
+  with_tool(() => {
+    for (options, message) in [
+      ("--without Ben --without Zed", ": nobody in the tree named 'Zed' has a 'shares' amount"),
+      (
+        "--without Robin --without Cat",
+        ": nobody in the tree named 'Cat' or 'Robin' has a 'shares' amount",
+      ),
+      (
+        "--without Ben --without Flo --without Eli --without 'Dot Ross'",
+        " can't leave out every amount",
+      ),
+    ] {
+      expect run_on(abes, options)
+        == CommandResult { exit_code: 2, stderr: "cousin: --without{message}\n" }
+    }
+  })
+}
+
+test "the file is checked as it's written, before --without is" with scenarios {
+  with_tool(() => {
+    for lines in [
+      "{abes}; man Cy, child of Abe, shares lots",
+      abes.replace("840", "4001"),
+      "{abes}; place as Ben",
+      "{abes}; man Cy, born 2000, died 1990",
+      "man Ben; match Robin; place child of Ben",
+    ] {
+      plain = run_on(lines)
+      expect plain.exit_code == 1
+      expect run_on(lines, "--without Ben") == plain and run_on(lines, "--without Zed") == plain
+    }
+  })
+}
+
+test "the help describes --without" with scenarios {
+  with_tool(() => {
+    expect run_command("--help").stdout.contains("--without NAME  leave out this person's amount")
   })
 }

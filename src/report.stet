@@ -51,12 +51,17 @@ fn label(letters: [Size?], placement: Size) -> Text {
   spelled(letters[placement] else panic("a placement that's printed has a letter"))
 }
 
+// Writes "A", "A and B" or "A, B and C".
+fn listed(take items: List<Text>) -> Text {
+  last = items.pop() else return ""
+  if items.is_empty() { last } else { items.join(", ") + " and " + last }
+}
+
 // Names the placements that have a letter, and counts the rest.
 fn labels(letters: [Size?], placements: [Size]) -> Text {
   var all = placements.filter_map(at => letters[at]).sorted().map(letter => spelled(letter))
   if all.size < placements.size { all.push("{placements.size - all.size} not shown") }
-  last = all.pop() else return ""
-  if all.is_empty() { last } else { all.join(", ") + " and " + last }
+  listed(all)
 }
 
 // A simulation can't show that anything is certain or impossible, so this never says 0% or 100%.
@@ -217,6 +222,8 @@ fn ranges_text(given: Puzzle, shown: Contents) -> Text {
 
 pub fn text_of(given: Puzzle, found: Analysis, seed: Int, trials: Int) -> Text {
   var title = "Where {given.newcomer.name} fits ({trials.with_commas()} trials, seed {seed})\n"
+  left_out = given.people.filter(person => person.is_left_out).map(person => person.name)
+  if not left_out.is_empty() { title += "Left out: {listed(left_out)}.\n" }
   if given.first_proposal is not none { title += counts_text(given, found) }
 
   shown = Contents(given, found)
