@@ -32,3 +32,12 @@ echo 'place anywhere' >> tree.txt
 grep -q '^Placements: 680\. Rejected by birth years: 307\. Groups: 229\.$' out
 grep -Eq '^ +1 +80% +A +child of P35 +tied with B and 1 not shown$' out
 grep -q '^Test P70 next, to separate the 4 placements in A and B\.$' out
+
+# With all but the first amount left out, the report is that of a file that only has the first.
+# That file's report doesn't suggest testing any of the eleven.
+set -- $(awk -F '[ ,]' '/shares/ && seen++ { print "--without", $2 }' tree.txt)
+"$PROGRAM" tree.txt --year 2027 "$@" > out
+[ "$(sed -n 2p out | grep -o 'P[0-9]*' | wc -l)" -eq 11 ]
+awk '/shares/ && seen++ { sub(/, shares [0-9.]*( cM)?/, "") } 1' tree.txt > deleted.txt
+"$PROGRAM" deleted.txt --year 2027 > expected
+sed 2d out | diff expected -
