@@ -1,3 +1,4 @@
+import ./births
 import ./helpers { DrawnTree, tree_text }
 import ./parse
 
@@ -52,4 +53,16 @@ test "with no names, the puzzle is as it was" (drawn: DrawnTree) {
   places = "place child of P8\n".repeat(2) + each("", "place anywhere")
   given = parse.puzzle_from(tree_text(drawn) + places)
   expect amounts_of([], given) == given
+}
+
+test "the birth years allow the same placements, and give the same reasons" {
+  given = puzzle_in(
+    "woman Ada, born 1900, died 1930, shares 9; man Bo, born 2010, shares 9; place anywhere"
+  )
+
+  left = amounts_of([each("Ada", "Bo")], given)
+  reasons = given.placements.map(each => births.placement_conflict(given, each.position, 2027))
+  expect reasons.has(none) and reasons.any(reason => reason is not none)
+  expect given.placements.map(each => births.placement_conflict(left, each.position, 2027))
+    == reasons
 }

@@ -1,6 +1,7 @@
 // These tests run the real main on a simulated machine.
 import time
 import server/scenarios { CommandResult, move_clock, run_command }
+import ./helpers { DrawnTree, tree_text }
 
 const hales: [u8] = embed "../examples/hales.txt"
 
@@ -297,4 +298,53 @@ test "the help describes --without" with scenarios {
   with_tool(() => {
     expect run_command("--help").stdout.contains("--without NAME  leave out this person's amount")
   })
+}
+
+// Returns a file with dates, in which everyone is living, and the doubted people's details end with
+// `ending`. P4 has an amount, and is never doubted.
+fn file_with(drawn: DrawnTree, born: u8, doubted: [Text], ending: Str) -> Text {
+  var text = "match M, born {1900 + Int(born % 128)}\n"
+  for id, line in tree_text(drawn).lines()[1..] {
+    text += if doubted.has("P{id}") {
+      line.cut_text(", shares").0 + ending
+    } else {
+      line + ", living"
+    }
+
+    text += if id == 4 { ", born 1900\n" } else { "\n" }
+  }
+
+  text + "place child of P0\nplace grandchild of P4\nplace child of P8\n"
+}
+
+test "a report is that of the file with the amounts deleted, whatever they were" (
+  drawn: DrawnTree,
+  born: u8,
+  picks: (u8, u8),
+  amount: u16,
+  is_anywhere: Bool,
+) {
+  set_time_limit(120s)
+  doubted = [picks.0, picks.1].map(pick => "P{[0, 1, 2, 3, 5, 6, 7, 8][pick % 8]}")
+  places = if is_anywhere { "place anywhere" } else { "" }
+  [doubtful, zero, deleted, not_living] = [
+    (", living, shares {1 + amount % 4000}", copy doubted),
+    (", living, shares 0", doubted.reversed()),
+    (", living", []),
+    ("", []),
+  ].map(((ending, without)) => {
+    answer(file_with(drawn, born, doubted, ending) + places, without, 1, 128, 2027)
+  }) else panic("there are four")
+
+  expect doubtful == zero
+
+  // The one difference is that nobody who has tested is suggested.
+  expected = if doubted.any(name => deleted.contains("Test {name} ")) {
+    not_living
+  } else {
+    deleted
+  }
+
+  names = Set.of(doubted).keys().sorted().join(" and ")
+  expect doubtful == expected.replace("seed 1)\n", "seed 1)\nLeft out: {names}.\n")
 }
