@@ -301,21 +301,20 @@ test "the help describes --without" with scenarios {
 }
 
 // Returns a file with dates, in which everyone is living, and the doubted people's details end with
-// `ending`. P4 has an amount, and is never doubted.
-fn file_with(drawn: DrawnTree, born: u8, doubted: [Text], ending: Str) -> Text {
+// a `?`. P4 has an amount, and is never doubted.
+fn file_with(drawn: DrawnTree, born: u8, doubted: [Text]) -> Text {
   var text = "match M, born {1900 + Int(born % 128)}\n"
   for id, line in tree_text(drawn).lines()[1..] {
-    text += if doubted.has("P{id}") {
-      line.cut_text(", shares").0 + ending
-    } else {
-      line + ", living"
-    }
+    text += if doubted.has("P{id}") { line.cut_text(", shares").0 + "?" } else { line + ", living" }
 
     text += if id == 4 { ", born 1900\n" } else { "\n" }
   }
 
   text + "place child of P0\nplace grandchild of P4\nplace child of P8\n"
 }
+
+// With far fewer trials, no test would beat a guess.
+fn report_for(file: Str, without: [Text]) -> Text { answer(file, without, 1, 500, 2027) }
 
 test "a report is that of the file with the amounts deleted, whatever they were" (
   drawn: DrawnTree,
@@ -327,22 +326,14 @@ test "a report is that of the file with the amounts deleted, whatever they were"
   set_time_limit(120s)
   doubted = [picks.0, picks.1].map(pick => "P{[0, 1, 2, 3, 5, 6, 7, 8][pick % 8]}")
   places = if is_anywhere { "place anywhere" } else { "" }
-  [doubtful, zero, deleted, not_living] = [
-    (", living, shares {1 + amount % 4000}", copy doubted),
-    (", living, shares 0", doubted.reversed()),
-    (", living", []),
-    ("", []),
-  ].map(((ending, without)) => {
-    answer(file_with(drawn, born, doubted, ending) + places, without, 1, 128, 2027)
-  }) else panic("there are four")
-
-  expect doubtful == zero
+  file = file_with(drawn, born, doubted) + places
+  doubtful = report_for(file.replace("?", ", living, shares {1 + amount % 4000}"), doubted)
+  expect doubtful == report_for(file.replace("?", ", living, shares 0"), doubted.reversed())
 
   // The one difference is that nobody who has tested is suggested.
-  expected = if doubted.any(name => deleted.contains("Test {name} ")) {
-    not_living
-  } else {
-    deleted
+  var expected = report_for(file.replace("?", ", living"), [])
+  if doubted.any(name => expected.contains("Test {name} ")) {
+    expected = report_for(file.replace("?", ""), [])
   }
 
   names = Set.of(doubted).keys().sorted().join(" and ")
