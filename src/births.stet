@@ -205,3 +205,45 @@ pub fn placement_conflict(given: Puzzle, position: Position, this_year: Year) ->
 
   tree_conflict(people, this_year)
 }
+
+// Whether the two trees agree on everything that the rules for years look at.
+pub spec fn have_same_dates(a: [Person], b: [Person]) -> Bool {
+  a.size == b.size and every id, person in a {
+    person.born == b[id].born
+      and person.died == b[id].died
+      and person.sex == b[id].sex
+      and person.parents == b[id].parents
+  }
+}
+
+proof fn same_years_work(a: [Person], b: [Person], born: [Int], this_year: Int) {
+  require have_same_dates(a, b)
+  claim could_be_born(a, born, this_year) == could_be_born(b, born, this_year)
+}
+
+// Whether the years allow this position in both puzzles, or in neither. `placement_conflict` begins
+// with `with_match`, so this covers all of its calls that return.
+pub spec fn is_judged_alike(a: Puzzle, b: Puzzle, position: Position, this_year: Year) -> Bool {
+  if a.with_match(position) returns _
+      and b.with_match(position) returns _
+      and placement_conflict(a, position, this_year) returns in_a
+      and placement_conflict(b, position, this_year) returns in_b {
+    (in_a is none) == (in_b is none)
+  }
+}
+
+pub proof fn only_dates_matter(a: Puzzle, b: Puzzle, position: Position, this_year: Year) {
+  require have_same_dates(a.people, b.people), identical(a.newcomer, b.newcomer)
+  claim is_judged_alike(a, b, position, this_year)
+
+  if a.with_match(position) returns (tree_a, id_a)
+      and b.with_match(position) returns (tree_b, id_b) {
+    prove have_same_dates(tree_a, tree_b) and id_a == id_b
+    prove every born: [Int] {
+      could_be_match(tree_a, id_a, a.newcomer, born, this_year)
+        == could_be_match(tree_b, id_b, b.newcomer, born, this_year)
+    } by {
+      same_years_work(tree_a, tree_b, born, this_year)
+    }
+  }
+}

@@ -1,6 +1,7 @@
 // Takes the amounts that the volunteer doubts out of a puzzle, before anything is worked out.
+import ./births
 import ./proposals
-import ./puzzle { Person, Puzzle }
+import ./puzzle { Person, Position, Puzzle, Year }
 
 pub type Refusal =
   | no_amount_for(List<Text>)  // these names, sorted and without repeats
@@ -10,8 +11,35 @@ fn without_amount(take person: Person) -> Person {
   Person { ..person, shares: none, is_left_out: true }
 }
 
+// Whether these are the same people, apart from the amounts of the ones with these names.
+spec fn differ_only_in(names: [Text], a: [Person], b: [Person]) -> Bool {
+  a.size == b.size and every id, person in a {
+    if names.has(person.name) {
+      identical(person, Person { ..b[id], shares: person.shares, is_left_out: person.is_left_out })
+    } else {
+      identical(person, b[id])
+    }
+  }
+}
+
 // Returns the puzzle as if the lines of the people with these names had no `shares`.
 pub fn amounts_of(names: [Text], take given: Puzzle) -> Puzzle {
+  claim succeeds
+    == ((every name in names {
+      any person in (old given).people { person.name == name and person.shares is not none }
+    })
+      and any person in (old given).people {
+        person.shares is not none and not names.has(person.name)
+      })
+
+  claim if succeeds {
+    differ_only_in(names, result.people, (old given).people)
+      and identical(result.newcomer, (old given).newcomer)
+      and every person in result.people {
+        if names.has(person.name) { person.shares is none and person.is_left_out }
+      }
+  }
+
   var wrong = names.filter(name => {
     not given.people.any(person => person.name == name and person.shares is not none)
   })
@@ -26,4 +54,34 @@ pub fn amounts_of(names: [Text], take given: Puzzle) -> Puzzle {
   // The proposals depend on who shares DNA, so they're made again.
   written = given.first_proposal else return Puzzle { ..given, people }
   proposals.added_to(Puzzle { ..given, people, placements: given.placements[..written] })
+}
+
+// Other amounts for the people who are left out, and the other proposals that those may lead to,
+// leave the very same puzzle.
+pub proof fn amounts_left_out_are_ignored(names: [Text], a: Puzzle, b: Puzzle) {
+  require differ_only_in(names, a.people, b.people)
+  require identical(a.newcomer, b.newcomer), a.first_proposal == b.first_proposal
+  require match a.first_proposal {
+    some(written) => a.placements.first_items(written) == b.placements.first_items(written)
+    none => a.placements == b.placements
+  }
+
+  claim if amounts_of(names, a) returns from_a and amounts_of(names, b) returns from_b {
+    identical(from_a, from_b)
+  }
+}
+
+pub proof fn years_allow_the_same(
+  names: [Text],
+  given: Puzzle,
+  position: Position,
+  this_year: Year,
+) {
+  claim if amounts_of(names, given) returns left {
+    births.is_judged_alike(left, given, position, this_year)
+  }
+
+  if amounts_of(names, given) returns left {
+    births.only_dates_matter(left, given, position, this_year)
+  }
 }
