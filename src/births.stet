@@ -238,7 +238,6 @@ pub proof fn only_dates_matter(a: Puzzle, b: Puzzle, position: Position, this_ye
 
   if a.with_match(position) returns (tree_a, id_a)
       and b.with_match(position) returns (tree_b, id_b) {
-    prove have_same_dates(tree_a, tree_b) and id_a == id_b
     prove every born: [Int] {
       could_be_match(tree_a, id_a, a.newcomer, born, this_year)
         == could_be_match(tree_b, id_b, b.newcomer, born, this_year)
