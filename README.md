@@ -139,6 +139,29 @@ wrote. The others are only counted, and so are rejected proposals. The ranges an
 the tables cover only the rows. A new test can split a group, so it's chosen to separate all of the
 leaders' placements, even when one group is far ahead.
 
+## Leaving out an amount that you doubt
+
+A relative may be related to the match twice over, or their number may have come second hand.
+`--without NAME` works the report out as if that person's line had no `shares`. They stay in the
+tree, with their dates and their family, but get no row in the table of expected cM. With
+`place anywhere`, the proposals and the groups go by the amounts that are left.
+
+    tmp/cousin examples/hales.txt --without Max --without Jon
+
+A line under the title names them, in the file's order:
+
+```text
+Where Robin fits (200,000 trials, seed 1)
+Left out: Jon and Max.
+```
+
+- Give a name just as the report prints it, in quotes if it has a space. The order makes no
+  difference, a name that's given twice counts once, and an amount of 0 cM can be left out too.
+- **Someone who is left out has still tested,** so they're never suggested for the next test. That's
+  the one way in which the results can differ from those of a file with the amount deleted.
+- The file is checked first, as it's written, so `place as` still can't name them. After that, it's
+  a bad option if a name isn't that of someone in the tree with an amount, or if no amount is left.
+
 ## How it works
 
 The 22 autosomes are 3538 positions of 1 cM, with one crossover in 100 cM on average. Each of 16 SIMD
@@ -198,10 +221,16 @@ Proved:
   are only tested. So are estimating and rounding the margins, spelling the letters, and putting the
   table into the report. So it isn't proved that the likelier placement ranks higher, and a very
   distant one may not, as above.
-- **The next test.** A relative who is suggested is marked as living and hasn't tested. That the
-  test would help, and is the best one to ask for, is only tested. So is that anyone is suggested.
+- **The next test.** A relative who is suggested is marked as living and hasn't tested, and so
+  isn't someone whose amount is left out. That the test would help, and is the best one to ask for,
+  is only tested. So is that anyone is suggested.
   The advice is left out for a group that's far ahead just when several are ranked, and it has over
   99%, no tie and one placement. Working out that chance, and printing the line, are only tested.
+- **Leaving amounts out.** The names are accepted just when each is that of someone with an amount,
+  and some amount is left. Those people lose their amounts, and nothing else in the tree changes.
+  Whatever the amounts were, the tree, the match and the list of placements that are left are the
+  same, and the birth years allow just the placements that they did. That the report is worked out
+  from those alone, and reading the option and the file, are only tested.
 
 Checked as it runs, with a panic if it's ever false: a gate only reads earlier gates, and a plan
 never reads a track before it's made. The build checks how the genome is cut into pieces
@@ -226,6 +255,8 @@ Only tested:
   trees, a group's placements also give the same averages and spreads in simulated trials.
 - The groups' ranks, ties and ranges are those of a file that writes out the first placement of
   each.
+- With `--without`, the report is that of the file with those amounts deleted, apart from the line
+  under the title and never suggesting those people.
 - The file format, the chances, the expected ranges and the rest of the report, which is the same on
   one core as on several.
 
