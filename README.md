@@ -197,44 +197,46 @@ machine that runs the second tree above in 2 s, and are for 200,000 trials.
 
 ## What's proved, and what's tested
 
-Each proof is about calls that return. That the program doesn't panic or run forever is only tested.
+The proofs are about working out the answer. Reading the file, the options and the clock is only
+tested, and so is printing the answer, except where a rule below says otherwise. That the program
+doesn't crash or run forever is only tested too.
+
+A *group* is the placements that share a row. Without `place anywhere`, it's proved that each
+placement is a group of its own. With it, which placements are proposed, and which are grouped
+together, is only tested.
 
 Proved:
-- **Inheritance and totals.** For any tree, pairs, seed and trial, each lane's total is the same as
-  the plain version's (src/plain.stet). Both are proved to equal one model, in which a child takes
-  exactly one of each parent's two copies at every position (src/inheritance.stet), and stretches
-  count from 7 cM (src/model.stet). That covers the circuit and its shortcuts, the routes, the reuse
-  of tracks, the crossovers, the windows and the counting, whose sums never wrap. The proof ends at
-  the totals of one round of up to 1,024 trials. Cutting a run into rounds, and handing each
-  placement its totals, are only tested.
+- **Inheritance and totals.** In every trial, a child takes exactly one of each parent's two copies
+  at every position, and two people's total is the length of their shared stretches of 7 cM or more
+  (src/inheritance.stet and src/model.stet). For any tree and seed, the SIMD lanes and the plain
+  version (src/plain.stet) both give that total. This covers each round of up to 1,024 trials.
+  Putting the rounds together, and giving each placement its own totals, are only tested.
 - **Birth years.** A placement is rejected just when no birth years up to this year could meet the
-  limits in NOTES.md for the whole tree with the match in it. Every other placement is in exactly
-  one ranked group, and a rejected one is in none. Without `place anywhere`, each is a group of its
-  own. The family whose trials are ranked has a match at the first placement of each group, and no
-  family that's simulated has one at a rejected placement. Reading the years from the file, taking
-  this year from the clock or `--year`, and the wording of a reason, are only tested.
-- **Ties.** With the margins rounded to millionths, two groups are tied just when their margins
-  overlap. Otherwise the better one ranks higher and is listed first, and a group ranks first unless
-  another is clearly better. The printed table gets a row for each that has 1% or more or starts
-  with a written placement, with its rank, its letter and its ties. Which placements count as
-  written, the rows for the two likeliest, the "or" lines, the counts and the order of the letters
-  are only tested. So are estimating and rounding the margins, spelling the letters, and putting the
-  table into the report. So it isn't proved that the likelier placement ranks higher, and a very
+  limits in NOTES.md, for the whole tree with the match in it. A rejected placement is never
+  simulated or ranked. Every other one is in exactly one ranked group, which is simulated with a
+  match at its first placement. That a simulated descendant and those in between are new people, and
+  not ones already in the tree, is only tested.
+- **Ties.** Two groups are tied just when their margins of error overlap. Otherwise, the one whose
+  margin lies higher ranks above the other and is listed before it. A group ranks first unless
+  another's margin is wholly above its own. Working out the margins and the chances, and rounding
+  them, is only tested. So **it isn't proved that the likelier placement ranks higher,** and a very
   distant one may not, as above.
-- **The next test.** A relative who is suggested is marked as living and hasn't tested, and so
-  isn't someone whose amount is left out. That the test would help, and is the best one to ask for,
-  is only tested. So is that anyone is suggested.
-  The advice is left out for a group that's far ahead just when several are ranked, and it has over
-  99%, no tie and one placement. Working out that chance, and printing the line, are only tested.
+- **The table of ranks.** Each group with a chance of 1% or more gets a row, and so does each whose
+  first placement was read from a `place` line of its own. The row has the group's rank, and says
+  "tied with" just when it has a tie. That the row names the right placement, with the right chance
+  and the right letters after "tied with", is only tested.
+- **The next test.** The relative who is chosen is marked as living and hasn't tested, and so isn't
+  someone whose amount is left out. That anyone is chosen, that their test would help and that it's
+  the best one are only tested. A placement is called far ahead, with no test suggested, just when
+  several groups are ranked and it has over 99%, no tie and a group to itself.
 - **Leaving amounts out.** The names are accepted just when each is that of someone with an amount,
   and some amount is left. Those people lose their amounts, and nothing else in the tree changes.
-  Whatever the amounts were, the tree, the match and the list of placements that are left are the
-  same, and the birth years allow just the placements that they did. That the report is worked out
-  from those alone, and reading the option and the file, are only tested.
+  What the amounts were makes no difference to the tree or the placements that are left. Leaving
+  them out never changes whether the birth years allow a placement. That your own placements are
+  kept, and that the report uses only what's left, are only tested.
 
-Checked as it runs, with a panic if it's ever false: a gate only reads earlier gates, and a plan
-never reads a track before it's made. The build checks how the genome is cut into pieces
-(src/layout.stet).
+Checked on every run, which crashes if it's ever false: no step of the simulation uses a result
+before it's been worked out. The build checks how the genome is cut into pieces (src/layout.stet).
 
 Only tested:
 - The model's crossovers give the textbook averages and spreads. The model shares the chromosomes'
