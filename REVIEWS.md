@@ -81,3 +81,97 @@ Each is named in README.md or NOTES.md, or could fairly be wanted. A `/` separat
   odd numbers, names in other scripts, wrong `--without` names, 20,000 "great-"s, a full disk, and
   one core against four.
 - The blur from 19 half siblings, which moved a small match's 72% to 63%, and a 59% to a tie.
+
+## 2027-01-09, at 0d24c93
+
+This review looked where the one above didn't, and the code is the same. One more bug was found, in
+the advice. No panic was seen. A `/` separates a file's lines.
+
+### Bug: it says that no test would help, when a tested person's child would
+
+```text
+man Abe
+woman Eve
+woman Mum, child of Abe and Eve
+woman Aunt, child of Abe and Eve
+man Dad
+woman Sis, child of Dad and Mum, shares 2430
+man Kit, child of Sis, living
+match Robin
+place child of Dad and Mum
+place child of Dad and Aunt
+```
+
+**The right answer** is "Test Kit next". SPEC.md asks for the relative whose test would best separate
+the leaders. In a separately written simulator, among trials in which Sis shares 2400 to 2460 cM, Kit's
+result points to the right placement 69% of the time, against 50% for a guess. The program's own
+ranking agrees that it matters. With `shares 1800` for `living`, A has 92%, and with `shares 1350`,
+23%. README.md's example suggests a test that's right 58% of the time.
+
+**The program** gave A 55% and B 45%, and said "No living relative's test would clearly separate A
+and B."
+
+It's worse where the question is whether the match's parents were related:
+
+```text
+man Abe
+woman Eve
+woman Mum, child of Abe and Eve, shares 3538
+man Kit, child of Mum, living
+match Robin
+place child of Mum
+place child of Mum and Abe
+```
+
+Kit's test is right 87% of the time in the separate simulator, and the program again says that
+nobody's would help. Add `person Uma, child of Abe / person Val, child of Uma / person Wes, child of
+Val / person Xan, child of Wes / person Yul, child of Xan, living`, and it says to test Yul, at 77%,
+which is the worse of the two kits to buy.
+
+NOTES.md does say that nobody is suggested whose only links come down from a tested person. But
+README.md explains that as leaving out those "who could only repeat a known result", and Kit's result
+is no repeat. So this is counted as a bug, since SPEC.md rules the answer out and the report's
+sentence is false.
+
+### More gaps that could hurt a user, for the owner to decide
+
+Each follows README.md or NOTES.md, or could fairly be wanted. The numbers go on from the list above.
+
+9. **Large amounts blur too, so a placement that one amount rules out can be a leader.** Take
+   `man Abe / man Dad, child of Abe / woman Mum / woman Sis, child of Dad and Mum, shares 2500 /
+   match Robin / place child of Dad and Mum / place child of Dad`. The full sibling has >99%, and is
+   far ahead. Add 40 half siblings of Dad, each a `child of Abe, shares 850`, who are related to both
+   placements alike. Now the half sibling has 10%, and the report asks for another test.
+10. **With `place anywhere`, the placements that fit best may not be shown.** It happened on 2 of 56
+    drawn trees of 40 to 150 people. One table began at rank 8 and the other at rank 20, since each
+    better group had under 1%. The report doesn't name them, or point out that they fit better.
+11. **Amounts that can't both be true get no warning.** In `man Abe / woman Fay, child of Abe,
+    shares 200 / man Jon, child of Fay, shares 440 / man Gus, child of Abe / match Robin /
+    place grandchild of Gus`, Jon can only share what Fay does, and shares over twice as much. Each
+    amount is inside its own range, so there's no `*`. That's the sign of being related twice over,
+    which `--without` is for.
+12. **A `person` who is known to be a mother can still have a child at 85.** With `man Al / person Pat,
+    born 1900 / man Cy, child of Al and Pat, shares 1750 / match Robin, born 1985 / place child of Pat /
+    place child of Al`, the two tie at 50%. With `woman Pat`, the first is rejected.
+
+### What else was tried
+
+- The advice, followed through on 2,768 drawn trees. The suggested relative's simulated result was
+  added to the file, and the program was run again. In 205 trees, a test was promised 95% or more and
+  the true placement was a leader. In 202 of them, no other leader was likelier afterward. Of 1,337
+  placements that were called far ahead, one was wrong, after a very unlikely draw.
+- 584 expected ranges on intermarried trees, with `place as` and couples, against a separate simulator
+  with continuous crossovers. They agree, though up to about 0.9% of its trials fell below a range,
+  and not 0.5%.
+- 200 trees with 40 to 120 tested. The true placement ranked first in 197, and had at least 6% in
+  the rest. "No placement explains every amount" showed in 7 of the first 60, at 20,000 trials,
+  though the true one was listed.
+- 2^32 trials, which took 267 s on a tree of one person. Eight alike placements stayed tied at
+  400,000,000 trials.
+- Large trees with nobody `living` and `place anywhere`: 10,000 people with birth years took 32 s, and
+  1,000 people with 100 tested took 63 s. With 20 written placements, 4,800 people who marry each
+  other for 11 generations took 64 s.
+- 20,000 random edits of examples/hales.txt, and that file cut short at every byte. Each gave a report
+  or exit code 1.
+- A file reached through links, a named pipe, /dev/stdin, a folder, closed standard input, a file name
+  that isn't UTF-8, options before the file, and the largest and smallest seeds.
