@@ -1,10 +1,7 @@
 # Notes
 
 ## Open questions about the spec
-- Can someone `living` whose amount is left out be suggested for the next test? They would be if their
-  line had no `shares`, but they've tested, so rule 5 is taken to come first. Just where the report
-  would have suggested them, it names the best of the others who would help, or says that none would,
-  or asks for untested relatives to be marked `living` if there are none.
+None.
 
 ## Rules that must always hold
 1. Each child takes exactly one copy from each parent at every position.
@@ -87,6 +84,9 @@
   tested ancestor of every leader.
 - In these other rules, someone whose amount is left out counts as untested. So their child can be
   suggested, and with `place anywhere` the list can be shorter, with fewer rejected proposals to count.
+- Where the report would have suggested someone whose amount is left out, it names the best of the
+  others who would help, or says that none would, or asks for untested relatives to be marked
+  `living` if there are none.
 - `place as X` is a mistake in the file if X has an amount, even one that's left out.
 - If `--without` has several wrong names, the message gives them all, sorted. A wrong name is reported
   before it's checked that an amount is left.
