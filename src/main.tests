@@ -193,6 +193,13 @@ test "a mistake in the file exits with 1" with scenarios {
   }
 }
 
+test "a '#' in a name is refused, and doesn't lose the amount after it" with scenarios {
+  with_tool(() => {
+    refused = run_on(hales.utf8_lossy().replace("man Max,", "man Max #2,"))
+    expect refused.exit_code == 1 and refused.stdout == "" and refused.stderr.contains("line 17: ")
+  })
+}
+
 // A is this many births from Eve, and fits far better than B, who is unrelated to her. But few of
 // A's trials share anything with her.
 fn distant_descendant(births: Size) -> Text {
