@@ -118,6 +118,40 @@ test "a name can resemble a detail, or repeat one that the line gives" {
   expect puzzle_from("{sample}\nman {name}{details}").people[4].name == name
 }
 
+// Returns the puzzle, or else the line of the mistake.
+fn outcome_of(lines: [Text]) -> (Puzzle?, Int?) {
+  (puzzle_from(lines.join("\r\n")) catch e { return (none, e.line) }, none)
+}
+
+test "wherever a '#' is typed, it starts a comment just by the rule, or its line is refused" {
+  lines = "{sample}\n \t place anywhere".lines().map(line => "{line}")
+  (mark, has_blank) = each(
+    ("#", false),
+    ("#2", false),
+    ("#,", false),
+    ("## ", false),
+    ("#\u{e9}", false),
+    ("# ", true),
+    ("#\t#2", true),
+    ("#\u{a0}", true),
+  )
+
+  for index, line in lines {
+    for at in 0..=line.size {
+      (before, after) = (line[..at], line[at..])
+      if before.ends_with("#") { continue }  // That would spoil a comment that's already there.
+
+      var typed = copy lines, meant = copy lines
+      (typed[index], meant[index]) = ("{before}{mark}{after}", "{before}")
+      is_comment = before.is_blank()
+        or before.contains("#")
+        or has_blank
+        or (mark == "#" and (after.is_empty() or after.starts_with(" ")))
+      expect outcome_of(typed) == if is_comment { outcome_of(meant) } else { (none, index + 1) }
+    }
+  }
+}
+
 test "a puzzle needs a match, a placement and an amount" {
   expect puzzle_from("") fails Mistake { line: none, message: "there's no 'match' line" }
   expect puzzle_from("match R") fails Mistake { line: none, message: "there's no 'place' line" }
