@@ -90,3 +90,4 @@ None.
 - `place as X` is a mistake in the file if X has an amount, even one that's left out.
 - If `--without` has several wrong names, the message gives them all, sorted. A wrong name is reported
   before it's checked that an amount is left.
+- The blank that makes a `#` a comment can be a tab or any Unicode space.

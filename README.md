@@ -64,6 +64,9 @@ place as Baby
   parents before their children. A name can't have a comma, a `#` or the word "and" in it. One that
   has `born`, `died`, `child of`, `shares` or `living` in it is refused as a missing comma, unless
   the line gives that detail too.
+- A `#` starts a comment if it's first on its line, blanks aside, or has a blank or the line's end
+  after it. Any other `#` outside a comment is a mistake, as in `man Max #2`. But `man Max # 2` and
+  `man Max# 2` do start a comment, so any details after them are lost with no warning.
 - **A parent who isn't named is a stranger to everyone else.** So two people who are each just a
   `child of Cora` are half siblings. For full siblings, name both parents, even with a made-up name.
 - `shares` is the cM shared with the match, up to 4000. Give `shares 0` for someone who has tested

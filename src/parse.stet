@@ -147,8 +147,19 @@ fn Draft.add_placement(edit self, text: Str) {
   }
 }
 
+// A `#` that may be a part of a name, as in "Max #2", mustn't hide the details after it.
+fn without_comment(line: Str) -> Str {
+  (text, some(comment)) = line.cut('#') else return line
+  if unicode.trim(text).is_empty() { return text }
+  if comment.chars.first() is some(next) and not next.is_space() {
+    fail bad("a '#' can only start a comment, and needs a blank after it")
+  }
+
+  text
+}
+
 fn Draft.add_line(edit self, line: Str) {
-  text = unicode.trim(line.cut('#').0).words().list().join(" ")
+  text = unicode.trim(without_comment(line)).words().list().join(" ")
   if text.is_empty() { return }
   if text.char_list().any(c => c.is_unsafe_to_print()) { fail bad("there's a control character") }
 
