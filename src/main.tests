@@ -200,6 +200,19 @@ test "a '#' in a name is refused, and doesn't lose the amount after it" with sce
   })
 }
 
+test "a missing comma before a capital is refused" with scenarios {
+  with_tool(() => {
+    for (file, line) in [
+      (hales.utf8_lossy().replace("match Robin, born", "match Robin Born"), 19),
+      ("man Abe, shares 900; man Cy Shares 200, child of Abe; match M; place child of Abe", 2),
+    ] {
+      refused = run_on(file)
+      expect refused.exit_code == 1 and refused.stdout == ""
+      expect refused.stderr.contains("line {line}: ") and refused.stderr.contains("comma")
+    }
+  })
+}
+
 // A is this many births from Eve, and fits far better than B, who is unrelated to her. But few of
 // A's trials share anything with her.
 fn distant_descendant(births: Size) -> Text {
