@@ -83,9 +83,20 @@ test "a detail without its comma isn't taken for a part of the name" {
   expect puzzle_from(lines + "\nplace child of A") fails Mistake { line: some(2), .. }
 }
 
-// The details are put in a drawn order, and each gets a comma or a slip in place of one.
+// Each bit of `capitals` says whether one of the first eight letters is a capital.
+fn with_capitals(detail: Str, capitals: u8) -> Text {
+  var typed = ""
+  for at, c in detail.char_list() {
+    typed.push_char(if at < 8 and ((capitals >> at) & 1) == 1 { unicode.upper_char(c) } else { c })
+  }
+
+  typed
+}
+
+// The details are put in a drawn order, and each gets a comma or a slip in place of one. They get
+// drawn capitals too, except for `living`, since "Living Hale" is a name.
 test "a line is refused, or else all of its details are read" (
-  drawn: [(u8, u8)?; 4],
+  drawn: [(u8, u8, u8)?; 4],
   is_living: Bool,
 ) {
   details = [
@@ -97,8 +108,9 @@ test "a line is refused, or else all of its details are read" (
   slips = [", ", " ", "; ", ";", ". ", " - ", " (", "\t", "\u{a0}", "\u{ff0c}"]
   var typed = "{sample}\nman Al", meant = copy typed
   for at in List.filled_by(4, at => at).sorted_by(at => drawn[at]?.0 else 0) {
-    (_, slip) = drawn[at] else continue
-    typed += "{slips[slip % slips.size]}{details[at]}"
+    (_, slip, capitals) = drawn[at] else continue
+    typed += slips[slip % slips.size]
+    typed += with_capitals(details[at], if details[at] == "living" { 0 } else { capitals })
     meant += ", {details[at]}"
   }
 
@@ -106,11 +118,38 @@ test "a line is refused, or else all of its details are read" (
   expect (puzzle_from(typed) catch _ { wanted }) == wanted
 }
 
+test "a name is refused if it has 'child of', or a word for a number before a digit" (
+  capitals: u8,
+) {
+  (word, rest) = each(
+    ("child of", ""),
+    ("child-of", " Dot"),
+    ("born", "1950"),
+    ("born", " about 1950"),
+    ("born", " \u{ff11}\u{ff19}"),
+    ("died", ": 2001)"),
+    ("shares", " 40 cM"),
+  )
+
+  line = "{each("man Al 2 ", "person ", "match Al (")}{with_capitals(word, capitals)}{rest}"
+  expect puzzle_from(line) fails Mistake { line: some(1), message }
+    and message.ends_with("so a comma may be missing")
+}
+
 test "a name can resemble a detail, or repeat one that the line gives" {
   (name, details) = each(
     ("Max Born", ""),
     ("Living Osborn", ""),
     ("Dot's child", ""),
+    ("Living Hale 2", ""),
+    ("2nd Max Born", ""),
+    ("Osborn 2", ""),
+    ("Bornholm 2", ""),
+    ("Robin Shares", ""),
+    ("Grandchild Of Dot", ""),
+    ("Max Born", ", died 1970"),
+    ("John Born 1850", ", born 1850"),
+    ("Second Child of Dot", ", child of Dot"),
     ("John (born 1850)", ", born 1850"),
     ("Unknown child of Dot", ", child of Dot"),
   )
