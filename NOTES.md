@@ -91,3 +91,4 @@ None.
 - If `--without` has several wrong names, the message gives them all, sorted. A wrong name is reported
   before it's checked that an amount is left.
 - The blank that makes a `#` a comment can be a tab or any Unicode space.
+- The digit that makes `Born`, `Died` or `Shares` a missing comma can be in any script.

@@ -61,9 +61,12 @@ place as Baby
 ```
 
 - Each person is a `woman`, a `man` or a `person`, with a name and any of the details above. List
-  parents before their children. A name can't have a comma, a `#` or the word "and" in it. One that
-  has `born`, `died`, `child of`, `shares` or `living` in it is refused as a missing comma, unless
-  the line gives that detail too.
+  parents before their children. A name can't have a comma, a `#` or the word "and" in it.
+- A name is refused as a missing comma if it has `born`, `died`, `child of`, `shares` or `living` in
+  lower case. In any mix of capitals, it's refused if it has `child of`, or has `born`, `died` or
+  `shares` with a digit later in the name. Either way, it's allowed if the line gives that detail
+  too. "Max Born" and "Living Hale" are names, so `man Gus Living` isn't caught, and nor is a
+  misspelled detail, as in `man Cy Share 200`.
 - A `#` starts a comment if it's first on its line, blanks aside, or has a blank or the line's end
   after it. Any other `#` outside a comment is a mistake, as in `man Max #2`. But `man Max # 2` and
   `man Max# 2` do start a comment, so any details after them are lost with no warning.

@@ -50,16 +50,24 @@ fn read_name(text: Str) -> Text {
 }
 
 // Returns the start of a detail that the name seems to have in it, and that isn't one of the
-// `given`.
+// `given`. It takes more to seem so with capitals, since "Max Born" and "Living Hale" are names.
 fn lost_detail(name: Str, given: Set<Text>) -> Text? {
-  var words = " "
+  var words = " ", digits_end = 0
   for c in name.chars {
     words.push_char(if unicode.is_letter(c) { c } else { ' ' })
+    if unicode.is_digit(c) { digits_end = words.size }
   }
 
   words += " "
   for start in ["born", "died", "child of", "shares", "living"] {
-    if words.contains(" {start} ") and not given.has(start.cut(' ').0) { return start }
+    in_any_case = match start {
+      "child of" => words[..]
+      "living" => ""
+      else => words[..digits_end]
+    }
+
+    is_in_name = words.contains(" {start} ") or in_any_case.lower_ascii().contains(" {start} ")
+    if is_in_name and not given.has(start.cut(' ').0) { return start }
   }
 
   none
