@@ -112,3 +112,30 @@ Expected cM: the median, and the range of 99% of the trials
 Relative  Shares  A                 B
 Bo          1700  1750 (1271-2230)  1763 (1149-2379)
 END
+
+# Comments, and names that only look like details.
+"$PROGRAM" - --year 2027 > out <<'END'
+#man Old, shares 10
+man Max Born  # Wife #2 isn't known, yet.
+woman Living Hale, child of Max Born, shares 600 #
+person Second Child of Max, child of Max Born, living
+match Robin Shares
+place grandchild of Max Born
+place child of Second Child of Max
+END
+
+diff - out <<'END'
+Where Robin Shares fits (200,000 trials, seed 1)
+
+Rank  Chance     Placement
+   1     50%  B  child of Second Child of Max  tied with A
+   1     50%  A  grandchild of Max Born        tied with B
+The trials can't separate placements that are tied.
+
+Test Second Child of Max next, to separate A and B.
+That result would point to the right one >99% of the time, against 50% for a guess.
+
+Expected cM: the median, and the range of 99% of the trials
+Relative     Shares  B               A
+Living Hale     600  860 (457-1333)  861 (458-1331)
+END
