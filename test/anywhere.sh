@@ -254,3 +254,49 @@ Flo          880  861 (459-1331)  420 (150-786) *
 Hal            0  0               0
 * The shared amount is well outside this range.
 END
+
+# A parent shares as much as a child does, but is never proposed.
+"$PROGRAM" - --year 2027 > out <<'END'
+man Abe
+man Ben, child of Abe, shares 3538
+match Robin
+place anywhere
+END
+
+diff - out <<'END'
+Where Robin fits (200,000 trials, seed 1)
+Placements: 8. Rejected by birth years: 0. Groups: 8.
+
+Rank  Chance     Placement
+   1    >99%  A  child of Ben
+   2     <1%  B  grandchild of Ben  tied with 1 not shown
+Groups not shown: 6, with <1% between them.
+The trials can't separate placements that are tied.
+Ben shares enough to be Robin's child, which only 'place as' can try.
+
+A is far ahead of the other placements, so no test is suggested.
+
+Expected cM: the median, and the range of 99% of the trials
+Relative  Shares  A     B
+Ben         3538  3538  1761 (1148-2373) *
+* The shared amount is well outside this range.
+END
+
+# That's said even if nothing is ranked, unless the match is too young.
+"$PROGRAM" - --year 2027 > out <<'END'
+man Ben, born 1980, shares 3480
+woman Cat, born 1960-1967, shares 3300
+woman Dot, born 1966, shares 3500
+man Eli, born 1990, shares 3299
+match Robin, born 1955-1960
+place anywhere
+END
+
+diff - out <<'END'
+Where Robin fits (200,000 trials, seed 1)
+Placements: 16. Rejected by birth years: 16. Groups: 0.
+
+No placement is left to rank.
+Ben shares enough to be Robin's child, which only 'place as' can try.
+Cat shares enough to be Robin's child, which only 'place as' can try.
+END
