@@ -359,3 +359,51 @@ test "a report is that of the file with the amounts deleted, whatever they were"
   names = Set.of(doubted).keys().sorted().join(" and ")
   expect doubtful == expected.replace("seed 1)\n", "seed 1)\nLeft out: {names}.\n")
 }
+
+// The years that someone may have been born in, if their line gives any.
+type DrawnYears = (u8, u8)?
+
+fn years_from(start: Int, drawn: DrawnYears) -> List<Int> {
+  (first, more) = drawn else return []
+  List.filled_by(1 + more % 3, at => start + first % 4 + at)
+}
+
+fn born_text(years: [Int]) -> Text {
+  if years is [first, ..] { ", born {first}-{first + years.size - 1}" } else { "" }
+}
+
+// Each relative has a drawn amount, years and parents, and may be left out. Zed never is.
+test "'place anywhere' names each relative whose parent the match could be, unless that's tried" (
+  relatives: [(u8, DrawnYears, u8, Bool); 3],
+  born: DrawnYears,
+  placed: u8,
+) {
+  own_years = years_from(1950, born)
+  place = ["child of Mum", "as Mum", "as Dad", "as Gran"][placed % 4]
+  var file = "match M{born_text(own_years)}\nwoman Gran\nwoman Mum, child of Gran\nman Dad\n"
+    + "man Zed, born 2027, shares 9\nplace {place}\n"
+  var without = List<Text>(), notes = ""
+  for at, (amount, drawn, family, is_left_out) in relatives {
+    (name, years) = ("R{3 - at}", years_from(1961, drawn))
+    shares = [3300.0, 3299.9, 3538.0, 4000.0][amount % 4]
+    parents = ["", "Mum", "Mum and Dad", "Dad and Mum"][family % 4]
+    file += "person {name}{born_text(years)}, shares {shares}"
+    file += if parents.is_empty() { "\n" } else { ", child of {parents}\n" }
+    if is_left_out { without.push(name) }
+
+    is_tried = parents.words().any(parent => place == "as {parent}")
+    is_too_young = not years.is_empty()
+      and not own_years.is_empty()
+      and years.all(year => own_years.all(own => year - own < 12))
+    if shares >= 3300.0 and not is_left_out and not is_tried and not is_too_young {
+      notes += "\n{name} shares enough to be M's child, which only 'place as' can try."
+    }
+  }
+
+  printed = answer(file + "place anywhere", without, 1, 32, 2027)
+  ranks = printed.split_text("\n\n")
+    .first_where(part => part.starts_with("Rank") or part.starts_with("No placement is left"))
+  expect ranks is some(part) and part.trim_end().ends_with(notes)
+  expect printed.count("shares enough") == notes.count("shares enough")
+  expect not answer(file, without, 1, 32, 2027).contains("shares enough")
+}
