@@ -48,6 +48,9 @@ None.
   tested people and their ancestors, ignoring a parent who is unrelated to every tested person.
   Someone who shares 0 cM has tested. A placement stands alone if it's unrelated to all of them, or
   related through two separate lines, even if another is just like it.
+- The line that says a relative could be the match's child goes only by those two people's own
+  `born`, and `born 1-9999` counts as none. So it's printed even if other years rule that out, or
+  both parents have tested. A `place as` for a parent stops it even if the years reject that one.
 - A group's chance is for all of its placements. It gets a row if it has 1% or more before rounding,
   is one of the two likeliest, or holds a written placement. Of groups with exactly the same chance,
   the likelier is the one with the better rank, and then the one that's earlier in the list.

@@ -128,6 +128,14 @@ listed twice. **These are never proposed,** so write them yourself if they could
 - A descendant of someone who isn't in the file. For a sibling or a cousin of someone at the top of
   the tree, add their parents or grandparents, even with made-up names.
 
+A parent shares as much as a child does, so `child of Ben` can be far ahead when the match is Ben's
+parent. For each relative who shares 3300 cM or more, the notes under the ranks end with a line such
+as "Ben shares enough to be Robin's child, which only 'place as' can try." To try it, give Ben a
+parent, even with a made-up name, and `place as` them. A relative gets no line if their amount is
+left out, if a `place as` names either of their parents, or if both they and the match have a `born`
+and the match can't be at least 12 years older. **There's no such hint of a grandparent** or an
+earlier ancestor, and none without `place anywhere`.
+
 Placements are grouped if they'd be written the same using only the names of tested people and their
 ancestors, since no amounts could then tell them apart. Above, nobody in Gus's line has tested, so
 his child is just a grandchild of Dan. A parent who is unrelated to every tested person is ignored.

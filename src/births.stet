@@ -47,6 +47,13 @@ spec fn has_sex(people: [Person], id: Int, sex: Sex) -> Bool {
   0 <= id < people.size and people[id].sex == sex
 }
 
+// Whether both people have a year of birth, and those alone make the parent too young.
+pub fn is_too_young(parent: Person, child: Person) -> Bool {
+  parent.born != any_year
+    and child.born != any_year
+    and child.born.latest - parent.born.earliest < youngest_parent
+}
+
 // The last year in which someone can have been born, and the fact that says so.
 data Deadline { year: Int, because: Text }
 

@@ -1,9 +1,13 @@
 // Makes the list of placements for a file that says `place anywhere`.
+import ./births
 import ./pedigree { Parents }
 import ./puzzle { Person, Placement, Position, Puzzle }
 
 // Each kind has one more person in between than the last.
 const kinds: List<Text> = ["child", "grandchild", "great-grandchild", "great-great-grandchild"]
+
+// A parent and child share the whole genome, but some companies report a little less.
+const least_for_a_parent = 3300.0
 
 // Leaves out each placement that's already listed, whichever way round a couple is named.
 fn without_repeats(placements: [Placement]) -> List<Placement> {
@@ -47,4 +51,14 @@ pub fn added_to(take given: Puzzle) -> Puzzle {
   written = without_repeats(given.placements)
   placements = without_repeats(written + proposals_for(given))
   Puzzle { ..given, placements, first_proposal: written.size }
+}
+
+// The match is never proposed as anyone's ancestor. This returns the relatives who could be the
+// match's child, unless a written placement tries one of their parents.
+pub fn possible_children(given: Puzzle) -> List<Person> {
+  given.people.filter(person => {
+    (person.shares is some(shares) and shares >= least_for_a_parent)
+      and not births.is_too_young(given.newcomer, person)
+      and not given.placements.any(each => each.position is :same_as(id) and person.parents.has(id))
+  })
 }

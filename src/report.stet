@@ -5,6 +5,7 @@ import ./groups { Group }
 import ./histogram { Range }
 import ./likelihood
 import ./next_test { Advice }
+import ./proposals
 import ./puzzle { Puzzle }
 
 const placements_per_table = 4
@@ -168,6 +169,17 @@ fn ranking_text(given: Puzzle, shown: Contents) -> Text {
   text
 }
 
+fn possible_children_text(given: Puzzle) -> Text {
+  if given.first_proposal is none { return "" }
+  var text = ""
+  for person in proposals.possible_children(given) {
+    text += "{person.name} shares enough to be {given.newcomer.name}'s child, "
+      + "which only 'place as' can try.\n"
+  }
+
+  text
+}
+
 fn advice_text(given: Puzzle, letters: [Size?], leading: [Group], advice: Advice) -> Text {
   count = leading.sum(group => group.size())
   named = labels(letters, leading.map(group => group.first))
@@ -230,9 +242,9 @@ pub fn text_of(given: Puzzle, found: Analysis, seed: Int, trials: Int) -> Text {
   var sections: List<Text> = [title]
   if not shown.rejections.is_empty() { sections.push(rejections_text(given, shown)) }
   if found.standings.is_empty() {
-    sections.push("No placement is left to rank.\n")
+    sections.push("No placement is left to rank.\n" + possible_children_text(given))
   } else {
-    sections.push(ranking_text(given, shown))
+    sections.push(ranking_text(given, shown) + possible_children_text(given))
     if found.next_test is some(next) { sections.push(next_test_text(given, shown.letters, next)) }
     sections.push(ranges_text(given, shown))
   }
