@@ -248,6 +248,16 @@ test "a tested person's child or parent is suggested if they can tell more" {
   expect advice_for(lines.replace("; ", "\n") + "\nmatch M") == "Pat"
 }
 
+const two_sisters = "man Abe; woman Eve; woman Mum, child of Abe and Eve; "
+  + "woman Aunt, child of Abe and Eve; man Dad; "
+
+test "a sibling's child can tell a full sibling from a three-quarter one" {
+  lines = two_sisters
+    + "woman Sis, child of Dad and Mum, shares 2430; match M; "
+    + "man Kit, child of Sis, living; place child of Dad and Mum; place child of Dad and Aunt"
+  expect advice_for(lines.replace("; ", "\n")) == "Kit"
+}
+
 // The first placement is rejected, so that a letter isn't just a position among the standings.
 test "a report has the one line just when it shows >99% with no tie, and otherwise has advice" (
   amount: u8,

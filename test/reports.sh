@@ -139,3 +139,64 @@ Expected cM: the median, and the range of 99% of the trials
 Relative     Shares  B               A
 Living Hale     600  860 (457-1333)  861 (458-1331)
 END
+
+# A tested person's child tells a full sibling from a three-quarter one.
+"$PROGRAM" - --year 2027 > out <<'END'
+man Abe
+woman Eve
+woman Mum, child of Abe and Eve
+woman Aunt, child of Abe and Eve
+man Dad
+woman Sis, child of Dad and Mum, shares 2430
+man Kit, child of Sis, living
+match Robin
+place child of Dad and Mum
+place child of Dad and Aunt
+END
+
+diff - out <<'END'
+Where Robin fits (200,000 trials, seed 1)
+
+Rank  Chance     Placement
+   1     55%  A  child of Dad and Mum
+   2     45%  B  child of Dad and Aunt
+
+Test Kit next, to separate A and B.
+That result would point to the right one 69% of the time, against 50% for a guess.
+
+Expected cM: the median, and the range of 99% of the trials
+Relative  Shares  A                 B
+Sis         2430  2639 (2229-2998)  2186 (1738-2607)
+END
+
+# And is a better test than a distant relative's of whether the match's parents were related.
+"$PROGRAM" - --year 2027 > out <<'END'
+man Abe
+woman Eve
+woman Mum, child of Abe and Eve, shares 3538
+man Kit, child of Mum, living
+person Uma, child of Abe
+person Val, child of Uma
+person Wes, child of Val
+person Xan, child of Wes
+person Yul, child of Xan, living
+match Robin
+place child of Mum
+place child of Mum and Abe
+END
+
+diff - out <<'END'
+Where Robin fits (200,000 trials, seed 1)
+
+Rank  Chance     Placement
+   1     50%  A  child of Mum          tied with B
+   1     50%  B  child of Mum and Abe  tied with A
+The trials can't separate placements that are tied.
+
+Test Kit next, to separate A and B.
+That result would point to the right one 88% of the time, against 50% for a guess.
+
+Expected cM: the median, and the range of 99% of the trials
+Relative  Shares  A     B
+Mum         3538  3538  3538
+END
