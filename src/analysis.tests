@@ -258,6 +258,71 @@ test "a sibling's child can tell a full sibling from a three-quarter one" {
   expect advice_for(lines.replace("; ", "\n")) == "Kit"
 }
 
+// Kit is put where the `?` is, with the parents that follow it.
+fn advice_with_kit(lines: Str) -> Text {
+  advice_for(lines.replace("?", "man Kit, living, child of ").replace("; ", "\n") + "\nmatch M")
+}
+
+test "a tested person's descendant is suggested, whichever way they can add to what's known" {
+  set_time_limit(120s)
+  lines = each<Text>(
+    // Sis's amount doesn't say where both of her copies match, even if it fits one leader poorly.
+    two_sisters
+      + "woman Sis, child of Dad and Mum, shares 1900; ?Sis; "
+      + "place child of Dad and Mum; place child of Dad",
+    // A grandchild shows that too.
+    two_sisters
+      + "woman Sis, child of Dad and Mum, shares 2200; man Son, child of Sis; ?Son; "
+      + "place child of Dad and Mum; place child of Dad",
+    // Sis's own parents have tested.
+    "man Dad, shares 3538; woman Gran; woman Mum, child of Gran, shares 2200; "
+      + "woman Aunt, child of Gran; woman Sis, child of Dad and Mum, shares 2200; ?Sis; "
+      + "place child of Dad and Aunt; place child of Dad and Gran",
+    // T's parents were related, so T's two copies are often the same.
+    "man Abe; woman Mum, child of Abe; man T, child of Abe and Mum, shares 3538; ?T; "
+      + "place as Abe; place child of T",
+    // The amounts don't say whether A and B match in the same places.
+    "woman A, shares 1750; man B, shares 1750; man C, child of A and B; man X, child of A; "
+      + "woman Y, child of B; ?A and B; place child of C; place child of X and Y",
+    // Kit's result would show how much of G's amount came from G's other parent.
+    "woman T, shares 1750; ?T; man U, child of T; man Z; woman W, child of Z; "
+      + "woman V, child of Z; man G, child of Kit and W, shares 600; "
+      + "place child of U; place child of U and V",
+  )
+
+  expect advice_with_kit(lines) == "Kit"
+}
+
+// In each of these, the leaders' closest trials differ in an amount that Kit's would follow.
+test "a tested person's descendant isn't suggested for a gap that they'd only repeat" {
+  set_time_limit(120s)
+  amount = each(0, 700, 1300)
+  lines = each<Text>(
+    // Either of Aunt's copies can match, but never both at once.
+    two_sisters.replace("Eve; man Dad", "Eve, shares {amount}; man Dad")
+      + "?Aunt; place child of Mum; place grandchild of Mum",
+    // Both of the match's copies can come from T, but only through the one that Abe got.
+    "woman T, shares {amount}; ?T; man Abe, child of T; woman Mum, child of Abe; "
+      + "place child of Mum; place child of Mum and Abe",
+    // T's copies are often the same, but equally so for each leader.
+    two_sisters
+      + "man T, child of Abe and Mum, shares {amount}; ?T; "
+      + "place grandchild of T; place great-grandchild of T",
+    // A and B never match in the same place.
+    "woman A, shares {amount}; man B, shares 1300; ?A and B; "
+      + "place grandchild of A and B; place great-grandchild of A and B",
+    // A matches everywhere, so it's known where both do.
+    "woman A, shares 3538; man Z; man B, child of Z, shares {amount}; man C, child of Z; "
+      + "?A and B; place child of A and C; place child of A and Z",
+    // Sis could match on both copies, if she matched at all.
+    two_sisters
+      + "woman Sis, child of Dad and Mum, shares 0; ?Sis; "
+      + "place child of Dad and Mum; place child of Dad",
+  )
+
+  expect advice_with_kit(lines) == "nobody_would_help"
+}
+
 // The first placement is rejected, so that a letter isn't just a position among the standings.
 test "a report has the one line just when it shows >99% with no tie, and otherwise has advice" (
   amount: u8,
