@@ -1,7 +1,9 @@
 # Notes
 
 ## Open questions about the spec
-None.
+- Does a tested person's descendant "add to the known amounts" if only the spread of their result
+  depends on the leader, and not its average? It's taken as a repeat, since the best such test that
+  was measured is right 56% of the time, and a leader that fits poorly would make it look far better.
 
 ## Rules that must always hold
 1. Each child takes exactly one copy from each parent at every position.
@@ -10,7 +12,8 @@ None.
 4. Placements that the trials can't separate are shown as tied, and no placement is ranked below one
    that clearly fits worse. README.md gives the limit, for placements too distant for the trials.
 5. Only a living relative who hasn't tested is suggested, and only if the test would help. Someone
-   whose amount is left out has still tested.
+   whose amount is left out has still tested. Nobody is suggested who could only repeat a known
+   result.
 6. The same file, options and year give the same report on any number of cores.
 7. Other results never weaken what an unrelated relative's amount says against a placement.
 8. Placements share a group only if no amounts from the tested relatives could tell them apart,
@@ -83,8 +86,11 @@ None.
   That may be the X of `place as X`, though X may be the match.
 - A relative's test is judged by what it adds to the known amounts, with all of the leaders'
   placements taken as equally likely. It has to beat a guess by five standard errors.
-- Nobody is suggested whose only links to the leaders come down from a tested person, or go through a
-  tested ancestor of every leader.
+- Apart from README.md's two cases, nobody is suggested whose only links to the leaders come down from
+  a tested person, or go through a tested ancestor of every leader. Neither case applies to someone
+  who shares 0 cM, and each takes a difference of five standard errors. The first is judged on 4,000
+  drawn positions. In the second, repeating could explain as much as the two leaders' closest trials
+  differ in all of the known amounts together.
 - In these other rules, someone whose amount is left out counts as untested. So their child can be
   suggested, and with `place anywhere` the list can be shorter, with fewer rejected proposals to count.
 - Where the report would have suggested someone whose amount is left out, it names the best of the

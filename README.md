@@ -95,6 +95,28 @@ in 65% of runs for a placement 22 births from the relative, in 4% for one 19 awa
 for one 18 away. Each such report warned that no placement explains every amount. More trials reach
 further: at 32,000, it was 10% of runs for 22 births.
 
+## The next test
+
+The report names the untested relative marked `living` whose result would most often point to the
+right one of the leading placements. Nobody is suggested who could only repeat a known result. That's
+usually so of a tested person's descendant with no other link to the match, who just gets a part of
+what that person shares. But such a descendant is weighed like anyone else in two cases:
+- **The leaders differ in how much the tested person would share on both copies at once,** as a full
+  and a three-quarter sibling do. An amount counts that DNA once, but a child gets all of it and only
+  half of the rest. The tested person's parents and their families are then weighed too. This case
+  doesn't apply below a tested ancestor whose own amount depends on the leader.
+- **The descendant's average result differs between two leaders by more than repeating could
+  explain,** as it may for the child of two tested parents.
+
+**It still misses some tests that would help.** A result whose average is the same under each leader,
+and whose spread differs, is taken for a repeat. So a tested person's child isn't suggested to tell
+that person's parent from their child, though the test is right 56% of the time, against 50% for a
+guess. The second case can be missed if a leader seldom gives the known amounts, which is likelier
+with few trials or many tested relatives. On 400 small drawn trees, most of them intermarried, 112
+descendants' tests were right over 60% of the time at 10,000,000 trials. At 200,000, 7 of those were
+missed, of which the best was right 75% of the time. Of 141 that didn't beat a guess, 3 were
+suggested.
+
 ## Letting it propose the placements
 
 With `place anywhere` instead of its `place` lines, examples/hales.txt gives a report that begins:
@@ -265,8 +287,9 @@ Only tested:
   own trials.
 - A result of 0 cM never makes a placement fit better, and a stranger's changes nothing.
 - Other results never weaken what an unrelated relative's amount says against a placement.
-- A relative who could only repeat a known result isn't suggested, such as a tested person's child
-  who has no other link to the match.
+- A relative who could only repeat a known result isn't suggested, and a tested person's descendant
+  who can add to the known amounts is. On drawn trees where the one tested person is the match's
+  parent or child, nobody is overlooked whose test is right 60% of the time.
 - The list of proposals and the groups match plain models, on drawn trees of nine people. On such
   trees, a group's placements also give the same averages and spreads in simulated trials.
 - The groups' ranks, ties and ranges are those of a file that writes out the first placement of

@@ -274,10 +274,10 @@ test "a tested person's descendant is suggested, whichever way they can add to w
     two_sisters
       + "woman Sis, child of Dad and Mum, shares 2200; man Son, child of Sis; ?Son; "
       + "place child of Dad and Mum; place child of Dad",
-    // Sis's own parents have tested.
-    "man Dad, shares 3538; woman Gran; woman Mum, child of Gran, shares 2200; "
-      + "woman Aunt, child of Gran; woman Sis, child of Dad and Mum, shares 2200; ?Sis; "
-      + "place child of Dad and Aunt; place child of Dad and Gran",
+    // Her father's amount is the same under both leaders, and so doesn't account for it.
+    two_sisters.replace("Dad", "Dad, shares 3538")
+      + "woman Sis, child of Dad and Mum, shares 2900; ?Sis; "
+      + "place child of Dad and Mum; place child of Dad and Aunt",
     // T's parents were related, so T's two copies are often the same.
     "man Abe; woman Mum, child of Abe; man T, child of Abe and Mum, shares 3538; ?T; "
       + "place as Abe; place child of T",
@@ -314,6 +314,14 @@ test "a tested person's descendant isn't suggested for a gap that they'd only re
     // A matches everywhere, so it's known where both do.
     "woman A, shares 3538; man Z; man B, child of Z, shares {amount}; man C, child of Z; "
       + "?A and B; place child of A and C; place child of A and Z",
+    // Both of Sis's copies can match, but the leaders only differ in what Mum's amount shows.
+    "man Dad, shares 3538; woman Gran; woman Mum, child of Gran, shares {amount + 700}; "
+      + "woman Aunt, child of Gran; woman Sis, child of Dad and Mum, shares 2200; ?Sis; "
+      + "place child of Dad and Aunt; place child of Dad and Gran",
+    // The same, if Dad hasn't tested.
+    "man Dad; woman Gran; woman Mum, child of Gran, shares {amount + 700}; "
+      + "woman Aunt, child of Gran; woman Sis, child of Dad and Mum, shares 2200; ?Sis; "
+      + "place child of Dad and Aunt; place child of Dad and Gran",
     // Sis could match on both copies, if she matched at all.
     two_sisters
       + "woman Sis, child of Dad and Mum, shares 0; ?Sis; "

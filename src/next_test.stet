@@ -6,10 +6,25 @@
 import parallel
 import ./pedigree { Pair, Pedigree, PersonId }
 import ./puzzle { Person }
+import ./repeats
 import ./walk { Simulator, Trial }
 
 // The match at one of the leading placements. All leaders have the same number of trials.
 pub data Leader { newcomer: PersonId, trials: List<Trial> }
+
+// Passes `use` each relative's results if this leader is right, a batch of trials at a time.
+pub fn Leader.rerun(self, family: Pedigree, relatives: [PersonId], seed: Int, use: fn(Int, [u16])) {
+  pairs: List<Pair> = relatives.map(id => (@newcomer, id))
+  Simulator(family, pairs, seed).run(
+    @trials.size,
+    at => @trials[at],
+    round => {
+      for batch in 0..round.batch_count() {
+        for at, totals in round.batch(batch) { use(at, totals[..round.lanes_used(batch)]) }
+      }
+    },
+  )
+}
 
 pub type Advice =
   | ask(PersonId, F64)  // with how often the result would point to the right leader
@@ -53,20 +68,8 @@ fn beats_a_guess(rate: F64, leaders: [Leader]) -> Bool {
 
 // Returns the bins of each candidate's results, if this leader is right.
 fn bins_for(family: Pedigree, leader: Leader, candidates: [PersonId], seed: Int) -> List<Halves> {
-  pairs: List<Pair> = candidates.map(id => (leader.newcomer, id))
-  var bins = List<Halves>.filled(pairs.size, [[0; bin_count]; 2])
-  Simulator(family, pairs, seed).run(
-    leader.trials.size,
-    at => leader.trials[at],
-    round => {
-      for batch in 0..round.batch_count() {
-        for at, totals in round.batch(batch) {
-          add_to_bins(totals[..round.lanes_used(batch)], edit bins[at])
-        }
-      }
-    },
-  )
-
+  var bins = List<Halves>.filled(candidates.size, [[0; bin_count]; 2])
+  leader.rerun(family, candidates, seed, (at, totals) => add_to_bins(totals, edit bins[at]))
   bins
 }
 
@@ -74,25 +77,6 @@ fn bins_for(family: Pedigree, leader: Leader, candidates: [PersonId], seed: Int)
 fn accuracies(family: Pedigree, leaders: [Leader], candidates: [PersonId], seed: Int) -> List<F64> {
   by_leader = parallel.map(leaders, leader => bins_for(family, leader, candidates, seed))
   List.filled_by(candidates.size, at => accuracy(by_leader.map(bins => bins[at])))
-}
-
-// Says who has a link to a leader that no test has covered. A tested person's children only get a
-// part of what that person shares. If every leader descends from that person, so does the rest of
-// their family. Otherwise, the family can still say which side the DNA came from.
-fn could_tell_more(people: [Person], family: Pedigree, leaders: [Leader]) -> List<Bool> {
-  has_tested = List.filled_by(family.size(), id => people.get(id)?.shares is not none)
-  matches = leaders.map(leader => leader.newcomer)
-  lines = matches.map(id => family.going_up([id], _ => false))
-  var is_linked = family.going_up(matches, id => has_tested[id] and lines.all(line => line[id]))
-  for id, person in people {
-    for parent in person.parents {
-      if parent is some(above) and is_linked[above] and not has_tested[above] {
-        is_linked[id] = true
-      }
-    }
-  }
-
-  is_linked
 }
 
 pub fn is_candidate(person: Person) -> Bool { person.is_living and person.shares is none }
@@ -112,8 +96,8 @@ pub fn advise(people: [Person], family: Pedigree, leaders: [Leader], seed: Int) 
     if is_candidate(person) { candidates.push(id) }
   }
 
-  is_linked = could_tell_more(people, family, leaders)
-  candidates.retain(id => is_linked[id])
+  can_tell = repeats.could_tell_more(people, family, leaders, candidates, seed)
+  candidates.retain(id => can_tell[id])
 
   rates = accuracies(family, leaders, candidates, seed)
   helpful = List.filled_by(rates.size, at => at).filter(at => beats_a_guess(rates[at], leaders))
