@@ -236,6 +236,11 @@ fn test_to_separate(
   seed: Int,
   trials: TrialCount,
 ) -> NextTest {
+  // Past 300 placements, nobody is suggested and no more trials are run, whoever is living.
+  claim if leading.sum(standing => 1 + standing.group.others.size) > 300 {
+    result is not :separate(_, _) and fit.measure never called and next_test.advise never called
+  }
+
   separated = leading.map(standing => standing.group)
   if not given.people.any(person => next_test.is_candidate(person)) {
     return :separate(separated, :nobody_to_ask)

@@ -629,3 +629,14 @@ test "a test's worth is for all of the leaders' placements, taken as equally lik
   expect advice[1].ends_with("% of the time, against 33% for a guess.")
   expect advice[1].words().list()[8].trim_suffix("%").to_int() is some(right) and 64 <= right <= 69
 }
+
+// Every placement is a row of its own here, and Son's test would show which uncle is the father.
+test "past 300 leading placements, the report counts them, whoever is living" {
+  set_time_limit(120s)
+  text = two_uncles + "man Son, child of Dan{each("", ", living")}\n"
+  given = parse.puzzle_from(text + "place child of Dan\n".repeat(299))
+  found = analyze(given, 1, 32, this_year)
+  letters = List.filled_by(300, at => letter_at(at)).join(", ")
+  expect report.text_of(given, found, 1, 32).split_text("\n\n").list()[2]
+    == "The 301 placements in {letters} and KO are too many for one test to separate."
+}
