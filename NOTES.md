@@ -24,6 +24,8 @@
     of each, in the list's order.
 11. Changing an amount that's left out changes nothing in the report.
 12. Leaving an amount out never changes whether the birth years allow a placement.
+13. Past 300 leading placements, marking people `living` changes nothing in the report, and makes it
+    no slower.
 
 ## Other rules
 - A parent is at least 12, a mother at most 60 and a father at most 90. The limits are wide, since
@@ -79,7 +81,8 @@
   second best. No test is suggested if only one placement is left.
 - A row with >99% and no tie of its own is far ahead, even if others are tied with each other. A tie
   with a group that has no row counts. A group that's far ahead, or is the only one, is the only
-  leader, and a test is still chosen if it has several placements.
+  leader, and a test is still chosen if it has from 2 to 300 placements.
+- The limit of 300 applies without `place anywhere` too, and the line then gives the count as well.
 - If a leader seldom gives the known amounts, a relative gets some credit for repeating them, so the
   test's percentage can be too high.
 - Only someone marked `living` is suggested, so never someone born in 1850 with no recorded death.

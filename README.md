@@ -117,6 +117,11 @@ descendants' tests were right over 60% of the time at 10,000,000 trials. At 200,
 missed, of which the best was right 75% of the time. Of 141 that didn't beat a guess, 3 were
 suggested.
 
+If the leaders hold more than 300 placements, no test is suggested, whether or not anyone is `living`.
+The report says instead, "The 301 placements in A and B are too many for one test to separate." That
+goes only by the count. So a test that would narrow them down isn't named, and with 300 or fewer, one
+can still be suggested that's seldom right.
+
 ## Letting it propose the placements
 
 With `place anywhere` instead of its `place` lines, examples/hales.txt gives a report that begins:
@@ -173,7 +178,7 @@ larger and so raise its chance.
 A group gets a row if it has 1% or more, is one of the two likeliest, or holds a placement that you
 wrote. The others are only counted, and so are rejected proposals. The ranges and the notes below
 the tables cover only the rows. A new test can split a group, so it's chosen to separate all of the
-leaders' placements, even when one group is far ahead.
+leaders' placements, up to 300, even when one group is far ahead.
 
 ## Leaving out an amount that you doubt
 
@@ -220,9 +225,18 @@ times as long.
 | examples/five_generations.txt, with 150 people, 12 tested and 40 placements | 1,000,000 | 7 s | 9 MB |
 | 5,000 people, with 50 tested and 100 placements | 200,000 | 8 s | 38 MB |
 
-With `place anywhere`, only the first placement of each group is simulated, and then the leaders'
-others if there's a relative to ask. So the time depends on the number of groups. These are from a
-machine that runs the second tree above in 2 s, and are for 200,000 trials.
+The time has three parts:
+- **Checking the years** takes the number of placements times the number of people. With
+  `place anywhere` both grow with the tree, so twice the people take about four times as long.
+- **Ranking** takes the trials times the groups times the tested relatives, since only the first
+  placement of each group is simulated. It's much slower if the tree is intermarried.
+- **Choosing the next test** depends on the leaders' placements, and not on their groups. Each one
+  that isn't first in its group takes as long as ranking another group. Then every one runs up to
+  4,000 trials again for each `living` relative who may help. All of that is skipped if nobody
+  untested is `living`, or the leaders hold more than 300 placements.
+
+These times with `place anywhere` are from a machine that runs the second tree above in 2 s, and are
+for 200,000 trials.
 
 | Tree | Placements | Groups | Time | Memory |
 |-|-|-|-|-|
@@ -230,6 +244,9 @@ machine that runs the second tree above in 2 s, and are for 200,000 trials.
 | 150 people in five generations who marry each other at random, with 12 tested | 1,044 | 937 | 21 s | 130 MB |
 | 150 people in eight generations who all descend from one couple on both sides, with 12 tested | 1,068 | 1,059 | 107 s | 230 MB |
 | 5,000 people, with 50 tested | 20,000 | 1,487 | 37 s | 300 MB |
+| 1,500 people, with 1 tested and 4,357 leading placements, whether 464 or none are `living` | 6,000 | 56 | 0.4 s | 8 MB |
+| 301 people, with 1 tested, 300 leading placements and nobody `living` | 1,204 | 4 | 0.02 s | 4 MB |
+| The same, with 299 `living` | 1,204 | 4 | 3 s | 46 MB |
 
 ## What's proved, and what's tested
 
@@ -264,7 +281,9 @@ Proved:
 - **The next test.** The relative who is chosen is marked as living and hasn't tested, and so isn't
   someone whose amount is left out. That anyone is chosen, that their test would help and that it's
   the best one are only tested. A placement is called far ahead, with no test suggested, just when
-  several groups are ranked and it has over 99%, no tie and a group to itself.
+  several groups are ranked and it has over 99%, no tie and a group to itself. Otherwise, the leaders
+  are called too many just when they hold over 300 placements, whoever is living, and then no more
+  trials are run. Finding the leaders is only tested.
 - **Leaving amounts out.** The names are accepted just when each is that of someone with an amount,
   and some amount is left. Those people lose their amounts, and nothing else in the tree changes.
   What the amounts were makes no difference to the tree or the placements that are left. Leaving
@@ -296,6 +315,7 @@ Only tested:
   each.
 - With `--without`, the report is that of the file with those amounts deleted, apart from the line
   under the title and never suggesting those people.
+- The line that says a relative could be the match's child is printed just when the rule above says.
 - The file format, the chances, the expected ranges and the rest of the report, which is the same on
   one core as on several.
 

@@ -22,8 +22,12 @@ pub data Standing {
 // A chance above this is shown as ">99%".
 pub const nearly_certain = 0.99
 
+// One test can't separate more placements than this, and each of them takes time to simulate.
+const max_to_separate = 300
+
 pub type NextTest =
   | far_ahead(Size)  // this placement is, so no test is needed
+  | too_many(leaders: List<Group>)
   | separate(leaders: List<Group>, advice: Advice)
 
 pub data Analysis {
@@ -236,12 +240,12 @@ fn test_to_separate(
   seed: Int,
   trials: TrialCount,
 ) -> NextTest {
-  // Past 300 placements, nobody is suggested and no more trials are run, whoever is living.
-  claim if leading.sum(standing => 1 + standing.group.others.size) > 300 {
-    result is not :separate(_, _) and fit.measure never called and next_test.advise never called
-  }
+  // Over 300 placements are too many, whoever is living, and then no more trials are run.
+  claim (result is :too_many(_)) == (leading.sum(standing => 1 + standing.group.others.size) > 300)
+  claim if result is :too_many(_) { fit.measure never called and next_test.advise never called }
 
   separated = leading.map(standing => standing.group)
+  if separated.sum(group => group.size()) > max_to_separate { return :too_many(separated) }
   if not given.people.any(person => next_test.is_candidate(person)) {
     return :separate(separated, :nobody_to_ask)
   }

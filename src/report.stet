@@ -180,9 +180,13 @@ fn possible_children_text(given: Puzzle) -> Text {
   text
 }
 
+// Returns how many placements the leaders hold, and their letters.
+fn count_and_labels(letters: [Size?], leading: [Group]) -> (Int, Text) {
+  (leading.sum(group => group.size()), labels(letters, leading.map(group => group.first)))
+}
+
 fn advice_text(given: Puzzle, letters: [Size?], leading: [Group], advice: Advice) -> Text {
-  count = leading.sum(group => group.size())
-  named = labels(letters, leading.map(group => group.first))
+  (count, named) = count_and_labels(letters, leading)
   leaders = if count > leading.size { "the {count} placements in {named}" } else { named }
   match advice {
     :ask(id, accuracy) => "Test {given.people[id].name} next, to separate {leaders}.\n"
@@ -198,6 +202,10 @@ fn next_test_text(given: Puzzle, letters: [Size?], next: NextTest) -> Text {
   match next {
     :far_ahead(placement) =>
       "{label(letters, placement)} is far ahead of the other placements, so no test is suggested.\n"
+    :too_many(leading) => {
+      (count, named) = count_and_labels(letters, leading)
+      "The {count} placements in {named} are too many for one test to separate.\n"
+    }
     :separate(leading, advice) => advice_text(given, letters, leading, advice)
   }
 }
