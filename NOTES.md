@@ -2,8 +2,8 @@
 
 ## Open questions about the spec
 - Does a tested person's descendant "add to the known amounts" if only the spread of their result
-  depends on the leader, and not its average? It's taken as a repeat, since the best such test that
-  was measured is right 56% of the time, and a leader that fits poorly would make it look far better.
+  depends on the leader, and not its average? It's taken as a repeat. The plain examples that were
+  measured are right 53% to 56% of the time, and a leader that fits poorly makes them look far better.
 
 ## Rules that must always hold
 1. Each child takes exactly one copy from each parent at every position.

@@ -308,7 +308,7 @@ Only tested:
 - Other results never weaken what an unrelated relative's amount says against a placement.
 - A relative who could only repeat a known result isn't suggested, and a tested person's descendant
   who can add to the known amounts is. On drawn trees where the one tested person is the match's
-  parent or child, nobody is overlooked whose test is right 60% of the time.
+  parent or child, nobody is overlooked whose test is right 60% of the time or more.
 - The list of proposals and the groups match plain models, on drawn trees of nine people. On such
   trees, a group's placements also give the same averages and spreads in simulated trials.
 - The groups' ranks, ties and ranges are those of a file that writes out the first placement of
