@@ -1,10 +1,5 @@
 # Notes
 
-## Open questions about the spec
-- Does a tested person's descendant "add to the known amounts" if only the spread of their result
-  depends on the leader, and not its average? It's taken as a repeat. The plain examples that were
-  measured are right 53% to 56% of the time, and a leader that fits poorly makes them look far better.
-
 ## Rules that must always hold
 1. Each child takes exactly one copy from each parent at every position.
 2. The shared totals match the plain version's for the same seed.
@@ -94,6 +89,8 @@
   who shares 0 cM, and each takes a difference of five standard errors. The first is judged on 4,000
   drawn positions. In the second, repeating could explain as much as the two leaders' closest trials
   differ in all of the known amounts together.
+- A result that differs between the leaders only in its spread, and not in its average, counts as a
+  repeat.
 - In these other rules, someone whose amount is left out counts as untested. So their child can be
   suggested, and with `place anywhere` the list can be shorter, with fewer rejected proposals to count.
 - Where the report would have suggested someone whose amount is left out, it names the best of the
