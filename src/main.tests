@@ -193,6 +193,16 @@ test "a mistake in the file exits with 1" with scenarios {
   }
 }
 
+test "two men can't be a child's parents" with scenarios {
+  with_tool(() => {
+    lines = "man Abe, shares 900; man Ben; woman Ann, child of Abe and Ben; match Robin; place child of Abe"
+    expect run_on(lines) == CommandResult {
+      exit_code: 1,
+      stderr: "cousin: line 3: a child's DNA comes from one woman and one man\n",
+    }
+  })
+}
+
 test "a '#' in a name is refused, and doesn't lose the amount after it" with scenarios {
   with_tool(() => {
     refused = run_on(hales.utf8_lossy().replace("man Max,", "man Max #2,"))

@@ -300,3 +300,29 @@ No placement is left to rank.
 Ben shares enough to be Robin's child, which only 'place as' can try.
 Cat shares enough to be Robin's child, which only 'place as' can try.
 END
+
+# It isn't said once a written placement tries the parent.
+"$PROGRAM" - --year 2027 --seed 7 --trials 10001 > out <<'END'
+man Abe, born 1920
+man Ben, born 1950, child of Abe, shares 3480
+match Robin
+place anywhere
+place as Abe
+END
+
+diff - out <<'END'
+Where Robin fits (10,001 trials, seed 7)
+Placements: 9. Rejected by birth years: 0. Groups: 9.
+
+Rank  Chance     Placement
+   1     50%  A  as Abe        tied with B
+   1     50%  B  child of Ben  tied with A
+Groups not shown: 7, with <1% between them.
+The trials can't separate placements that are tied.
+
+To see whose test would separate A and B, mark untested relatives as 'living'.
+
+Expected cM: the median, and the range of 99% of the trials
+Relative  Shares  A     B
+Ben         3480  3538  3538
+END

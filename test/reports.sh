@@ -200,3 +200,112 @@ Expected cM: the median, and the range of 99% of the trials
 Relative  Shares  A     B
 Mum         3538  3538  3538
 END
+
+# A lone placement shows >99%, however badly it fits.
+"$PROGRAM" - --year 2027 > out <<'END'
+woman Eve, born 1950, shares 850
+man Kit, child of Eve, living
+man Zed
+match Robin, born 1985
+place child of Zed
+END
+
+diff - out <<'END'
+Where Robin fits (200,000 trials, seed 1)
+
+Rank  Chance     Placement
+   1    >99%  A  child of Zed
+No placement explains every amount, so the right one may not be listed.
+
+Expected cM: the median, and the range of 99% of the trials
+Relative  Shares  A
+Eve          850  0 *
+* The shared amount is well outside this range.
+END
+
+# A parent whose sex isn't given has a mother's limits only beside a man.
+"$PROGRAM" - --year 2027 > out <<'END'
+woman Ada, born 1900
+man Al
+person Pat, born 1900
+man Cy, child of Al and Pat, shares 1750
+match Robin, born 1985
+place child of Pat
+place child of Al and Pat
+place as Ada
+place child of Al
+END
+
+diff - out <<'END'
+Where Robin fits (200,000 trials, seed 1)
+
+Rejected by birth years
+B  child of Al and Pat
+   a parent of Robin would be born in 1925 or later, but Pat was born in 1900
+C  as Ada
+   Robin was born in 1985, but Ada was born in 1900
+
+Rank  Chance     Placement
+   1     50%  A  child of Pat  tied with D
+   1     50%  D  child of Al   tied with A
+The trials can't separate placements that are tied.
+
+To see whose test would separate A and D, mark untested relatives as 'living'.
+
+Expected cM: the median, and the range of 99% of the trials
+Relative  Shares  A                 D
+Cy          1750  1750 (1268-2226)  1750 (1270-2228)
+END
+
+# Without `place anywhere`, a placement that's written twice counts twice.
+"$PROGRAM" - --year 2027 > out <<'END'
+man Abe
+man Ben, child of Abe, shares 600
+match Robin
+place grandchild of Abe
+place great-grandchild of Abe
+place grandchild of Abe
+END
+
+diff - out <<'END'
+Where Robin fits (200,000 trials, seed 1)
+
+Rank  Chance     Placement
+   1     43%  B  great-grandchild of Abe
+   2     29%  C  grandchild of Abe        tied with A
+   2     28%  A  grandchild of Abe        tied with C
+The trials can't separate placements that are tied.
+
+To see whose test would separate A, B and C, mark untested relatives as 'living'.
+
+Expected cM: the median, and the range of 99% of the trials
+Relative  Shares  B              C               A
+Ben          600  419 (149-786)  861 (459-1331)  862 (456-1334)
+END
+
+# A tested person's child would only repeat her amount.
+"$PROGRAM" - --year 2027 > out <<'END'
+woman Ada
+man Bert
+woman Cora, child of Ada and Bert
+man Dan, child of Ada and Bert
+woman Eve, child of Cora, shares 620
+man Kit, child of Eve, living
+match Robin
+place child of Dan
+place grandchild of Ada
+END
+
+diff - out <<'END'
+Where Robin fits (200,000 trials, seed 1)
+
+Rank  Chance     Placement
+   1     53%  B  grandchild of Ada
+   2     47%  A  child of Dan
+
+No living relative's test would clearly separate A and B.
+
+Expected cM: the median, and the range of 99% of the trials
+Relative  Shares  B              A
+Eve          620  420 (149-785)  850 (500-1252)
+END

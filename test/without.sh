@@ -151,6 +151,54 @@ Relative  Shares  A               B
 Ben          840  861 (456-1331)  420 (149-785)
 END
 
+# Dot's would be the best test, but she has tested. Her child can still be suggested.
+cat > dot.txt <<'END'
+man Abe
+man Ben, child of Abe, shares 850
+woman Cat, child of Abe
+woman Dot, child of Cat, living, shares 1700
+man Eli, child of Dot, living
+match Robin
+place child of Cat
+place grandchild of Abe
+END
+
+"$PROGRAM" dot.txt --year 2027 --without Dot > out
+diff - out <<'END'
+Where Robin fits (200,000 trials, seed 1)
+Left out: Dot.
+
+Rank  Chance     Placement
+   1     50%  B  grandchild of Abe  tied with A
+   1     50%  A  child of Cat       tied with B
+The trials can't separate placements that are tied.
+
+Test Eli next, to separate A and B.
+That result would point to the right one >99% of the time, against 50% for a guess.
+
+Expected cM: the median, and the range of 99% of the trials
+Relative  Shares  B               A
+Ben          850  861 (456-1331)  860 (457-1333)
+END
+
+# With no child, there's nobody left to ask.
+grep -v Eli dot.txt | "$PROGRAM" - --year 2027 --without Dot > out
+diff - out <<'END'
+Where Robin fits (200,000 trials, seed 1)
+Left out: Dot.
+
+Rank  Chance     Placement
+   1     50%  A  child of Cat       tied with B
+   1     50%  B  grandchild of Abe  tied with A
+The trials can't separate placements that are tied.
+
+To see whose test would separate A and B, mark untested relatives as 'living'.
+
+Expected cM: the median, and the range of 99% of the trials
+Relative  Shares  A               B
+Ben          850  861 (456-1331)  861 (455-1332)
+END
+
 is_refused 2 Zed "$hales" --year 2027 --without Max --without Zed
 is_refused 2 Hal "$hales" --year 2027 --without Hal
 is_refused 2 --without abe.txt --year 2027 --without Ben --without Dot --without Eli --without Flo
