@@ -1,7 +1,5 @@
-import ./helpers { DrawnTree, tree_text }
+import ./helpers { DrawnTree, puzzle_in, tree_text }
 import ./histogram
-import ./leave_out
-import ./parse
 import ./plain
 import ./report
 
@@ -19,7 +17,7 @@ const family = """
 
 // Returns each placement and its rank, by rank and then in the puzzle's order.
 fn ranking(text: Str, seed: Int = 1, trials: TrialCount = 16_000) -> List<(Int, Int)> {
-  standings = analyze(parse.puzzle_from(text), seed, trials, this_year).standings
+  standings = analyze(puzzle_in(text), seed, trials, this_year).standings
   standings.map(each => (Int(each.group.first), each.rank)).sorted_by(((at, rank)) => (rank, at))
 }
 
@@ -35,14 +33,14 @@ test "a hopeless placement doesn't tie with the leader, even after few trials" {
 }
 
 test "the best fit is still rejected if its years are impossible" {
-  given = parse.puzzle_from(family + "place grandchild of Eve\nplace child of Cora")
+  given = puzzle_in(family + "place grandchild of Eve\nplace child of Cora")
   analysis = analyze(given, 1, 100, this_year)
   expect analysis.rejections.map(each => each.placement) == [0]
   expect analysis.standings.map(each => (each.group.first, each.rank, each.chance)) == [(1, 1, 1.0)]
 }
 
 test "a tie names placements by their position in the file, counting rejected ones" {
-  given = parse.puzzle_from(family + "place child of Eve\nplace child of Dan\nplace child of Dan")
+  given = puzzle_in(family + "place child of Eve\nplace child of Dan\nplace child of Dan")
   ties = analyze(given, 1, 100, this_year).standings.map(each => (each.group.first, each.tied_with))
   expect ties.sorted() == [(1, [2]), (2, [1])]
 }
@@ -95,14 +93,14 @@ test "a match who was simulated at one placement is found there" {
   tree = "woman A\nman B\nman C, child of A and B\nman D, child of A and B\nman E, child of A\n"
     + "man F, child of C, shares F_\nman G, child of D, shares G_\nman H, child of E, shares H_\n"
     + "match M\nplace child of C\nplace child of D\nplace child of E\nplace grandchild of A and B"
-  blank = parse.puzzle_from(tree.replace("F_", "0").replace("G_", "0").replace("H_", "0"))
+  blank = puzzle_in(tree.replace("F_", "0").replace("G_", "0").replace("H_", "0"))
   truth = each(0..4)
   (people, matches) = blank.with_matches([blank.placements[truth].position])
   cm = plain.totals(people, [(matches[0], 5), (matches[0], 6), (matches[0], 7)], 99, each(0, 1, 2))
 
   text = tree.replace("F_", "{cm[0]}").replace("G_", "{cm[1]}").replace("H_", "{cm[2]}")
   [first, second, ..] =
-    analyze(parse.puzzle_from(text), 1, 16_000, this_year).standings else panic("too few")
+    analyze(puzzle_in(text), 1, 16_000, this_year).standings else panic("too few")
   expect first.group.first == truth and first.chance > 0.99
 
   // After a freak inheritance, so few trials come close that a tie is the honest answer.
@@ -127,7 +125,7 @@ const two_uncles = """
 
 // Asks even if one placement is far ahead, so that no test of whom to suggest passes for nothing.
 fn advice_for(text: Str, seed: Int = 1, without: [Text] = []) -> Text {
-  given = leave_out.amounts_of(without, parse.puzzle_from(text))
+  given = puzzle_in(text, without)
   found = analyze(given, seed, 4000, this_year)
   reported = found.next_test else return "none"
   (_, possible) = split_by_years(given, this_year)
@@ -245,7 +243,7 @@ test "a tested person's child or parent is suggested if they can tell more" {
       + "place grandchild of A; place child of B",
   )
 
-  expect advice_for(lines.replace("; ", "\n") + "\nmatch M") == "Pat"
+  expect advice_for("{lines}; match M") == "Pat"
 }
 
 const two_sisters = "man Abe; woman Eve; woman Mum, child of Abe and Eve; "
@@ -255,12 +253,12 @@ test "a sibling's child can tell a full sibling from a three-quarter one" {
   lines = two_sisters
     + "woman Sis, child of Dad and Mum, shares 2430; match M; "
     + "man Kit, child of Sis, living; place child of Dad and Mum; place child of Dad and Aunt"
-  expect advice_for(lines.replace("; ", "\n")) == "Kit"
+  expect advice_for(lines) == "Kit"
 }
 
 // Kit is put where the `?` is, with the parents that follow it.
 fn advice_with_kit(lines: Str) -> Text {
-  advice_for(lines.replace("?", "man Kit, living, child of ").replace("; ", "\n") + "\nmatch M")
+  advice_for(lines.replace("?", "man Kit, living, child of ") + "; match M")
 }
 
 test "a tested person's descendant is suggested, whichever way they can add to what's known" {
@@ -343,7 +341,7 @@ test "a report has the one line just when it shows >99% with no tie, and otherwi
     if drawn is some(shift) { text += "place {places[(at + shift) % 4]}\n" }
   }
 
-  given = parse.puzzle_from(text)
+  given = puzzle_in(text)
   printed = report.text_of(given, analyze(given, 1, 1000, this_year), 1, 1000)
   parts = printed.split_text("\n\n").list()
   rows = parts[2].lines().filter(line => line.starts_with(" "))
@@ -415,7 +413,7 @@ test "the printed ranks and ties follow from the margins" (drawn: [(u8, u8); 5])
     closest: [],
   })
 
-  given = parse.puzzle_from(family + "place as Dan\n".repeat(27))
+  given = puzzle_in(family + "place as Dan\n".repeat(27))
   standings = standings_of(placements.map(first => Group { first }), fits)
   found = Analysis { rejections: [], standings }
   rows = report.text_of(given, found, 1, 32).lines()[3..8].map(line => line.words().list())
@@ -433,7 +431,7 @@ test "the printed ranks and ties follow from the margins" (drawn: [(u8, u8); 5])
 
 // Ada died too soon to be Robin's mother, but Robin can still be her grandchild.
 test "a placement that the years rule out isn't in its look-alikes' group" {
-  given = parse.puzzle_from(
+  given = puzzle_in(
     "man Dan, shares 1750\nwoman Ada, died 1970, child of Dan\nman Gus, child of Dan\n"
       + "match Robin, born 1982\nplace child of Ada\nplace anywhere"
   )
@@ -459,13 +457,13 @@ test "groups rank as their first placements would alone, with a chance for each 
 ) {
   set_time_limit(120s)
   tree = dated_tree(drawn, born)
-  given = parse.puzzle_from(tree + "place child of P8\nplace anywhere")
+  given = puzzle_in(tree + "place child of P8\nplace anywhere")
   found = analyze(given, seed, 64, this_year).standings
   firsts = found.map(each => each.group.first).sorted()
   if firsts.is_empty() { return }
 
   lines = firsts.map(at => "place {given.placements[at].description}\n").join("")
-  alone = analyze(parse.puzzle_from(tree + lines), seed, 64, this_year).standings
+  alone = analyze(puzzle_in(tree + lines), seed, 64, this_year).standings
   pairs = alone.map(own => {
     (own, found.first_where(each => each.group.first == firsts[own.group.first]) else panic("lost"))
   })
@@ -503,7 +501,7 @@ test "a group gets a row if it has 1%, is one of the two likeliest or holds a wr
     ([0.99, 0.001, 0.001, 0.008], [3, 0]),
   )
 
-  given = parse.puzzle_from(family + "place anywhere\nplace as Dan")
+  given = puzzle_in(family + "place anywhere\nplace as Dan")
   standings = List.filled_by(4, at => standing_of(3 - at, [1, 1, 5, 1][at], 1 + at, chances[at]))
   (shown, hidden) = split_by_row(given, standings)
   expect shown.map(each => each.group.first) == expected
@@ -519,7 +517,7 @@ test "the notes on `*` and on ties cover only the rows shown" {
   }
 
   (standings[2].tied_with, standings[3].tied_with) = ([3], [2])
-  given = parse.puzzle_from(family + "place anywhere")
+  given = puzzle_in(family + "place anywhere")
   printed = report.text_of(given, Analysis { rejections: [], standings }, 1, 32)
   expect printed.contains("\nGroups not shown: 2, with 1% between them.\n")
   expect printed.contains("No placement explains every amount") == (shown_cm == 0)
@@ -541,7 +539,7 @@ fn letter_at(at: Int) -> Text {
 test "the short report accounts for every placement, group and tie" (drawn: DrawnTree, born: u8) {
   set_time_limit(120s)
   places = "place child of P0\nplace anywhere\nplace child of P4"
-  given = parse.puzzle_from(dated_tree(drawn, born) + places)
+  given = puzzle_in(dated_tree(drawn, born) + places)
   names = given.placements.map(each => each.description)
   found = analyze(given, 1, 64, this_year)
   printed = report.text_of(given, found, 1, 64)
@@ -587,7 +585,7 @@ test "the leaders are rows, by their groups' chances, and one that's far ahead l
     ([(2, 1, 1.0)], [0]),
   )
 
-  given = parse.puzzle_from(family + "place anywhere")
+  given = puzzle_in(family + "place anywhere")
   standings =
     List.filled_by(drawn.size, at => standing_of(at, drawn[at].0, drawn[at].1, drawn[at].2))
   expect groups_to_separate(given, standings).map(each => each.group.first) == expected
@@ -622,7 +620,7 @@ test "a relative who is related to all of a group in the same way can't split it
 
 // Hal's result would show whether he's the father, and leave a guess between the other two.
 test "a test's worth is for all of the leaders' placements, taken as equally likely" {
-  given = parse.puzzle_from(one_group.replace("man Hal,", "man Hal, living,"))
+  given = puzzle_in(one_group.replace("man Hal,", "man Hal, living,"))
   printed = report.text_of(given, analyze(given, 1, 16_000, this_year), 1, 16_000)
   advice = printed.split_text("\n\n").list()[2].lines()
   expect advice[0] == "Test Hal next, to separate the 3 placements in A."
@@ -634,7 +632,7 @@ test "a test's worth is for all of the leaders' placements, taken as equally lik
 test "past 300 leading placements, the report counts them, whoever is living" {
   set_time_limit(120s)
   text = two_uncles + "man Son, child of Dan{each("", ", living")}\n"
-  given = parse.puzzle_from(text + "place child of Dan\n".repeat(299))
+  given = puzzle_in(text + "place child of Dan\n".repeat(299))
   found = analyze(given, 1, 32, this_year)
   letters = List.filled_by(300, at => letter_at(at)).join(", ")
   expect report.text_of(given, found, 1, 32).split_text("\n\n").list()[2]

@@ -1,8 +1,8 @@
-import ./parse
+import ./helpers { puzzle_in }
 
-// The lines are separated by semicolons, and the last is the placement.
+// The last of the lines is the placement.
 fn conflict_in(lines: Str, this_year: Year = 9999) -> Text? {
-  given = parse.puzzle_from("person Tester, shares 0\n" + lines.replace("; ", "\n"))
+  given = puzzle_in("person Tester, shares 0; {lines}")
   expect tree_conflict(given.people, this_year) is none
   placement_conflict(given, given.placements[0].position, this_year)
 }
@@ -114,7 +114,7 @@ test "the tree's own years can't be after this year, even those that aren't give
     ),
   )
 
-  people = parse.puzzle_from("{lines}, shares 0\nmatch M\nplace child of A").people
+  people = puzzle_in("{lines}, shares 0\nmatch M\nplace child of A").people
   expect tree_conflict(people, 2043) == reason
   expect tree_conflict(people, 2044) is none
 }
@@ -136,7 +136,7 @@ test "a placement is refused just when no year works for the person in between" 
 ) {
   (born, died) = (1800 + Int(grandmother_born), 1800 + Int(grandmother_born) + grandmother_lived)
   (last, child) = (1850 + Int(father_died), 1850 + Int(match_born))
-  given = parse.puzzle_from(
+  given = puzzle_in(
     "woman G, born {born}, died {died}, shares 0\nman F, died {last}, child of G\n"
       + "match M, born {child}\nplace child of F"
   )

@@ -1,5 +1,4 @@
-import ./helpers { family_of, first_trials, simulated }
-import ./parse
+import ./helpers { family_of, first_trials, puzzle_in, self_and_ancestors, simulated }
 import ./plain
 
 const cousins = """
@@ -15,13 +14,13 @@ const cousins = """
   """
 
 fn fits_for(text: Str, seed: Int, trials: TrialCount) -> List<Fit> {
-  given = parse.puzzle_from(text)
+  given = puzzle_in(text)
   (family, matches) = given.with_matches(given.placements.map(placement => placement.position))
   measure(family, matches, given.testers(), seed, trials)
 }
 
 test "the fits follow from the plain version's totals" {
-  given = parse.puzzle_from(cousins)
+  given = puzzle_in(cousins)
   (family, _) = given.with_matches(given.placements.map(placement => placement.position))
   pairs: List<Pair> = [(6, 4), (6, 5), (8, 4), (8, 5)]
   rows = List.filled_by(288, trial => plain.totals(family, pairs, 5, u32(trial)))
@@ -50,7 +49,7 @@ test "the fits follow from the plain version's totals" {
 test "each trial is counted once, across jobs and rounds" {
   text = "woman A\nman B, child of A, shares 1700\nmatch M\nplace child of A"
   trials = 8480  // several rounds and a part of one, with the same number in each group
-  (family, _) = parse.puzzle_from(text).with_matches([:below([0, none], 0)])
+  (family, _) = puzzle_in(text).with_matches([:below([0, none], 0)])
   totals = simulated(family, [(2, 1)], 3, first_trials(trials))[0]
   average =
     totals.sum(cm => (-(F64(cm).sqrt() - F64(1700).sqrt()).powi(2) / 2.0).exp()) / F64(trials)
@@ -116,15 +115,6 @@ fn Drawn.matches(self) -> List<PersonId> { List.filled_by(4, at => 4 * at + @fir
 fn Drawn.testers(self) -> List<Tester> {
   all = List.filled_by(16, id => Tester { id, shares: F64((Int(@amounts[id]) + id) % 64) })
   all.filter(tester => not @matches().has(tester.id))
-}
-
-fn self_and_ancestors(family: Pedigree, id: PersonId) -> Set<PersonId> {
-  var found = Set.of([id])
-  for parent in family.parents[id] {
-    if parent is some(above) { found.add_all(self_and_ancestors(family, above)) }
-  }
-
-  found
 }
 
 fn are_unrelated(family: Pedigree, a: PersonId, b: PersonId) -> Bool {

@@ -1,14 +1,13 @@
-import ./helpers { DrawnTree, first_trials, simulated, tree_text }
-import ./parse
+import ./helpers { DrawnTree, first_trials, puzzle_in, simulated, tree_text }
 import ./pedigree { Pair }
 
 fn all_grouped(given: Puzzle) -> List<List<Size>> {
   among(given, List.filled_by(given.placements.size, at => Size(at))).map(each => each.placements())
 }
 
-// The lines are separated by semicolons. Returns the group that the first `place` line starts.
+// Returns the group that the first `place` line starts.
 fn first_group(lines: Str) -> List<Text> {
-  given = parse.puzzle_from("match M\nplace anywhere\n" + lines.replace("; ", "\n"))
+  given = puzzle_in("match M; place anywhere; {lines}")
   all_grouped(given)[0].map(at => given.placements[at].description)
 }
 
@@ -43,14 +42,14 @@ test "a placement stands alone if it's unrelated, or related through two separat
 }
 
 test "without 'place anywhere', every placement stands alone" {
-  given = parse.puzzle_from("match M\nman A, shares 9\n" + "place child of A\n".repeat(2))
+  given = puzzle_in("match M\nman A, shares 9\n" + "place child of A\n".repeat(2))
   expect all_grouped(given) == [[0], [1]]
 }
 
 // Has every kind of placement, including some that are never proposed.
 fn drawn_puzzle(drawn: DrawnTree, couples: [(u8, u8)]) -> Puzzle {
   var text = tree_text(drawn) + "place anywhere\n"
-  for person in parse.puzzle_from(text).people {
+  for person in puzzle_in(text).people {
     if person.shares is none { text += "place as {person.name}\n" }
     text += "place child of {person.name}\n"
   }
@@ -59,7 +58,7 @@ fn drawn_puzzle(drawn: DrawnTree, couples: [(u8, u8)]) -> Puzzle {
     if a % 9 != b % 9 { text += "place child of P{a % 9} and P{b % 9}\n" }
   }
 
-  parse.puzzle_from(text)
+  puzzle_in(text)
 }
 
 fn leads_to_a_test(people: [puzzle.Person], id: Size) -> Bool {

@@ -1,10 +1,30 @@
-import ./pedigree { Pair, Parents, Pedigree }
+import ./leave_out
+import ./parse
+import ./pedigree { Pair, Parents, Pedigree, PersonId }
+import ./puzzle { Puzzle }
 import ./walk { Simulator, Trial }
+
+// A test may write "; " between a file's lines.
+pub fn file_of(lines: Str) -> Text { lines.replace("; ", "\n") }
+
+// Returns the puzzle that the command would answer, with these people's amounts left out.
+pub fn puzzle_in(lines: Str, without: [Text] = []) -> Puzzle {
+  leave_out.amounts_of(without, parse.puzzle_from(file_of(lines)))
+}
 
 pub fn family_of(all: [Parents]) -> Pedigree {
   var family = Pedigree()
   for parents in all { _ = family.add(parents) }
   family
+}
+
+pub fn self_and_ancestors(family: Pedigree, id: PersonId) -> Set<PersonId> {
+  var found = Set.of([id])
+  for parent in family.parents[id] {
+    if parent is some(above) { found.add_all(self_and_ancestors(family, above)) }
+  }
+
+  found
 }
 
 // One couple, and eleven generations of 20 descendants who only marry each other.

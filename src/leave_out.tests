@@ -1,12 +1,10 @@
 import ./births
-import ./helpers { DrawnTree, tree_text }
+import ./helpers { DrawnTree, puzzle_in, tree_text }
 import ./parse
 
-// The lines are separated by semicolons.
-fn puzzle_in(lines: Str) -> Puzzle { parse.puzzle_from("match M\n" + lines.replace("; ", "\n")) }
-
 const family = "man Abe; man Ben, child of Abe, shares 840; woman Dot, child of Abe, shares 0; "
-  + "woman Ivy Ross, born 1950, died 2020, child of Abe, shares 905; place child of Abe"
+  + "woman Ivy Ross, born 1950, died 2020, child of Abe, shares 905; "
+  + "match M; place child of Abe"
 
 test "a person loses their amount, and keeps their dates and family" {
   given = puzzle_in(family)
@@ -39,8 +37,8 @@ test "an amount has to be left, even if it's 0 cM" {
 }
 
 test "nothing is proposed for an amount that's left out, but a written placement stays" {
-  given = puzzle_in("man A, shares 9; man B, shares 9; place anywhere; place grandchild of A")
-  expect amounts_of(["A"], given).placements.map(each => each.description) == [
+  lines = "man A, shares 9; man B, shares 9; match M; place anywhere; place grandchild of A"
+  expect puzzle_in(lines, without: ["A"]).placements.map(each => each.description) == [
     "grandchild of A",
     "child of B",
     "grandchild of B",
@@ -57,7 +55,7 @@ test "with no names, the puzzle is as it was" (drawn: DrawnTree) {
 
 test "the birth years allow the same placements, and give the same reasons" {
   given = puzzle_in(
-    "woman Ada, born 1900, died 1930, shares 9; man Bo, born 2010, shares 9; place anywhere"
+    "woman Ada, born 1900, died 1930, shares 9; man Bo, born 2010, shares 9; match M; place anywhere"
   )
 
   left = amounts_of([each("Ada", "Bo")], given)

@@ -1,7 +1,7 @@
 // These tests run the real main on a simulated machine.
 import time
 import server/scenarios { CommandResult, move_clock, run_command }
-import ./helpers { DrawnTree, tree_text }
+import ./helpers { DrawnTree, file_of, tree_text }
 
 const hales: [u8] = embed "../examples/hales.txt"
 
@@ -12,9 +12,8 @@ fn with_tool(scene: fn()) {
   scenarios.run(main, autostart: false, files: [("hales.txt", hales.utf8_lossy())], scene)
 }
 
-// The lines are separated by semicolons.
 fn run_on(lines: Str, options: Str = "") -> CommandResult {
-  run_command("- --trials 4000 {options}", input: lines.replace("; ", "\n"))
+  run_command("- --trials 4000 {options}", input: file_of(lines))
 }
 
 test "prints the example's report" with scenarios {

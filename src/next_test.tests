@@ -1,5 +1,4 @@
-import ./helpers { DrawnTree, first_trials, tree_text }
-import ./parse
+import ./helpers { DrawnTree, first_trials, puzzle_in, tree_text }
 import ./puzzle { Position }
 
 fn count_bins(totals: [u16]) -> Halves {
@@ -27,7 +26,7 @@ test "where nobody can get credit for repeating, no relative whose test would he
 ) {
   set_time_limit(120s)
   tested = 2 + Int(picks[0] % 4)
-  var given = parse.puzzle_from(tree_text(drawn) + "person P9, child of P{tested}\nplace as P9")
+  var given = puzzle_in(tree_text(drawn) + "person P9, child of P{tested}\nplace as P9")
   for id, edit person in given.people {
     person.shares = if id == tested { 3538.0 } else { none }
   }

@@ -1,17 +1,8 @@
+import ./helpers { family_of }
+
 // 0 and 1 are the grandparents, 2 and 3 their children, 4 and 5 cousins, and 6 is 5's child.
 fn cousins() -> Pedigree {
-  var family = Pedigree()
-  all: List<pedigree.Parents> = [
-    [none, none],
-    [none, none],
-    [0, 1],
-    [0, 1],
-    [2, none],
-    [none, 3],
-    [5, none],
-  ]
-  for parents in all { _ = family.add(parents) }
-  family
+  family_of([[none, none], [none, none], [0, 1], [0, 1], [2, none], [none, 3], [5, none]])
 }
 
 test "first cousins need four meioses above them, and their own two" {

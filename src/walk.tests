@@ -1,6 +1,5 @@
 import sim
-import ./helpers { family_of, first_trials, intermarried, simulated }
-import ./parse
+import ./helpers { family_of, first_trials, intermarried, puzzle_in, simulated }
 import ./pedigree { Parents, PersonId }
 import ./plain
 
@@ -102,7 +101,7 @@ test "cousins who keep marrying give the plain version's totals" {
 }
 
 test "a tree of 150 people gives the plain version's totals for all 40 placements" {
-  given = parse.puzzle_from(five_generations.utf8_lossy())
+  given = puzzle_in(five_generations.utf8_lossy())
   (family, matches) = given.with_matches(given.placements.map(placement => placement.position))
   pairs: List<Pair> = matches.flat_map(id => given.testers().map(tester => (id, tester.id)))
   expect_plain_totals(family, pairs, 1, [0, 999_999, u32.max_value()])
