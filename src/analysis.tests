@@ -1,19 +1,12 @@
-import ./helpers { DrawnTree, puzzle_in, tree_text }
+import ./families { eves_family }
+import ./fit { Fit }
+import ./helpers { DrawnTree, puzzle_in, standing_of, tree_text }
 import ./histogram
+import ./likelihood { Estimate }
 import ./plain
 import ./report
 
 const this_year = 2027
-
-const family = """
-  woman Ada, born 1900
-  man Bert, born 1900
-  woman Cora, born 1925, child of Ada and Bert
-  man Dan, born 1928, child of Ada and Bert
-  woman Eve, born 1950, child of Cora, shares 880
-  match Robin, born 1960
-
-  """
 
 // Returns each placement and its rank, by rank and then in the puzzle's order.
 fn ranking(text: Str, seed: Int = 1, trials: TrialCount = 16_000) -> List<(Int, Int)> {
@@ -23,35 +16,35 @@ fn ranking(text: Str, seed: Int = 1, trials: TrialCount = 16_000) -> List<(Int, 
 
 test "880 cM is a first cousin, and then a half first cousin, and never a half sibling" {
   places = "place child of Cora\nplace grandchild of Ada\nplace child of Dan"
-  expect ranking(family + places) == [(2, 1), (1, 2), (0, 3)]
+  expect ranking(eves_family + places) == [(2, 1), (1, 2), (0, 3)]
 }
 
 // No trial of the half sibling comes near 880 cM, so its groups scatter widely.
 test "a hopeless placement doesn't tie with the leader, even after few trials" {
   places = "place child of Cora\nplace grandchild of Ada\nplace child of Dan"
-  expect ranking(family + places, 1, 1000) == [(2, 1), (0, 2), (1, 2)]
+  expect ranking(eves_family + places, 1, 1000) == [(2, 1), (0, 2), (1, 2)]
 }
 
 test "the best fit is still rejected if its years are impossible" {
-  given = puzzle_in(family + "place grandchild of Eve\nplace child of Cora")
+  given = puzzle_in(eves_family + "place grandchild of Eve\nplace child of Cora")
   analysis = analyze(given, 1, 100, this_year)
   expect analysis.rejections.map(each => each.placement) == [0]
   expect analysis.standings.map(each => (each.group.first, each.rank, each.chance)) == [(1, 1, 1.0)]
 }
 
 test "a tie names placements by their position in the file, counting rejected ones" {
-  given = puzzle_in(family + "place child of Eve\nplace child of Dan\nplace child of Dan")
+  given = puzzle_in(eves_family + "place child of Eve\nplace child of Dan\nplace child of Dan")
   ties = analyze(given, 1, 100, this_year).standings.map(each => (each.group.first, each.tied_with))
   expect ties.sorted() == [(1, [2]), (2, [1])]
 }
 
-test "every placement may be rejected" { expect ranking(family + "place child of Eve") == [] }
+test "every placement may be rejected" { expect ranking(eves_family + "place child of Eve") == [] }
 
 // Both are Eve's first cousin, so any order between them would be noise.
 test "placements with the same relationships are tied, whether they fit well or badly" {
   amount = each("880", "300", "0", "3500")
   trials: TrialCount = each(32, 500)
-  text = family.replace("880", amount) + "place child of Dan\nplace grandchild of Ada and Bert"
+  text = eves_family.replace("880", amount) + "place child of Dan\nplace grandchild of Ada and Bert"
   expect ranking(text, each(0..10), trials) == [(0, 1), (1, 1)]
 }
 
@@ -183,14 +176,14 @@ test "if someone who is left out wouldn't be suggested, the advice is as if they
 
 // Taken alone, Kid would share twice as much with Eve's cousin as with her half cousin.
 test "a tested person's child adds nothing" {
-  text = family.replace("880", each("620", "880", "1200", "0"))
+  text = eves_family.replace("880", each("620", "880", "1200", "0"))
     + "man Kid, child of Eve, living\nplace child of Dan\nplace grandchild of Ada"
   expect advice_for(text) == "nobody_would_help"
 }
 
 // Eve shares nothing, so Kid can't either.
 test "the child of someone who doesn't match isn't suggested" {
-  text = family.replace("880", "0")
+  text = eves_family.replace("880", "0")
     + "man Kid, child of Eve, living\nman Zed\nplace child of Zed\nplace great-grandchild of Ada"
   expect advice_for(text) == "nobody_would_help"
 }
@@ -335,7 +328,8 @@ test "a report has the one line just when it shows >99% with no tie, and otherwi
   placements: [u8?; 3],
 ) {
   places = ["child of Dan", "child of Cora", "grandchild of Ada", "great-great-grandchild of Ada"]
-  var text = family.replace("880", "{(880 + 37 * Int(amount)) % 2000}") + "place child of Eve\n"
+  var text =
+    eves_family.replace("880", "{(880 + 37 * Int(amount)) % 2000}") + "place child of Eve\n"
   text += "man Son, child of Dan{each("", ", living")}\n"
   for at, drawn in placements {
     if drawn is some(shift) { text += "place {places[(at + shift) % 4]}\n" }
@@ -357,7 +351,9 @@ test "a report has the one line just when it shows >99% with no tie, and otherwi
   }
 }
 
-test "one placement needs no test" { expect advice_for(family + "place child of Dan") == "none" }
+test "one placement needs no test" {
+  expect advice_for(eves_family + "place child of Dan") == "none"
+}
 
 test "the leaders rank first, or have a tenth of the best chance or half of the second best" {
   (drawn, expected) = each<(List<(Int, F64)>, Int)>(
@@ -367,12 +363,7 @@ test "the leaders rank first, or have a tenth of the best chance or half of the 
     ([(1, 0.5), (1, 0.5), (1, 0.0001), (3, 0.0001)], 3),
   )
 
-  standings = drawn.map(((rank, chance)) => {
-    estimate = Estimate { low: chance.ln(), log: chance.ln(), high: chance.ln() }
-    fit = Fit { estimate, ranges: [], closest: [] }
-    Standing { group: Group { first: 0 }, rank, tied_with: [], chance, fit }
-  })
-
+  standings = drawn.map(((rank, chance)) => standing_of(0, 1, rank, chance))
   expect leaders_among(standings) == standings[..expected]
 }
 
@@ -384,23 +375,12 @@ test "a placement is far ahead if it's above 99% and has no tie, whatever ties t
     (1.0, [[7], [], [5]], none),
   )
 
-  fit = Fit { estimate: Estimate { low: 0.0, log: 0.0, high: 0.0 }, ranges: [], closest: [] }
-  standings = List.filled_by(3, at => Standing {
-    group: Group { first: 5 + at },
-    rank: 1 + at,
-    tied_with: ties[at],
-    chance: if at == 0 { chance } else { (1.0 - chance) / 2.0 },
-    fit,
+  standings = List.filled_by(3, at => {
+    own = if at == 0 { chance } else { (1.0 - chance) / 2.0 }
+    Standing { ..standing_of(5 + at, 1, 1 + at, own), tied_with: ties[at] }
   })
 
   expect far_ahead_among(standings) == expected
-}
-
-test "a score is its margin, rounded outward to millionths" (millionths: i32, fraction: u8) {
-  edge = (F64(millionths) + F64(fraction) / 256.0) / 1e6
-  score = score_of(Estimate { low: edge, log: edge, high: edge })
-  expect F64(score.low) <= edge * 1e6 <= F64(score.high)
-  expect score.high - score.low <= 1
 }
 
 // The placements skip letters, as they do when some are rejected.
@@ -413,7 +393,7 @@ test "the printed ranks and ties follow from the margins" (drawn: [(u8, u8); 5])
     closest: [],
   })
 
-  given = puzzle_in(family + "place as Dan\n".repeat(27))
+  given = puzzle_in(eves_family + "place as Dan\n".repeat(27))
   standings = standings_of(placements.map(first => Group { first }), fits)
   found = Analysis { rejections: [], standings }
   rows = report.text_of(given, found, 1, 32).lines()[3..8].map(line => line.words().list())
@@ -480,34 +460,6 @@ test "groups rank as their first placements would alone, with a chance for each 
     == found.map(each => (each.rank, -each.chance)).sorted_by(order => order)
 }
 
-// A standing for a group of this size, whose placements are each as likely as the others.
-fn standing_of(first: Size, size: Size, rank: Int, chance: F64) -> Standing {
-  log = (chance / F64(size)).ln()
-  Standing {
-    group: Group { first, others: List.filled_by(size - 1, at => 100 * first + at) },
-    rank,
-    tied_with: [],
-    chance,
-    fit: Fit { estimate: Estimate { low: log, log, high: log }, ranges: [], closest: [] },
-  }
-}
-
-// The placements are 3, 2, 1 and 0, which is the written one. Placement 1's group has five.
-test "a group gets a row if it has 1%, is one of the two likeliest or holds a written placement" {
-  (chances, expected) = each<([F64; 4], List<Size>)>(
-    ([0.9, 0.05, 0.01, 0.04], [3, 2, 1, 0]),
-    ([0.9, 0.09, 0.0099, 0.0001], [3, 2, 0]),
-    ([0.99, 0.004, 0.005, 0.001], [3, 1, 0]),
-    ([0.99, 0.001, 0.001, 0.008], [3, 0]),
-  )
-
-  given = puzzle_in(family + "place anywhere\nplace as Dan")
-  standings = List.filled_by(4, at => standing_of(3 - at, [1, 1, 5, 1][at], 1 + at, chances[at]))
-  (shown, hidden) = split_by_row(given, standings)
-  expect shown.map(each => each.group.first) == expected
-  expect hidden == standings.filter(each => not expected.has(each.group.first))
-}
-
 test "the notes on `*` and on ties cover only the rows shown" {
   (shown_cm, hidden_cm) = each((880, 0), (0, 880))
   var standings = List.filled_by(4, at => standing_of(at, 1, 1 + at, [0.9, 0.09, 0.005, 0.005][at]))
@@ -517,7 +469,7 @@ test "the notes on `*` and on ties cover only the rows shown" {
   }
 
   (standings[2].tied_with, standings[3].tied_with) = ([3], [2])
-  given = puzzle_in(family + "place anywhere")
+  given = puzzle_in(eves_family + "place anywhere")
   printed = report.text_of(given, Analysis { rejections: [], standings }, 1, 32)
   expect printed.contains("\nGroups not shown: 2, with 1% between them.\n")
   expect printed.contains("No placement explains every amount") == (shown_cm == 0)
@@ -585,7 +537,7 @@ test "the leaders are rows, by their groups' chances, and one that's far ahead l
     ([(2, 1, 1.0)], [0]),
   )
 
-  given = puzzle_in(family + "place anywhere")
+  given = puzzle_in(eves_family + "place anywhere")
   standings =
     List.filled_by(drawn.size, at => standing_of(at, drawn[at].0, drawn[at].1, drawn[at].2))
   expect groups_to_separate(given, standings).map(each => each.group.first) == expected

@@ -1,7 +1,11 @@
+import ./fit { Fit }
+import ./groups { Group }
 import ./leave_out
+import ./likelihood { Estimate }
 import ./parse
 import ./pedigree { Pair, Parents, Pedigree, PersonId }
 import ./puzzle { Puzzle }
+import ./standings { Standing }
 import ./walk { Simulator, Trial }
 
 // A test may write "; " between a file's lines.
@@ -80,4 +84,16 @@ pub fn simulated(family: Pedigree, pairs: [Pair], seed: Int, trials: [Trial]) ->
   )
 
   totals
+}
+
+// A standing for a group of this size, whose placements are each as likely as the others.
+pub fn standing_of(first: Size, size: Size, rank: Int, chance: F64) -> Standing {
+  log = (chance / F64(size)).ln()
+  Standing {
+    group: Group { first, others: List.filled_by(size - 1, at => 100 * first + at) },
+    rank,
+    tied_with: [],
+    chance,
+    fit: Fit { estimate: Estimate { low: log, log, high: log }, ranges: [], closest: [] },
+  }
 }

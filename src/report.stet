@@ -1,12 +1,13 @@
 // Turns an analysis into the text that the command prints.
 import unicode
-import ./analysis { Analysis, NextTest, Rejection, Standing, nearly_certain }
+import ./analysis { Analysis, NextTest, Rejection }
 import ./groups { Group }
 import ./histogram { Range }
 import ./likelihood
 import ./next_test { Advice }
 import ./proposals
 import ./puzzle { Puzzle }
+import ./standings { Standing, nearly_certain, split_by_row }
 
 const placements_per_table = 4
 
@@ -19,9 +20,7 @@ type Contents {
 }
 
 fn Contents.new(given: Puzzle, found: Analysis) -> Contents {
-  claim if analysis.split_by_row(given, found.standings) returns (rows, _) {
-    identical(result.rows, rows)
-  }
+  claim if split_by_row(given, found.standings) returns (rows, _) { identical(result.rows, rows) }
 
   // Without `place anywhere`, placements are lettered in the file's order.
   claim if given.first_proposal is none {
@@ -31,7 +30,7 @@ fn Contents.new(given: Puzzle, found: Analysis) -> Contents {
   }
 
   rejections = found.rejections.filter(rejection => given.is_written(rejection.placement))
-  (rows, not_shown) = analysis.split_by_row(given, found.standings)
+  (rows, not_shown) = split_by_row(given, found.standings)
   printed = rejections.map(each => each.placement) + rows.map(each => each.group.first)
 
   var letters = List<Size?>.filled(given.placements.size, none)
