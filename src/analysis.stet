@@ -1,8 +1,9 @@
 // Answers a puzzle: rejects the impossible placements, and then simulates and ranks the rest.
 import ./births
+import ./contest { Contest }
 import ./fit { TrialCount }
 import ./groups { Group }
-import ./next_test { Advice, Leader }
+import ./next_test { Advice }
 import ./puzzle { Position, Puzzle, Year }
 import ./standings {
   Standing, is_by_rank, is_fair, is_settled, log_total, nearly_certain, split_by_row, standings_of,
@@ -55,15 +56,6 @@ fn groups_to_separate(given: Puzzle, standings: [Standing]) -> List<Standing> {
   leaders_among(split_by_row(given, standings).0)
 }
 
-// Returns the first placement of every group, and then the others of the chosen groups.
-fn firsts_and_others(ranked: [Group], chosen: [Int]) -> List<Size> {
-  claim every at in result {
-    any group in ranked { group.first == at or group.others.has(at) }
-  }
-
-  ranked.map(group => group.first) + chosen.flat_map(at => ranked[at].others)
-}
-
 // Finds whose test would separate all of the placements in the leading groups.
 fn test_to_separate(
   given: Puzzle,
@@ -82,22 +74,7 @@ fn test_to_separate(
     return :separate(separated, :nobody_to_ask)
   }
 
-  leading_at = separated.map(group => ranked.find(group) else panic("only these groups are ranked"))
-
-  // The first placements keep their places in the family, so their closest trials still hold.
-  placements = firsts_and_others(ranked, leading_at)
-  (family, matches) = given.with_matches(placements.map(at => given.placements[at].position))
-  var leaders = List.filled_by(leading.size, at => {
-    Leader { newcomer: matches[leading_at[at]], trials: leading[at].fit.closest }
-  })
-
-  // The others have the same odds, but come close in different trials.
-  others = matches[ranked.size..]
-  for at, own in fit.measure(family, others, given.testers(), seed, trials) {
-    leaders.push(Leader { newcomer: others[at], trials: own.closest })
-  }
-
-  :separate(separated, next_test.advise(given.people, family, leaders, seed))
+  :separate(separated, next_test.advise(Contest(given, ranked, leading, seed, trials)))
 }
 
 // births.stet proves that this is true just when some birth years could work.
@@ -161,8 +138,8 @@ pub fn analyze(given: Puzzle, seed: Int, trials: TrialCount, this_year: Year) ->
       and made.1.last_items(newcomers.size) == newcomers
   }
 
-  claim before next_test.advise(_, simulated, _, _) {
-    last Puzzle.with_matches returned made and identical(made.0, simulated)
+  claim before next_test.advise(contest) {
+    last Puzzle.with_matches returned made and identical(made.0, contest.family)
   }
 
   // The fits that are ranked were measured at the groups' first placements, in the same order.

@@ -4,27 +4,10 @@
 // relative gets credit for what their test would add. But a poor leader's closest trials are still
 // far from those amounts, and anyone who just repeats one would seem to help. They're left out.
 import parallel
-import ./pedigree { Pair, Pedigree, PersonId }
+import ./contest { Contest, Leader }
+import ./pedigree { PersonId }
 import ./puzzle { Person }
 import ./repeats
-import ./walk { Simulator, Trial }
-
-// The match at one of the leading placements. All leaders have the same number of trials.
-pub data Leader { newcomer: PersonId, trials: List<Trial> }
-
-// Passes `use` each relative's results if this leader is right, a batch of trials at a time.
-pub fn Leader.rerun(self, family: Pedigree, relatives: [PersonId], seed: Int, use: fn(Int, [u16])) {
-  pairs: List<Pair> = relatives.map(id => (@newcomer, id))
-  Simulator(family, pairs, seed).run(
-    @trials.size,
-    at => @trials[at],
-    round => {
-      for batch in 0..round.batch_count() {
-        for at, totals in round.batch(batch) { use(at, totals[..round.lanes_used(batch)]) }
-      }
-    },
-  )
-}
 
 pub type Advice =
   | ask(PersonId, F64)  // with how often the result would point to the right leader
@@ -67,15 +50,15 @@ fn beats_a_guess(rate: F64, leaders: [Leader]) -> Bool {
 }
 
 // Returns the bins of each candidate's results, if this leader is right.
-fn bins_for(family: Pedigree, leader: Leader, candidates: [PersonId], seed: Int) -> List<Halves> {
+fn bins_for(contest: Contest, leader: Leader, candidates: [PersonId]) -> List<Halves> {
   var bins = List<Halves>.filled(candidates.size, [[0; bin_count]; 2])
-  leader.rerun(family, candidates, seed, (at, totals) => add_to_bins(totals, edit bins[at]))
+  contest.rerun(leader, candidates, (at, totals) => add_to_bins(totals, edit bins[at]))
   bins
 }
 
 // Returns the accuracy of each candidate's test.
-fn accuracies(family: Pedigree, leaders: [Leader], candidates: [PersonId], seed: Int) -> List<F64> {
-  by_leader = parallel.map(leaders, leader => bins_for(family, leader, candidates, seed))
+fn accuracies(contest: Contest, candidates: [PersonId]) -> List<F64> {
+  by_leader = parallel.map(contest.leaders, leader => bins_for(contest, leader, candidates))
   List.filled_by(candidates.size, at => accuracy(by_leader.map(bins => bins[at])))
 }
 
@@ -84,22 +67,20 @@ pub fn is_candidate(person: Person) -> Bool { person.is_living and person.shares
 // Someone whose amount is left out is weighed like anyone else with no amount, but has tested.
 fn can_be_asked(person: Person) -> Bool { is_candidate(person) and not person.is_left_out }
 
-// The family begins with these people, and has to be the one that the leaders' trials were run on.
-pub fn advise(people: [Person], family: Pedigree, leaders: [Leader], seed: Int) -> Advice {
-  require leaders.size >= 2
+pub fn advise(contest: Contest) -> Advice {
   claim if result is :ask(id, _) {
-    people[id].is_living and people[id].shares is none and not people[id].is_left_out
+    person = contest.given.people[id]
+    person.is_living and person.shares is none and not person.is_left_out
   }
 
+  (people, leaders) = (contest.given.people[..], contest.leaders[..])
   var candidates = List<PersonId>()
   for id, person in people {
     if is_candidate(person) { candidates.push(id) }
   }
 
-  can_tell = repeats.could_tell_more(people, family, leaders, candidates, seed)
-  candidates.retain(id => can_tell[id])
-
-  rates = accuracies(family, leaders, candidates, seed)
+  candidates = repeats.who_could_tell_more(contest, candidates)
+  rates = accuracies(contest, candidates)
   helpful = List.filled_by(rates.size, at => at).filter(at => beats_a_guess(rates[at], leaders))
   if helpful.is_empty() { return :nobody_would_help }
 

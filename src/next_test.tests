@@ -38,9 +38,12 @@ test "where nobody can get credit for repeating, no relative whose test would he
 
   (family, matches) = given.with_matches([:below([tested, none], 0), other])
   leaders = matches.map(newcomer => Leader { newcomer, trials: first_trials(800) })
-  for id, rate in accuracies(family, leaders, List.filled_by(10, id => PersonId(id)), 1) {
-    var people = copy given.people
-    people[id].is_living = true
-    if rate >= 0.6 { expect advise(people, family, leaders, 1) == :ask(id, rate) }
+  contest = Contest { given, family, leaders, seed: 1 }
+  for id, rate in accuracies(contest, List.filled_by(10, id => PersonId(id))) {
+    var marked = copy given
+    marked.people[id].is_living = true
+    if rate >= 0.6 {
+      expect advise(Contest { ..contest, given: marked }) == :ask(id, rate)
+    }
   }
 }

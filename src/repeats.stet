@@ -4,7 +4,7 @@
 // an amount doesn't say where its DNA lies, and that can decide how much of it is passed on.
 import parallel
 import random
-import ./next_test { Leader }
+import ./contest { Contest, Leader }
 import ./pedigree { Pedigree, PersonId }
 import ./puzzle { Person }
 
@@ -46,17 +46,13 @@ fn draw_position(family: Pedigree, edit rng: random.Rng) -> List<[Size; 2]> {
 // How many of the drawn positions a relative shared with a leader, and how many on both copies.
 data Counts { shared: Int = 0, on_both: Int = 0 }
 
-// Returns the counts for each relative, and each of the matches.
-fn count_positions(
-  family: Pedigree,
-  relatives: [PersonId],
-  matches: [PersonId],
-  seed: Int,
-) -> List<List<Counts>> {
+// Returns the counts for each relative, and each of the leaders.
+fn count_positions(contest: Contest, relatives: [PersonId]) -> List<List<Counts>> {
+  matches = contest.matches()
   var counts = List.filled(relatives.size, List.filled(matches.size, Counts {}))
-  var rng = random.new(seed)
+  var rng = random.new(contest.seed)
   for _ in 0..positions_drawn {
-    sources = draw_position(family, edit rng)
+    sources = draw_position(contest.family, edit rng)
     for at, id in relatives {
       for leader, edit own in counts[at] {
         copies = sources[id].count(source => sources[matches[leader]].has(source))
@@ -84,15 +80,11 @@ fn differ_clearly(fractions: [(Int, Int)]) -> Bool {
 // An amount counts a position once, even if both of the person's copies match there. But a child
 // gets all of that DNA, and only half of the rest. This returns the people for whom that part
 // depends on the leader, unless an ancestor's amount does too, and so may already account for it.
-fn with_hidden_overlap(
-  people: [Person],
-  family: Pedigree,
-  matches: [PersonId],
-  seed: Int,
-) -> List<PersonId> {
+fn with_hidden_overlap(contest: Contest) -> List<PersonId> {
+  people = contest.given.people
   sharing = ids_where(people, person => shares_dna(person))
   var overlapping = List<PersonId>(), varying = List<PersonId>()
-  for at, counts in count_positions(family, sharing, matches, seed) {
+  for at, counts in count_positions(contest, sharing) {
     id = sharing[at]
     if differ_clearly(counts.map(each => (each.on_both, each.shared))) { overlapping.push(id) }
     if differ_clearly(counts.map(each => (each.shared, positions_drawn))) { varying.push(id) }
@@ -105,15 +97,13 @@ fn with_hidden_overlap(
 // Says who has a link to a leader that no test has covered. A test covers the person's descendants,
 // unless it hides an overlap. If every leader descends from that person, it covers the rest of
 // their family too. Otherwise, the family can still say which side the DNA came from.
-fn with_open_link(
-  people: [Person],
-  family: Pedigree,
-  matches: [PersonId],
-  seed: Int,
-) -> List<Bool> {
+fn with_open_link(contest: Contest) -> List<Bool> {
+  people = contest.given.people
+  family = contest.family
   var covers = List.filled_by(family.size(), id => people.get(id)?.shares is not none)
-  for id in with_hidden_overlap(people, family, matches, seed) { covers[id] = false }
+  for id in with_hidden_overlap(contest) { covers[id] = false }
 
+  matches = contest.matches()
   lines = matches.map(id => family.going_up([id], _ => false))
   var is_linked = family.going_up(matches, id => covers[id] and lines.all(line => line[id]))
   for id, person in people {
@@ -128,9 +118,9 @@ fn with_open_link(
 // A relative's average result over a leader's trials, and the square of its standard error.
 data Average { cm: F64, variance: F64 }
 
-fn averages(family: Pedigree, leader: Leader, relatives: [PersonId], seed: Int) -> List<Average> {
+fn averages(contest: Contest, leader: Leader, relatives: [PersonId]) -> List<Average> {
   var sums = List.filled(relatives.size, 0), squares = List.filled(relatives.size, 0)
-  leader.rerun(family, relatives, seed, (at, totals) => {
+  contest.rerun(leader, relatives, (at, totals) => {
     sums[at] += totals.sum(cm => Int(cm))
     squares[at] += totals.sum(cm => Int(cm) * cm)
   })
@@ -146,18 +136,12 @@ fn averages(family: Pedigree, leader: Leader, relatives: [PersonId], seed: Int) 
 // same places. A descendant who only repeats amounts can't differ between two leaders' trials by
 // more than all of those amounts do together. This returns the ones who do, by five standard
 // errors.
-fn beyond_repeating(
-  people: [Person],
-  family: Pedigree,
-  leaders: [Leader],
-  descendants: [PersonId],
-  seed: Int,
-) -> Set<PersonId> {
+fn beyond_repeating(contest: Contest, descendants: [PersonId]) -> Set<PersonId> {
   var found = Set<PersonId>()
   if descendants.is_empty() { return found }
 
-  relatives = descendants + ids_where(people, person => person.shares is not none)
-  by_leader = parallel.map(leaders, leader => averages(family, leader, relatives, seed))
+  relatives = descendants + contest.given.testers().map(tester => tester.id)
+  by_leader = parallel.map(contest.leaders, leader => averages(contest, leader, relatives))
   for leader, a in by_leader {
     for b in by_leader[..leader] {
       var known_gap = 0.0
@@ -172,17 +156,12 @@ fn beyond_repeating(
   found
 }
 
-// Says which of the candidates could, by their ids.
-pub fn could_tell_more(
-  people: [Person],
-  family: Pedigree,
-  leaders: [Leader],
-  candidates: [PersonId],
-  seed: Int,
-) -> List<Bool> {
-  var can_tell = with_open_link(people, family, leaders.map(leader => leader.newcomer), seed)
+// Returns those of the candidates who could do more than repeat, in the same order.
+pub fn who_could_tell_more(contest: Contest, candidates: [PersonId]) -> List<PersonId> {
+  people = contest.given.people
+  has_open_link = with_open_link(contest)
   is_descendant = untested_lines_from(people, ids_where(people, person => shares_dna(person)))
-  covered = candidates.filter(id => is_descendant[id] and not can_tell[id])
-  for id in beyond_repeating(people, family, leaders, covered, seed) { can_tell[id] = true }
-  can_tell
+  covered = candidates.filter(id => is_descendant[id] and not has_open_link[id])
+  adding_more = beyond_repeating(contest, covered)
+  candidates.filter(id => has_open_link[id] or adding_more.has(id))
 }
