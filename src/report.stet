@@ -1,10 +1,10 @@
 // Turns an analysis into the text that the command prints.
 import unicode
-import ./analysis { Analysis, NextTest, Rejection }
+import ./analysis { Analysis, Rejection }
 import ./groups { Group }
 import ./histogram { Range }
 import ./likelihood
-import ./next_test { Advice }
+import ./next_test { Advice, NextTest }
 import ./proposals
 import ./puzzle { Puzzle }
 import ./standings { Standing, nearly_certain, split_by_row }

@@ -51,10 +51,6 @@ pub spec fn is_by_rank(standings: [Standing]) -> Bool {
   }
 }
 
-pub spec fn is_settled(standing: Standing) -> Bool {
-  standing.chance > 0.99 and standing.tied_with.size == 0 and standing.group.others.size == 0
-}
-
 // Scores are in millionths, and are rounded outward so that rounding never breaks a tie.
 fn score_of(estimate: Estimate) -> Score {
   Score {
