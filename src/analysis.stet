@@ -60,7 +60,7 @@ pub fn analyze(given: Puzzle, seed: Int, trials: TrialCount, this_year: Year) ->
       and is_rejected(result.rejections, at) != is_possible(given, placement.position, this_year)
   }
 
-  claim if given.first_proposal is none {
+  claim if not given.is_anywhere {
     every standing in result.standings { standing.group.others.size == 0 }
   }
 

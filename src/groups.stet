@@ -70,11 +70,11 @@ pub fn among(given: Puzzle, placements: [Size]) -> List<Group> {
       and every earlier in result[..i] { earlier.first != group.first }
   }
 
-  claim if given.first_proposal is none {
+  claim if not given.is_anywhere {
     every group in result { group.others.size == 0 }
   }
 
-  if given.first_proposal is none { return placements.map(first => Group { first }) }
+  if not given.is_anywhere { return placements.map(first => Group { first }) }
 
   tree = Tree(given)
   var groups = List<Group>(), group_with = Map<Position, Size>()

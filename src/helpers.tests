@@ -4,6 +4,7 @@ import ./leave_out
 import ./likelihood { Estimate }
 import ./parse
 import ./pedigree { Pair, Parents, Pedigree, PersonId }
+import ./proposals
 import ./puzzle { Puzzle }
 import ./standings { Standing }
 import ./walk { Simulator, Trial }
@@ -13,7 +14,7 @@ pub fn file_of(lines: Str) -> Text { lines.replace("; ", "\n") }
 
 // Returns the puzzle that the command would answer, with these people's amounts left out.
 pub fn puzzle_in(lines: Str, without: [Text] = []) -> Puzzle {
-  leave_out.amounts_of(without, parse.puzzle_from(file_of(lines)))
+  proposals.added_to(leave_out.amounts_of(without, parse.puzzle_from(file_of(lines))))
 }
 
 pub fn family_of(all: [Parents]) -> Pedigree {

@@ -1,6 +1,5 @@
 // Takes the amounts that the volunteer doubts out of a puzzle, before anything is worked out.
 import ./births
-import ./proposals
 import ./puzzle { Person, Position, Puzzle, Year }
 
 pub type Refusal =
@@ -50,22 +49,13 @@ pub fn amounts_of(names: [Text], take given: Puzzle) -> Puzzle {
 
   people = given.people.map(each => if names.has(each.name) { without_amount(each) } else { each })
   if people.all(person => person.shares is none) { fail Refusal.none_left }
-
-  // The proposals depend on who shares DNA, so they're made again.
-  written = given.first_proposal else return Puzzle { ..given, people }
-  proposals.added_to(Puzzle { ..given, people, placements: given.placements[..written] })
+  Puzzle { ..given, people }
 }
 
-// Other amounts for the people who are left out, and the other proposals that those may lead to,
-// leave the very same puzzle.
+// Other amounts for the people who are left out leave the very same puzzle.
 pub proof fn amounts_left_out_are_ignored(names: [Text], a: Puzzle, b: Puzzle) {
   require differ_only_in(names, a.people, b.people)
-  require identical(a.newcomer, b.newcomer), a.first_proposal == b.first_proposal
-  require match a.first_proposal {
-    some(written) => a.placements.first_items(written) == b.placements.first_items(written)
-    none => a.placements == b.placements
-  }
-
+  require identical(a, Puzzle { ..b, people: a.people })
   claim if amounts_of(names, a) returns from_a and amounts_of(names, b) returns from_b {
     identical(from_a, from_b)
   }

@@ -7,6 +7,7 @@ import ./births
 import ./fit { TrialCount }
 import ./leave_out { Refusal }
 import ./parse { Mistake }
+import ./proposals
 import ./puzzle { Year }
 import ./report
 
@@ -31,13 +32,21 @@ Options is cli.Cli {
 }
 
 fn answer(input: [u8], without: [Text], seed: Int, trials: TrialCount, this_year: Year) -> Text {
+  // The proposals depend on who shares DNA, so they're made from the amounts that are left.
+  claim before analysis.analyze(analyzed, _, _, _) {
+    last leave_out.amounts_of returned left
+      and last proposals.added_to(before_proposals) returned listed
+      and identical(before_proposals, left)
+      and identical(analyzed, listed)
+  }
+
   text = input.utf8() else fail Mistake { line: none, message: "the file isn't UTF-8 text" }
   written = parse.puzzle_from(text)
   if births.tree_conflict(written.people, this_year) is some(reason) {
     fail Mistake { line: none, message: "the tree's own years are impossible: {reason}" }
   }
 
-  given = leave_out.amounts_of(without, written)
+  given = proposals.added_to(leave_out.amounts_of(without, written))
   report.text_of(given, analysis.analyze(given, seed, trials, this_year), seed, trials)
 }
 

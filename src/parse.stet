@@ -1,7 +1,6 @@
 // Reads a puzzle from its text. README.md describes the format.
 import unicode
 import ./pedigree { Parents, PersonId }
-import ./proposals
 import ./puzzle { Person, Placement, Position, Puzzle, Sex, Span, Year }
 
 // There's no line if the mistake is in the file as a whole.
@@ -184,6 +183,7 @@ fn Draft.add_line(edit self, line: Str) {
   }
 }
 
+// Returns the puzzle as it's written, with no proposals yet.
 pub fn puzzle_from(text: Str) -> Puzzle {
   var draft = Draft {}
   for index, line in text.trim_prefix("\u{feff}").lines() {
@@ -199,6 +199,10 @@ pub fn puzzle_from(text: Str) -> Puzzle {
     fail Mistake { line: none, message: "nobody has a 'shares' amount" }
   }
 
-  given = Puzzle { people: draft.people, newcomer, placements: draft.placements }
-  if draft.is_anywhere { proposals.added_to(given) } else { given }
+  Puzzle {
+    people: draft.people,
+    newcomer,
+    placements: draft.placements,
+    is_anywhere: draft.is_anywhere,
+  }
 }

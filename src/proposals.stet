@@ -46,11 +46,18 @@ fn proposals_for(given: Puzzle) -> List<Placement> {
   proposals
 }
 
-// Returns the puzzle with the proposals after the placements that were written.
+// With `place anywhere`, adds the proposals after the placements that were written.
 pub fn added_to(take given: Puzzle) -> Puzzle {
+  require given.proposal_count == 0
+  claim identical(result.people, (old given).people)
+    and identical(result.newcomer, (old given).newcomer)
+
+  if not given.is_anywhere { return given }
+
   written = without_repeats(given.placements)
   placements = without_repeats(written + proposals_for(given))
-  Puzzle { ..given, placements, first_proposal: written.size }
+  proposal_count = placements.size - written.size
+  Puzzle { ..given, placements, proposal_count }
 }
 
 // The match is never proposed as anyone's ancestor. This returns the relatives who could be the

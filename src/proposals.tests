@@ -24,7 +24,8 @@ test "written placements come first, and nothing is listed twice" {
   written: List<Text> = ["grandchild of B and A", "as A"]
   proposed = descendants_of(["A", "B", "C", "A and B"])
   expect listed(lines) == written + proposed.filter(each => each != "grandchild of A and B")
-  expect puzzle_in(lines).first_proposal == 2
+  given = puzzle_in(lines)
+  expect given.is_anywhere and given.is_written(1) and not given.is_written(2)
 }
 
 test "only a written placement can be unrelated to everyone who shares DNA" {
@@ -36,7 +37,7 @@ test "only a written placement can be unrelated to everyone who shares DNA" {
 
 test "without 'place anywhere', nothing is proposed or left out" {
   lines = "match M; man A, shares 9; place child of A; place child of A"
-  expect listed(lines) == ["child of A", "child of A"] and puzzle_in(lines).first_proposal is none
+  expect listed(lines) == ["child of A", "child of A"] and not puzzle_in(lines).is_anywhere
 }
 
 test "the list is the one that someone would write out by the rules" (drawn: DrawnTree) {

@@ -38,13 +38,14 @@ pub data Placement { description: Text, position: Position }
 pub data Puzzle {
   people: List<Person>,  // parents come before their children
   newcomer: Person,
-  placements: List<Placement>,
-  first_proposal: Size? = none,  // with `place anywhere`, the placements before this were written
-}
+  placements: List<Placement>,  // those that were written, and then any proposals
+  is_anywhere: Bool = false,    // whether the file says `place anywhere`
+  proposal_count: Size = 0,     // 0 until `proposals.added_to` makes them
+} where is_anywhere or proposal_count == 0
 
 // Whether the placement at this position in the list is from a `place` line of its own.
 pub fn Puzzle.is_written(self, placement: Size) -> Bool {
-  placement < (@first_proposal else @placements.size)
+  placement < @placements.size - @proposal_count
 }
 
 pub fn pedigree_of(people: [Person]) -> Pedigree {

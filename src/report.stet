@@ -23,7 +23,7 @@ fn Contents.new(given: Puzzle, found: Analysis) -> Contents {
   claim if split_by_row(given, found.standings) returns (rows, _) { identical(result.rows, rows) }
 
   // Without `place anywhere`, placements are lettered in the file's order.
-  claim if given.first_proposal is none {
+  claim if not given.is_anywhere {
     every row in result.rows {
       result.letters.get(row.group.first) is some(some(letter)) and letter == row.group.first
     }
@@ -35,7 +35,7 @@ fn Contents.new(given: Puzzle, found: Analysis) -> Contents {
 
   var letters = List<Size?>.filled(given.placements.size, none)
   for at, placement in printed {
-    letters[placement] = if given.first_proposal is none { placement } else { at }
+    letters[placement] = if given.is_anywhere { at } else { placement }
   }
 
   Contents { rejections, rows, not_shown, letters }
@@ -169,7 +169,7 @@ fn ranking_text(given: Puzzle, shown: Contents) -> Text {
 }
 
 fn possible_children_text(given: Puzzle) -> Text {
-  if given.first_proposal is none { return "" }
+  if not given.is_anywhere { return "" }
   var text = ""
   for person in proposals.possible_children(given) {
     text += "{person.name} shares enough to be {given.newcomer.name}'s child, "
@@ -243,7 +243,7 @@ pub fn text_of(given: Puzzle, found: Analysis, seed: Int, trials: Int) -> Text {
   var title = "Where {given.newcomer.name} fits ({trials.with_commas()} trials, seed {seed})\n"
   left_out = given.people.filter(person => person.is_left_out).map(person => person.name)
   if not left_out.is_empty() { title += "Left out: {listed(left_out)}.\n" }
-  if given.first_proposal is not none { title += counts_text(given, found) }
+  if given.is_anywhere { title += counts_text(given, found) }
 
   shown = Contents(given, found)
   var sections: List<Text> = [title]
