@@ -83,7 +83,7 @@ pub fn measure(
   pairs: List<Pair> = matches.flat_map(id => testers.map(tester => (id, tester.id)))
   simulator = Simulator(family, pairs, seed)
 
-  relatives = testers.count(tester => tester.shares > 0.0)
+  relatives = testers.count(tester => tester.shares_dna())
   var tallies = matches.map(id => Tally {
     relatives,
     unrelated: unrelated_total(family, id, testers),

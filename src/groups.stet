@@ -11,8 +11,6 @@ pub data Group { first: Size, others: List<Size> = [] }
 
 pub fn Group.size(self) -> Int { 1 + @others.size }
 
-pub fn Group.placements(self) -> List<Size> { List.filled(1, @first) + @others }
-
 pub spec fn Group.count_of(self, placement: Int) -> Int {
   Int(@first == placement) + @others.count(other => other == placement)
 }

@@ -2,7 +2,8 @@ import ./helpers { DrawnTree, first_trials, puzzle_in, simulated, tree_text }
 import ./pedigree { Pair }
 
 fn all_grouped(given: Puzzle) -> List<List<Size>> {
-  among(given, List.filled_by(given.placements.size, at => Size(at))).map(each => each.placements())
+  all = List.filled_by(given.placements.size, at => Size(at))
+  among(given, all).map(group => List.filled(1, group.first) + group.others)
 }
 
 // Returns the group that the first `place` line starts.

@@ -29,8 +29,7 @@ fn ancestors_in(people: [Person]) -> List<Parents> {
 
 // Returns the descendants that would be related to someone who shares DNA with the match.
 fn proposals_for(given: Puzzle) -> List<Placement> {
-  sharing = given.testers().filter(tester => tester.shares > 0.0).map(tester => tester.id)
-  is_related = puzzle.pedigree_of(given.people).related_to(sharing)
+  is_related = puzzle.pedigree_of(given.people).related_to(given.who_shares_dna())
   var proposals = List<Placement>()
   for ancestors in ancestors_in(given.people) {
     ids = ancestors.filter_map(id => id)

@@ -156,6 +156,9 @@ pub fn Puzzle.with_matches(self, positions: [Position]) -> (Pedigree, List<Perso
 
 pub data Tester { id: PersonId, shares: F64 }
 
+// Someone who shares 0 cM has tested, but doesn't match.
+pub fn Tester.shares_dna(self) -> Bool { @shares > 0.0 }
+
 pub fn Puzzle.testers(self) -> List<Tester> {
   var found = List<Tester>()
   for id, person in @people {
@@ -163,6 +166,10 @@ pub fn Puzzle.testers(self) -> List<Tester> {
   }
 
   found
+}
+
+pub fn Puzzle.who_shares_dna(self) -> List<PersonId> {
+  @testers().filter(tester => tester.shares_dna()).map(tester => tester.id)
 }
 
 fn ancestor_word(between: Size) -> Text {

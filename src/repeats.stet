@@ -11,12 +11,6 @@ import ./puzzle { Person }
 // This many can tell 1% of the genome from none of it.
 const positions_drawn = 4000
 
-fn shares_dna(person: Person) -> Bool { person.shares is some(cm) and cm > 0.0 }
-
-fn ids_where(people: [Person], is_wanted: fn(Person) -> Bool) -> List<PersonId> {
-  List.filled_by(people.size, id => PersonId(id)).filter(id => is_wanted(people[id]))
-}
-
 // Says who descends from one of these tested people, with no other test in between.
 fn untested_lines_from(people: [Person], tested: [PersonId]) -> List<Bool> {
   var is_below = List<Bool>()
@@ -81,8 +75,7 @@ fn differ_clearly(fractions: [(Int, Int)]) -> Bool {
 // gets all of that DNA, and only half of the rest. This returns the people for whom that part
 // depends on the leader, unless an ancestor's amount does too, and so may already account for it.
 fn with_hidden_overlap(contest: Contest) -> List<PersonId> {
-  people = contest.given.people
-  sharing = ids_where(people, person => shares_dna(person))
+  sharing = contest.given.who_shares_dna()
   var overlapping = List<PersonId>(), varying = List<PersonId>()
   for at, counts in count_positions(contest, sharing) {
     id = sharing[at]
@@ -90,7 +83,7 @@ fn with_hidden_overlap(contest: Contest) -> List<PersonId> {
     if differ_clearly(counts.map(each => (each.shared, positions_drawn))) { varying.push(id) }
   }
 
-  is_accounted_for = untested_lines_from(people, varying)
+  is_accounted_for = untested_lines_from(contest.given.people, varying)
   overlapping.filter(id => not is_accounted_for[id])
 }
 
@@ -158,9 +151,8 @@ fn beyond_repeating(contest: Contest, descendants: [PersonId]) -> Set<PersonId> 
 
 // Returns those of the candidates who could do more than repeat, in the same order.
 pub fn who_could_tell_more(contest: Contest, candidates: [PersonId]) -> List<PersonId> {
-  people = contest.given.people
   has_open_link = with_open_link(contest)
-  is_descendant = untested_lines_from(people, ids_where(people, person => shares_dna(person)))
+  is_descendant = untested_lines_from(contest.given.people, contest.given.who_shares_dna())
   covered = candidates.filter(id => is_descendant[id] and not has_open_link[id])
   adding_more = beyond_repeating(contest, covered)
   candidates.filter(id => has_open_link[id] or adding_more.has(id))
