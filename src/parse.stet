@@ -11,6 +11,19 @@ type BadLine { message: Text }
 // Companies' maps differ a little, but none reports this much when it counts a position once.
 const max_shared = 4000.0
 
+// How a detail's words have to be written in a name for a comma to seem missing. "Max Born" and
+// "Living Hale" are names, but "Max Born 1882" and "Max living" aren't.
+type InAName = lower_case | any_case | any_case_before_a_digit
+
+// What can follow a name, after a comma. Each is named after its first word.
+table Detail | words: Str | is_for_the_match: Bool | in_a_name: InAName {
+  born       | "born"     | true                   | :any_case_before_a_digit
+  died       | "died"     | false                  | :any_case_before_a_digit
+  child      | "child of" | false                  | :any_case
+  shares     | "shares"   | false                  | :any_case_before_a_digit
+  living     | "living"   | false                  | :lower_case
+}
+
 type Draft {
   people: List<Person> = [],
   ids: Map<Text, PersonId> = Map(),
@@ -48,25 +61,40 @@ fn read_name(text: Str) -> Text {
   text
 }
 
-// Returns the start of a detail that the name seems to have in it, and that isn't one of the
-// `given`. It takes more to seem so with capitals, since "Max Born" and "Living Hale" are names.
-fn lost_detail(name: Str, given: Set<Text>) -> Text? {
-  var words = " ", digits_end = 0
-  for c in name.chars {
+// Turns all but the letters into blanks, and adds one at each end. So each word has one either
+// side.
+fn spaced_words(text: Str) -> Text {
+  var words = " "
+  for c in text.chars {
     words.push_char(if unicode.is_letter(c) { c } else { ' ' })
-    if unicode.is_digit(c) { digits_end = words.size }
   }
 
-  words += " "
-  for start in ["born", "died", "child of", "shares", "living"] {
-    in_any_case = match start {
-      "child of" => words[..]
-      "living" => ""
-      else => words[..digits_end]
+  words + " "
+}
+
+// This is empty if there's no digit.
+fn up_to_last_digit(text: Str) -> Str {
+  var end = 0
+  for (at, c) in unicode.char_indices(text) {
+    if unicode.is_digit(c) { end = at + c.utf8_size() }
+  }
+
+  text[..end]
+}
+
+// Returns a detail that seems to have run into the name, unless the line gives that one too.
+fn lost_detail(name: Str, given: [Detail]) -> Detail? {
+  as_typed = spaced_words(name)
+  before_a_digit = spaced_words(up_to_last_digit(name))
+  for detail in Detail.all {
+    words = " {detail.words} "
+    is_in_name = as_typed.contains(words) or match detail.in_a_name {
+      :lower_case => false
+      :any_case => as_typed.lower_ascii().contains(words)
+      :any_case_before_a_digit => before_a_digit.lower_ascii().contains(words)
     }
 
-    is_in_name = words.contains(" {start} ") or in_any_case.lower_ascii().contains(" {start} ")
-    if is_in_name and not given.has(start.cut(' ').0) { return start }
+    if is_in_name and not given.has(detail) { return detail }
   }
 
   none
@@ -88,36 +116,44 @@ fn Draft.read_parents(self, text: Str) -> Parents {
   [first, second]
 }
 
-// Reads a name and the details after it, which have to begin with one of the `allowed` words.
-fn Draft.read_person(self, text: Str, allowed: [Str]) -> Person {
+// Returns the detail that starts with this word, if the line can have it.
+fn detail_named(word: Str, is_the_match: Bool) -> Detail? {
+  detail = try Detail.from_name(word)
+  if is_the_match and not detail.is_for_the_match { none } else { detail }
+}
+
+// Reads a name and the details after it.
+fn Draft.read_person(self, text: Str, is_the_match: Bool) -> Person {
   clauses = text.split(',').map(clause => clause.trim())
-  var person = Person { name: read_name(clauses[0]) }, seen = Set<Text>()
+  var person = Person { name: read_name(clauses[0]) }, seen = List<Detail>()
   for clause in clauses[1..] {
     (word, rest) = clause.cut(' ')
-    value = rest else ""
-    match word {
-      _ if not allowed.has(word) => fail bad("'{clause}' isn't a detail that this line can have")
-      _ if seen.has(word) => fail bad("'{word}' is given twice")
-      "born" => person.born = read_span(value)
-      "died" => person.died = read_year(value)
-      "shares" => person.shares = read_amount(value)
-      "living" if rest is none => person.is_living = true
-      "child" if value.strip_prefix("of ") is some(names) => person.parents = @read_parents(names)
-      else => fail bad("can't understand '{clause}'")
-    }
+    detail = detail_named(word, is_the_match)
+      else fail bad("'{clause}' isn't a detail that this line can have")
 
-    seen.add(word)
+    if seen.has(detail) { fail bad("'{word}' is given twice") }
+    seen.push(detail)
+
+    value = rest else ""
+    match detail {
+      :born => person.born = read_span(value)
+      :died => person.died = read_year(value)
+      :shares => person.shares = read_amount(value)
+      :living if rest is none => person.is_living = true
+      :child if value.strip_prefix("of ") is some(names) => person.parents = @read_parents(names)
+      :living | :child => fail bad("can't understand '{clause}'")
+    }
   }
 
-  if lost_detail(person.name, seen) is some(start) {
-    fail bad("the name '{person.name}' has '{start}' in it, so a comma may be missing")
+  if lost_detail(person.name, seen) is some(detail) {
+    fail bad("the name '{person.name}' has '{detail.words}' in it, so a comma may be missing")
   }
 
   person
 }
 
 fn Draft.add_person(edit self, text: Str, sex: Sex?) {
-  person = @read_person(text, ["born", "died", "child", "shares", "living"])
+  person = @read_person(text, is_the_match: false)
   if @ids.has(person.name) { fail bad("{person.name} is listed twice") }
   if person.is_living and person.died is not none { fail bad("{person.name} is living, but died") }
   @ids[person.name] = @people.size
@@ -177,7 +213,7 @@ fn Draft.add_line(edit self, line: Str) {
     "man" => @add_person(rest, Sex.man)
     "person" => @add_person(rest, none)
     "match" if @newcomer is not none => fail bad("there can only be one match")
-    "match" => @newcomer = @read_person(rest, ["born"])
+    "match" => @newcomer = @read_person(rest, is_the_match: true)
     "place" => @add_placement(rest)
     else => fail bad("a line has to begin with woman, man, person, match or place")
   }

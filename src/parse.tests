@@ -67,6 +67,12 @@ test "a mistake is reported with its line" {
     and said == message
 }
 
+test "the match's line can only have 'born'" {
+  detail = each("died 1990", "child of A", "shares 9", "living")
+  expect puzzle_from("man A\nmatch M, born 1950, {detail}") fails Mistake { line: some(2), message }
+    and message == "'{detail}' isn't a detail that this line can have"
+}
+
 test "a second 'place anywhere' is a mistake" {
   expect puzzle_from(
     "woman Ada, shares 900\nmatch Robin\nplace anywhere\nplace anywhere"
