@@ -55,7 +55,8 @@ test "with no names, the puzzle is as it was" (drawn: DrawnTree) {
 
 test "the birth years allow the same placements, and give the same reasons" {
   given = puzzle_in(
-    "woman Ada, born 1900, died 1930, shares 9; man Bo, born 2010, shares 9; match M; place anywhere"
+    "woman Ada, born 1900, died 1930, shares 9; man Bo, born 2010, shares 9; "
+      + "match M; place anywhere"
   )
 
   left = amounts_of([each("Ada", "Bo")], given)

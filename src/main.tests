@@ -1,4 +1,5 @@
 // These tests run the real main on a simulated machine.
+import arrays
 import time
 import server/scenarios { CommandResult, move_clock, run_command }
 import ./helpers { DrawnTree, file_of, tree_text }
@@ -194,7 +195,8 @@ test "a mistake in the file exits with 1" with scenarios {
 
 test "two men can't be a child's parents" with scenarios {
   with_tool(() => {
-    lines = "man Abe, shares 900; man Ben; woman Ann, child of Abe and Ben; match Robin; place child of Abe"
+    lines = "man Abe, shares 900; man Ben; woman Ann, child of Abe and Ben; match Robin; "
+      + "place child of Abe"
     expect run_on(lines) == CommandResult {
       exit_code: 1,
       stderr: "cousin: line 3: a child's DNA comes from one woman and one man\n",
@@ -329,12 +331,16 @@ test "the help describes --without" with scenarios {
   })
 }
 
-// Returns a file with dates, in which everyone is living, and the doubted people's details end with
-// a `?`. P4 has an amount, and is never doubted.
-fn file_with(drawn: DrawnTree, born: u8, doubted: [Text]) -> Text {
+// Returns a file with dates. The doubted people have these details in place of any amount, and
+// everyone else is living. P4 has an amount, and is never doubted.
+fn file_with(drawn: DrawnTree, born: u8, doubted: [Text], details: Str) -> Text {
   var text = "match M, born {1900 + Int(born % 128)}\n"
   for id, line in tree_text(drawn).lines()[1..] {
-    text += if doubted.has("P{id}") { line.cut_text(", shares").0 + "?" } else { line + ", living" }
+    text += if doubted.has("P{id}") {
+      line.cut_text(", shares").0 + details
+    } else {
+      line + ", living"
+    }
 
     text += if id == 4 { ", born 1900\n" } else { "\n" }
   }
@@ -355,15 +361,21 @@ test "a report is that of the file with the amounts deleted, whatever they were"
   set_time_limit(120s)
   doubted = [picks.0, picks.1].map(pick => "P{[0, 1, 2, 3, 5, 6, 7, 8][pick % 8]}")
   places = if is_anywhere { "place anywhere" } else { "" }
-  file = file_with(drawn, born, doubted) + places
-  doubtful = report_for(file.replace("?", ", living, shares {1 + amount % 4000}"), doubted)
-  expect doubtful == report_for(file.replace("?", ", living, shares 0"), doubted.reversed())
+  versions: [Text; 4] = [
+    ", living, shares {1 + amount % 4000}",
+    ", living, shares 0",
+    ", living",
+    "",
+  ]
+  [with_amount, with_zero, untested, unmarked] =
+    arrays.map(versions, details => file_with(drawn, born, doubted, details) + places)
+
+  doubtful = report_for(with_amount, doubted)
+  expect doubtful == report_for(with_zero, doubted.reversed())
 
   // The one difference is that nobody who has tested is suggested.
-  var expected = report_for(file.replace("?", ", living"), [])
-  if doubted.any(name => expected.contains("Test {name} ")) {
-    expected = report_for(file.replace("?", ""), [])
-  }
+  var expected = report_for(untested, [])
+  if doubted.any(name => expected.contains("Test {name} ")) { expected = report_for(unmarked, []) }
 
   names = Set.of(doubted).keys().sorted().join(" and ")
   expect doubtful == expected.replace("seed 1)\n", "seed 1)\nLeft out: {names}.\n")

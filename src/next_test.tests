@@ -82,17 +82,18 @@ test "the family of a tested ancestor of both leaders adds nothing" {
   expect advice_for(text) == "nobody_would_help"
 }
 
-// Every placement descends from Ada. So Gran, the uncle and the drawn people can only share what
-// Ada, Eve or Finn is already known to.
-test "relatives who can only repeat what's known never change the advice" (
+// Returns Ada's family, with four more people whose parents are drawn. If the placements descend
+// from Ada, then those four, Gran and the uncle can only share what Ada, Eve or Finn is already
+// known to. They're the repeaters.
+fn adas_family(
   amounts: [u16; 3],
-  placements: [u8; 3],
   parents: [(u8, u8); 4],
   is_dan_living: Bool,
-) {
-  set_time_limit(120s)
+  are_repeaters_living: Bool,
+) -> Text {
   [ada, eve, finn] = amounts.map(cm => cm % 2000) else panic("there are three")
-  var text = "person Stranger, living\nperson Gran?\nperson Uncle, child of Gran?\n"
+  living = if are_repeaters_living { ", living" } else { "" }
+  var text = "person Stranger, living\nperson Gran{living}\nperson Uncle, child of Gran{living}\n"
     + "person Ada, child of Gran, shares {ada}\nperson Bert\nperson Cora, child of Ada and Bert\n"
     + "person Dan, child of Ada and Bert{if is_dan_living { ", living" } else { "" }}\n"
     + "person Eve, child of Cora, shares {eve}\nperson Finn, child of Dan, shares {finn}\nmatch M\n"
@@ -101,13 +102,25 @@ test "relatives who can only repeat what's known never change the advice" (
   for at, (first, second) in parents {
     var both: List<Text> = [names[first % names.size], names[second % names.size]]
     both.dedup()
-    text += "person R{at}, child of {both.join(" and ")}?\n"
+    text += "person R{at}, child of {both.join(" and ")}{living}\n"
     names.push("R{at}")
   }
 
+  text
+}
+
+test "relatives who can only repeat what's known never change the advice" (
+  amounts: [u16; 3],
+  placements: [u8; 3],
+  parents: [(u8, u8); 4],
+  is_dan_living: Bool,
+) {
+  set_time_limit(120s)
   places = ["child of Cora", "child of Dan", "grandchild of Ada", "grandchild of Ada and Bert"]
-  for at in placements { text += "place {places[at % 4]}\n" }
-  expect advice_for(text.replace("?", ", living")) == advice_for(text.replace("?", ""))
+  lines = placements.map(at => "place {places[at % 4]}\n").join("")
+  marked = adas_family(amounts, parents, is_dan_living, are_repeaters_living: true)
+  unmarked = adas_family(amounts, parents, is_dan_living, are_repeaters_living: false)
+  expect advice_for(marked + lines) == advice_for(unmarked + lines)
 }
 
 test "a tested person's child or parent is suggested if they can tell more" {
@@ -136,39 +149,35 @@ test "a sibling's child can tell a full sibling from a three-quarter one" {
   expect advice_for(lines) == "Kit"
 }
 
-// Kit is put where the `?` is, with the parents that follow it.
-fn advice_with_kit(lines: Str) -> Text {
-  advice_for(lines.replace("?", "man Kit, living, child of ") + "; match M")
-}
-
 test "a tested person's descendant is suggested, whichever way they can add to what's known" {
   set_time_limit(120s)
   lines = each<Text>(
     // Sis's amount doesn't say where both of her copies match, even if it fits one leader poorly.
     two_sisters
-      + "woman Sis, child of Dad and Mum, shares 1900; ?Sis; "
+      + "woman Sis, child of Dad and Mum, shares 1900; man Kit, living, child of Sis; "
       + "place child of Dad and Mum; place child of Dad",
     // A grandchild shows that too.
     two_sisters
-      + "woman Sis, child of Dad and Mum, shares 2200; man Son, child of Sis; ?Son; "
-      + "place child of Dad and Mum; place child of Dad",
+      + "woman Sis, child of Dad and Mum, shares 2200; man Son, child of Sis; "
+      + "man Kit, living, child of Son; place child of Dad and Mum; place child of Dad",
     // Her father's amount is the same under both leaders, and so doesn't account for it.
     two_sisters.replace("Dad", "Dad, shares 3538")
-      + "woman Sis, child of Dad and Mum, shares 2900; ?Sis; "
+      + "woman Sis, child of Dad and Mum, shares 2900; man Kit, living, child of Sis; "
       + "place child of Dad and Mum; place child of Dad and Aunt",
     // T's parents were related, so T's two copies are often the same.
-    "man Abe; woman Mum, child of Abe; man T, child of Abe and Mum, shares 3538; ?T; "
-      + "place as Abe; place child of T",
+    "man Abe; woman Mum, child of Abe; man T, child of Abe and Mum, shares 3538; "
+      + "man Kit, living, child of T; place as Abe; place child of T",
     // The amounts don't say whether A and B match in the same places.
     "woman A, shares 1750; man B, shares 1750; man C, child of A and B; man X, child of A; "
-      + "woman Y, child of B; ?A and B; place child of C; place child of X and Y",
+      + "woman Y, child of B; man Kit, living, child of A and B; "
+      + "place child of C; place child of X and Y",
     // Kit's result would show how much of G's amount came from G's other parent.
-    "woman T, shares 1750; ?T; man U, child of T; man Z; woman W, child of Z; "
-      + "woman V, child of Z; man G, child of Kit and W, shares 600; "
+    "woman T, shares 1750; man Kit, living, child of T; man U, child of T; man Z; "
+      + "woman W, child of Z; woman V, child of Z; man G, child of Kit and W, shares 600; "
       + "place child of U; place child of U and V",
   )
 
-  expect advice_with_kit(lines) == "Kit"
+  expect advice_for("{lines}; match M") == "Kit"
 }
 
 // In each of these, the leaders' closest trials differ in an amount that Kit's would follow.
@@ -178,35 +187,35 @@ test "a tested person's descendant isn't suggested for a gap that they'd only re
   lines = each<Text>(
     // Either of Aunt's copies can match, but never both at once.
     two_sisters.replace("Eve; man Dad", "Eve, shares {amount}; man Dad")
-      + "?Aunt; place child of Mum; place grandchild of Mum",
+      + "man Kit, living, child of Aunt; place child of Mum; place grandchild of Mum",
     // Both of the match's copies can come from T, but only through the one that Abe got.
-    "woman T, shares {amount}; ?T; man Abe, child of T; woman Mum, child of Abe; "
-      + "place child of Mum; place child of Mum and Abe",
+    "woman T, shares {amount}; man Kit, living, child of T; man Abe, child of T; "
+      + "woman Mum, child of Abe; place child of Mum; place child of Mum and Abe",
     // T's copies are often the same, but equally so for each leader.
     two_sisters
-      + "man T, child of Abe and Mum, shares {amount}; ?T; "
+      + "man T, child of Abe and Mum, shares {amount}; man Kit, living, child of T; "
       + "place grandchild of T; place great-grandchild of T",
     // A and B never match in the same place.
-    "woman A, shares {amount}; man B, shares 1300; ?A and B; "
+    "woman A, shares {amount}; man B, shares 1300; man Kit, living, child of A and B; "
       + "place grandchild of A and B; place great-grandchild of A and B",
     // A matches everywhere, so it's known where both do.
     "woman A, shares 3538; man Z; man B, child of Z, shares {amount}; man C, child of Z; "
-      + "?A and B; place child of A and C; place child of A and Z",
+      + "man Kit, living, child of A and B; place child of A and C; place child of A and Z",
     // Both of Sis's copies can match, but the leaders only differ in what Mum's amount shows.
     "man Dad, shares 3538; woman Gran; woman Mum, child of Gran, shares {amount + 700}; "
-      + "woman Aunt, child of Gran; woman Sis, child of Dad and Mum, shares 2200; ?Sis; "
-      + "place child of Dad and Aunt; place child of Dad and Gran",
+      + "woman Aunt, child of Gran; woman Sis, child of Dad and Mum, shares 2200; "
+      + "man Kit, living, child of Sis; place child of Dad and Aunt; place child of Dad and Gran",
     // The same, if Dad hasn't tested.
     "man Dad; woman Gran; woman Mum, child of Gran, shares {amount + 700}; "
-      + "woman Aunt, child of Gran; woman Sis, child of Dad and Mum, shares 2200; ?Sis; "
-      + "place child of Dad and Aunt; place child of Dad and Gran",
+      + "woman Aunt, child of Gran; woman Sis, child of Dad and Mum, shares 2200; "
+      + "man Kit, living, child of Sis; place child of Dad and Aunt; place child of Dad and Gran",
     // Sis could match on both copies, if she matched at all.
     two_sisters
-      + "woman Sis, child of Dad and Mum, shares 0; ?Sis; "
+      + "woman Sis, child of Dad and Mum, shares 0; man Kit, living, child of Sis; "
       + "place child of Dad and Mum; place child of Dad",
   )
 
-  expect advice_with_kit(lines) == "nobody_would_help"
+  expect advice_for("{lines}; match M") == "nobody_would_help"
 }
 
 test "one placement needs no test" {
