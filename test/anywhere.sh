@@ -1,25 +1,13 @@
 #!/bin/sh
 # Whole reports for `place anywhere`, most of them at the default number of trials.
 set -eu
+hales=$(dirname "$0")/../examples/hales.txt
 
-# The Hales, with nothing written out.
-"$PROGRAM" - > out <<'END'
-woman Ada Hale, born 1898, died 1975
-man Bert Hale, born 1895, died 1961
-woman Cora, born 1920, died 2004, child of Ada Hale and Bert Hale
-man Dan, born 1923, died 1990, child of Ada Hale and Bert Hale
-man Ed, born 1927, died 1951, child of Ada Hale and Bert Hale
-woman Fay, born 1944, child of Cora, shares 455
-man Gus, born 1948, child of Dan
-man Hal, born 1951, died 2019, child of Dan
-woman Ivy, born 1950, child of Ed, shares 390
-man Jon, born 1970, child of Fay, shares 240
-woman Kim, born 1974, child of Gus
-woman Lea, born 1979, child of Hal
-man Max, born 2001, child of Lea, shares 205
-match Robin, born 1982
-place anywhere
-END
+# The Hales, with nothing written out and nobody marked as living.
+{
+  sed '/^place/d; s/, living//' "$hales"
+  echo 'place anywhere'
+} | "$PROGRAM" - > out
 
 diff - out <<'END'
 Where Robin fits (200,000 trials, seed 1)
@@ -138,8 +126,9 @@ Cora         860  0 *
 * The shared amount is well outside this range.
 END
 
-# A worse rank can have a higher chance, and Una makes no difference.
-"$PROGRAM" - --trials 4000 > out <<'END'
+# Takes Eve's amount and Fay's.
+eve_and_fay() {
+  cat <<END
 woman Ada, born 1900, died 1950
 man Bert, born 1898, died 1950
 woman Cora, born 1925, child of Ada and Bert
@@ -147,12 +136,15 @@ man Dan, born 1927, child of Ada and Bert
 woman Una, born 1930
 man Gus, born 1952, child of Dan and Una
 man Hal, born 1954, child of Dan and Una
-woman Eve, born 1950, child of Cora, shares 700
-woman Fay, born 1953, child of Cora, shares 600
+woman Eve, born 1950, child of Cora, shares $1
+woman Fay, born 1953, child of Cora, shares $2
 match Robin, born 1982
 place anywhere
 END
+}
 
+# A worse rank can have a higher chance, and Una makes no difference.
+eve_and_fay 700 600 | "$PROGRAM" - --trials 4000 > out
 diff - out <<'END'
 Where Robin fits (4,000 trials, seed 1)
 Placements: 40. Rejected by birth years: 11. Groups: 18.
@@ -186,20 +178,7 @@ Fay          600  408 (168-761)  421 (155-810)
 END
 
 # Ties with groups that have no row are counted.
-"$PROGRAM" - --trials 4000 > out <<'END'
-woman Ada, born 1900, died 1950
-man Bert, born 1898, died 1950
-woman Cora, born 1925, child of Ada and Bert
-man Dan, born 1927, child of Ada and Bert
-woman Una, born 1930
-man Gus, born 1952, child of Dan and Una
-man Hal, born 1954, child of Dan and Una
-woman Eve, born 1950, child of Cora, shares 1250
-woman Fay, born 1953, child of Cora, shares 640
-match Robin, born 1982
-place anywhere
-END
-
+eve_and_fay 1250 640 | "$PROGRAM" - --trials 4000 > out
 diff - out <<'END'
 Where Robin fits (4,000 trials, seed 1)
 Placements: 40. Rejected by birth years: 11. Groups: 18.
