@@ -41,7 +41,7 @@
 - `place anywhere` can be on any line, and covers the people below it too. A second one is a mistake.
   The list has the other `place` lines, then the child to the great-great-grandchild of each person,
   and then of each couple, in the order of their first child and named as on that child's line.
-- The list leaves out repeats, even written ones and whichever way round a couple is named, and
+- The list drops duplicates, even written ones and whichever way round a couple is named, and
   proposals that are unrelated to everyone who shares over 0 cM. So it can be empty, and then no
   placement is left to rank.
 - With `place anywhere`, placements are grouped if they'd be written the same using only the names of
@@ -57,7 +57,7 @@
 - Groups with no row still count in the ranks, ties and chances. Rejected proposals are only counted.
 - A rank is 1 more than the number of placements that are clearly better. A tie isn't passed along,
   so two tied placements can have different ranks. A margin is three standard errors each way.
-  It also reaches down to the ninth best of 32 groups of trials, so that a few lucky trials can't
+  It also reaches down to the ninth best of 32 piles of trials, so that a few lucky trials can't
   break a tie.
 - With many tested relatives, few trials come close and the estimates run low, so the true likelihood
   is above the margin more often than 3 times in 1,000. For the best placement in

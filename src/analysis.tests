@@ -13,7 +13,7 @@ test "880 cM is a first cousin, and then a half first cousin, and never a half s
   expect ranking(eves_family + places) == [(2, 1), (1, 2), (0, 3)]
 }
 
-// No trial of the half sibling comes near 880 cM, so its groups scatter widely.
+// No trial of the half sibling comes near 880 cM, so its piles of trials scatter widely.
 test "a hopeless placement doesn't tie with the leader, even after few trials" {
   places = "place child of Cora\nplace grandchild of Ada\nplace child of Dan"
   expect ranking(eves_family + places, 1, 1000) == [(2, 1), (0, 2), (1, 2)]

@@ -204,7 +204,7 @@ pub spec fn times_counted(steps: [Step], pair: Int) -> Int {
   steps.sum(step => times_in_step(step, pair))
 }
 
-// Each pair is counted once, though one that can't share anything may be left out.
+// Each pair is counted once, though one that can't share anything may be skipped.
 pub spec fn Goal.is_counted_by(self, steps: [Step]) -> Bool {
   every at, pair in @pairs {
     times_counted(steps, at) == 1

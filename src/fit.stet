@@ -7,8 +7,8 @@ import ./pedigree { Pair, Pedigree, PersonId }
 import ./puzzle { Tester }
 import ./walk { Round, Simulator, Totals, Trial, lanes }
 
-// Each of the likelihood's groups needs a trial, and a trial's number has 32 bits.
-pub type TrialCount = Int where likelihood.group_count <= it <= 1 << 32
+// Each of the likelihood's piles needs a trial, and a trial's number has 32 bits.
+pub type TrialCount = Int where likelihood.pile_count <= it <= 1 << 32
 
 pub data Fit {
   estimate: Estimate,

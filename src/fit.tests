@@ -48,7 +48,7 @@ test "the fits follow from the plain version's totals" {
 
 test "each trial is counted once, across jobs and rounds" {
   text = "woman A\nman B, child of A, shares 1700\nmatch M\nplace child of A"
-  trials = 8480  // several rounds and a part of one, with the same number in each group
+  trials = 8480  // several rounds and a part of one, with the same number in each pile
   (family, _) = puzzle_in(text).with_matches([:below([0, none], 0)])
   totals = simulated(family, [(2, 1)], 3, first_trials(trials))[0]
   average =

@@ -3,7 +3,7 @@ import ./births
 import ./puzzle { Person, Position, Puzzle, Year }
 
 pub type Refusal =
-  | no_amount_for(List<Text>)  // these names, sorted and without repeats
+  | no_amount_for(List<Text>)  // these names, sorted and without duplicates
   | none_left
 
 fn without_amount(take person: Person) -> Person {

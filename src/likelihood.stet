@@ -4,13 +4,13 @@
 // is the average weight. Multiplying a separate likelihood for each relative would count the same
 // evidence twice, since close relatives share much of the same DNA with the match.
 
-// Trials are dealt into this many groups, and the scatter of the groups' answers gives the error.
-pub const group_count = 32
+// Trials are dealt into this many piles, and the scatter of the piles' answers gives the error.
+pub const pile_count = 32
 
 const standard_errors = 3.0
 
-// If two placements are alike, this many of the best groups are all one's about once in 1,000 runs.
-const lucky_groups = 9
+// If two placements are alike, this many of the best piles are all one's about once in 1,000 runs.
+const lucky_piles = 9
 
 // Amounts are compared by their square roots, where every relationship has about the same spread.
 pub fn miss(simulated: F64, reported: F64) -> F64 { simulated.sqrt() - reported.sqrt() }
@@ -26,11 +26,11 @@ pub fn log_weight(distance: F64, unrelated: F64, relatives: Size) -> F64 {
   -(distance + (widening - 1.0) * unrelated) / (2.0 * widening)
 }
 
-// A group's sum of weights is `scaled` times e to the `peak`, so that tiny weights don't round
+// A pile's sum of weights is `scaled` times e to the `peak`, so that tiny weights don't round
 // to 0.
 pub type Weights {
-  peaks: [F64; group_count] = [-F64.infinity(); group_count],
-  scaled: [F64; group_count] = [0.0; group_count],
+  peaks: [F64; pile_count] = [-F64.infinity(); pile_count],
+  scaled: [F64; pile_count] = [0.0; pile_count],
   trials: Size = 0,
 }
 
@@ -44,11 +44,11 @@ pub fn Weights.new() -> Weights { Weights {} }
 const negligible = -100.0
 
 // Adds the next trials, given the logarithms of their weights. They mustn't run past the last
-// group.
+// pile.
 pub simd fn Weights.add(edit self, logs: [F64]) {
-  require @trials % group_count + logs.size <= group_count
+  require @trials % pile_count + logs.size <= pile_count
 
-  first = @trials % group_count
+  first = @trials % pile_count
   edit peaks = @peaks[first..first + logs.size]
   edit scaled = @scaled[first..first + logs.size]
   for at, log in logs {
@@ -61,27 +61,27 @@ pub simd fn Weights.add(edit self, logs: [F64]) {
 }
 
 // The logarithm of the largest weight.
-pub fn Weights.best(self) -> F64 { @peaks.max() else panic("there are groups") }
+pub fn Weights.best(self) -> F64 { @peaks.max() else panic("there are piles") }
 
 // `best` is the logarithm of the largest weight in any placement's trials.
 pub fn Weights.estimate(self, best: F64) -> Estimate {
-  require @trials >= group_count
+  require @trials >= pile_count
 
-  logs = List.filled_by(group_count, group => {
-    count = (@trials - group).ceil_div(group_count)
-    @peaks[group] + (@scaled[group] / F64(count)).ln()
+  logs = List.filled_by(pile_count, pile => {
+    count = (@trials - pile).ceil_div(pile_count)
+    @peaks[pile] + (@scaled[pile] / F64(count)).ln()
   })
 
-  peak = logs.max() else panic("there are groups")
+  peak = logs.max() else panic("there are piles")
   means = logs.map(log => (log - peak).exp())
 
-  center = logs.sum() / F64(group_count)
-  variance = logs.sum(log => (log - center).powi(2)) / F64(group_count - 1)
+  center = logs.sum() / F64(pile_count)
+  variance = logs.sum(log => (log - center).powi(2)) / F64(pile_count - 1)
 
-  // If one lucky trial outweighs the rest, the estimate is no surer than a single group's.
-  groups_that_count = means.sum().powi(2) / means.sum(mean => mean * mean)
-  margin = standard_errors * (variance / groups_that_count).sqrt()
-  log = peak + (means.sum() / F64(group_count)).ln()
+  // If one lucky trial outweighs the rest, the estimate is no surer than a single pile's.
+  piles_that_count = means.sum().powi(2) / means.sum(mean => mean * mean)
+  margin = standard_errors * (variance / piles_that_count).sqrt()
+  log = peak + (means.sum() / F64(pile_count)).ln()
   trials = F64(@trials)
   Estimate {
     low: min(log - margin, without_luck(logs)),
@@ -90,15 +90,15 @@ pub fn Weights.estimate(self, best: F64) -> Estimate {
   }
 }
 
-// A distant relative usually shares nothing, so a placement's groups can all be equal, and leave it
-// no margin. A few lucky groups mustn't rank another placement above it.
+// A distant relative usually shares nothing, so a placement's piles can all be equal, and leave it
+// no margin. A few lucky piles mustn't rank another placement above it.
 fn without_luck(logs: [F64]) -> F64 {
-  require logs.size == group_count
+  require logs.size == pile_count
 
-  logs.sorted_by(log => -log)[lucky_groups - 1]
+  logs.sorted_by(log => -log)[lucky_piles - 1]
 }
 
-// The groups of a hopeless placement scatter so widely that its margin could reach the leader's.
+// The piles of a hopeless placement scatter so widely that its margin could reach the leader's.
 // But taking the best trial of all as 1, no trial weighs more, so a total weight is at least as
 // steady as a count of rare events. This is the highest likelihood that such a count would allow.
 fn ceiling(log: F64, trials: F64) -> F64 {

@@ -20,7 +20,7 @@ test "one lucky trial gives a wide margin" {
   expect estimate.log - estimate.low > 8.0
 }
 
-test "it takes nine lucky groups to be clearly better than trials that all miss alike" {
+test "it takes nine lucky piles to be clearly better than trials that all miss alike" {
   lucky = each<u32>(1, 8, 9)
   estimate = estimate_of(3200, trial => if trial < lucky { 0.0 } else { -20.0 })
   expect (estimate.low > estimate_of(3200, _ => -20.0).high) == (lucky == 9)
@@ -40,7 +40,7 @@ test "the tolerance never widens for someone who's unrelated" {
   expect [1, 4, 16].map(relatives => log_weight(8.0, 8.0, relatives)) == [-4.0, -4.0, -4.0]
 }
 
-// The plain version of one group's sum, which takes every ratio as it is.
+// The plain version of one pile's sum, which takes every ratio as it is.
 fn plain_sum(logs: [F64]) -> (F64, F64) {
   var peak = logs[0], scaled = 1.0
   for log in logs[1..] {
@@ -54,13 +54,13 @@ fn plain_sum(logs: [F64]) -> (F64, F64) {
   (peak, scaled)
 }
 
-test "each group's sum is the plain version's, to the last bit" (drawn: [u16; 150]) {
+test "each pile's sum is the plain version's, to the last bit" (drawn: [u16; 150]) {
   scale = each(7.0, 300.0, 9000.0)
   logs = drawn.map(n => -F64(n) / scale)
   var weights = Weights()
   for batch in logs.chunks(16) { weights.add(batch) }
-  for group in 0..group_count {
-    own = logs.chunks(group_count).filter_map(round => round.get(group))
-    expect (weights.peaks[group], weights.scaled[group]) == plain_sum(own)
+  for pile in 0..pile_count {
+    own = logs.chunks(pile_count).filter_map(round => round.get(pile))
+    expect (weights.peaks[pile], weights.scaled[pile]) == plain_sum(own)
   }
 }

@@ -142,7 +142,7 @@ test "a name is refused if it has 'child of', or a word for a number before a di
     and message.ends_with("so a comma may be missing")
 }
 
-test "a name can resemble a detail, or repeat one that the line gives" {
+test "a name can resemble a detail, or contain one that the line gives" {
   (name, details) = each(
     ("Max Born", ""),
     ("Living Osborn", ""),

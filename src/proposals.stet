@@ -9,8 +9,8 @@ const kinds: List<Text> = ["child", "grandchild", "great-grandchild", "great-gre
 // A parent and child share the whole genome, but some companies report a little less.
 const least_for_a_parent = 3300.0
 
-// Leaves out each placement that's already listed, whichever way round a couple is named.
-fn without_repeats(placements: [Placement]) -> List<Placement> {
+// Drops each placement that's already listed, whichever way round a couple is named.
+fn without_duplicates(placements: [Placement]) -> List<Placement> {
   var kept = List<Placement>(), listed = Set<Position>()
   for placement in placements {
     position = placement.position.normalized()
@@ -53,8 +53,8 @@ pub fn added_to(take given: Puzzle) -> Puzzle {
 
   if not given.is_anywhere { return given }
 
-  written = without_repeats(given.placements)
-  placements = without_repeats(written + proposals_for(given))
+  written = without_duplicates(given.placements)
+  placements = without_duplicates(written + proposals_for(given))
   proposal_count = placements.size - written.size
   Puzzle { ..given, placements, proposal_count }
 }

@@ -35,7 +35,7 @@ test "only a written placement can be unrelated to everyone who shares DNA" {
   expect listed(lines.replace("0.5", "0")) == []
 }
 
-test "without 'place anywhere', nothing is proposed or left out" {
+test "without 'place anywhere', nothing is proposed or dropped" {
   lines = "match M; man A, shares 9; place child of A; place child of A"
   expect listed(lines) == ["child of A", "child of A"] and not puzzle_in(lines).is_anywhere
 }

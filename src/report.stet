@@ -12,14 +12,14 @@ import ./standings { Standing, nearly_certain, split_by_row }
 const placements_per_table = 4
 
 // What the report shows of an analysis.
-type Contents {
+type Outline {
   rejections: List<Rejection>,
   rows: List<Standing>,
   not_shown: List<Standing>,
   letters: List<Size?>,  // for each placement that has a letter, where that is in the alphabet
 }
 
-fn Contents.new(given: Puzzle, found: Analysis) -> Contents {
+fn Outline.new(given: Puzzle, found: Analysis) -> Outline {
   claim if split_by_row(given, found.standings) returns (rows, _) { identical(result.rows, rows) }
 
   // Without `place anywhere`, placements are lettered in the file's order.
@@ -38,7 +38,7 @@ fn Contents.new(given: Puzzle, found: Analysis) -> Contents {
     letters[placement] = if given.is_anywhere { at } else { placement }
   }
 
-  Contents { rejections, rows, not_shown, letters }
+  Outline { rejections, rows, not_shown, letters }
 }
 
 // Spells A to Z, and then AA, AB and so on.
@@ -89,7 +89,7 @@ fn counts_text(given: Puzzle, found: Analysis) -> Text {
     + "Groups: {found.standings.size}.\n"
 }
 
-fn rejections_text(given: Puzzle, shown: Contents) -> Text {
+fn rejections_text(given: Puzzle, shown: Outline) -> Text {
   var text = "Rejected by birth years\n"
   for rejection in shown.rejections {
     description = given.placements[rejection.placement].description
@@ -130,7 +130,7 @@ spec fn line_count(standings: [Standing]) -> Int {
   standings.sum(standing => 1 + standing.group.others.size)
 }
 
-fn ranking_text(given: Puzzle, shown: Contents) -> Text {
+fn ranking_text(given: Puzzle, shown: Outline) -> Text {
   // Below its heading, the table has a row for each standing, in order, and a line under that for
   // each of the group's other placements.
   claim before unicode.format_table(table, _) {
@@ -228,7 +228,7 @@ fn ranges_table(given: Puzzle, letters: [Size?], standings: [Standing]) -> Text 
   unicode.format_table(rows, [:left, :right])
 }
 
-fn ranges_text(given: Puzzle, shown: Contents) -> Text {
+fn ranges_text(given: Puzzle, shown: Outline) -> Text {
   tables =
     shown.rows.chunks(placements_per_table).map(part => ranges_table(given, shown.letters, part))
   var text = "Expected cM: the median, and the range of 99% of the trials\n" + tables.join("\n")
@@ -245,7 +245,7 @@ pub fn text_of(given: Puzzle, found: Analysis, seed: Int, trials: Int) -> Text {
   if not left_out.is_empty() { title += "Left out: {listed(left_out)}.\n" }
   if given.is_anywhere { title += counts_text(given, found) }
 
-  shown = Contents(given, found)
+  shown = Outline(given, found)
   var sections: List<Text> = [title]
   if not shown.rejections.is_empty() { sections.push(rejections_text(given, shown)) }
   if found.standings.is_empty() {

@@ -3,7 +3,7 @@
 // totals.
 //
 // A random number depends only on the seed, the trial, the strand and the position. So trials can
-// be run in any order, any trial can be run again, and strands that don't matter can be left out.
+// be run in any order, any trial can be run again, and strands that don't matter can be skipped.
 part proofs/rows, proofs/windows, proofs/counting, proofs/meiosis, proofs/steps, proofs/totals
 
 import random

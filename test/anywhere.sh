@@ -76,7 +76,7 @@ Eve          210  414 (165-740)     200 (41-443)
 * The shared amount is well outside this range.
 END
 
-# Written placements come first and always get a row, and a repeated one is left out.
+# Written placements come first and always get a row, and a duplicate is dropped.
 "$PROGRAM" - > out <<'END'
 woman Ada, born 1900, died 1950
 man Bert, born 1898, died 1950
