@@ -66,7 +66,7 @@ pub fn analyze(given: Puzzle, seed: Int, trials: TrialCount, this_year: Year) ->
 
   claim is_fair(result.standings) and is_by_rank(result.standings)
 
-  // No test is needed just when one of several groups has over 99%, no tie and one placement.
+  // Something is far ahead just when one of several groups has over 99%, no tie and one placement.
   claim (result.next_test is some(:far_ahead(_)))
     == (result.standings.size >= 2 and any standing in result.standings { is_settled(standing) })
 

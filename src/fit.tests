@@ -190,7 +190,7 @@ test "with 12 tested cousins, the true likelihood is nearly always within the ma
 }
 
 // Few trials come close to these 12 amounts, so the estimates tend to be low, and all by about as
-// much. NOTES.md says what that means for the margins.
+// much. README.md lists that among its limits.
 test "on the tree of 150 people, margins hold 9 in 10 true likelihoods, and none is out of order" {
   set_time_limit(120s)
   best_four = [

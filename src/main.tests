@@ -245,7 +245,7 @@ test "fewer than 4,000 trials are a bad option, and the message has the limits" 
   })
 }
 
-// README.md says how distant a placement has to be for even 4,000 trials to miss it.
+// From about 19 births away, even 4,000 trials can miss a placement.
 test "no accepted number of trials ranks a placement up to 17 births away below a worse one" (
   nearer: u8,
   seed: u16,

@@ -283,7 +283,8 @@ test "a relative who is related to all of a group in the same way can't split it
 }
 
 // One person is the match's parent or child, and so shares the whole genome in every trial. With no
-// gap to repeat, all of a test's worth is real. README.md says why one under 60% may be missed.
+// gap to repeat, all of a test's worth is real. One that differs only in its spread counts as a
+// repeat, and can be right a little under 60% of the time.
 test "where nobody can get credit for repeating, no relative whose test would help is overlooked" (
   drawn: DrawnTree,
   picks: [u8; 3],

@@ -1,4 +1,4 @@
-// Reads a puzzle from its text. README.md describes the format.
+// Reads a puzzle from its text. README.md describes the format, and NOTES.md its finer points.
 import unicode
 import ./pedigree { Parents, PersonId }
 import ./puzzle { Person, Placement, Position, Puzzle, Sex, Span, Year }
@@ -61,8 +61,8 @@ fn read_name(text: Str) -> Text {
   text
 }
 
-// Turns all but the letters into blanks, and adds one at each end. So each word has one either
-// side.
+// Turns all but the letters into blanks and adds one at each end, so that every word is between
+// two.
 fn spaced_words(text: Str) -> Text {
   var words = " "
   for c in text.chars {
