@@ -1,5 +1,4 @@
 // These tests run the real main on a simulated machine.
-import arrays
 import time
 import server/scenarios { CommandResult, move_clock, run_command }
 import ./helpers { DrawnTree, file_of, tree_text }
@@ -361,15 +360,10 @@ test "a report is that of the file with the amounts deleted, whatever they were"
   set_time_limit(120s)
   doubted = [picks.0, picks.1].map(pick => "P{[0, 1, 2, 3, 5, 6, 7, 8][pick % 8]}")
   places = if is_anywhere { "place anywhere" } else { "" }
-  versions: [Text; 4] = [
-    ", living, shares {1 + amount % 4000}",
-    ", living, shares 0",
-    ", living",
-    "",
-  ]
-  [with_amount, with_zero, untested, unmarked] =
-    arrays.map(versions, details => file_with(drawn, born, doubted, details) + places)
-
+  with_amount = file_with(drawn, born, doubted, ", living, shares {1 + amount % 4000}") + places
+  with_zero = file_with(drawn, born, doubted, ", living, shares 0") + places
+  untested = file_with(drawn, born, doubted, ", living") + places
+  unmarked = file_with(drawn, born, doubted, "") + places
   doubtful = report_for(with_amount, doubted)
   expect doubtful == report_for(with_zero, doubted.reversed())
 
